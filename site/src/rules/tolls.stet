@@ -1,0 +1,88 @@
+// How the trolls set their tolls.
+import ./fjord { Fjord, Settings }
+import ./islands { Span }
+import ./music { steps_per_beat }
+import ./routes { Prices }
+
+pub type Count = Int where it >= 0
+
+// A troll keeps only what it charges on top of the starting toll. That's never negative, so the
+// toll can't be under its starting price, even if the player changes that price in mid-tune.
+pub data Troll { markup: Count = 0, idle_steps: Count = 0 }
+
+// What a troll sees in one step: how many goats finish crossing, and whether any is still on the
+// way.
+pub data Traffic { crossings: Count = 0, is_in_use: Bool = false }
+
+// The troll as it is one step later.
+pub fn Troll.after(self, traffic: Traffic, settings: Settings) -> Troll {
+  // Each crossing raises the toll by the troll's greed, and nothing else raises it.
+  claim if traffic.crossings > 0 or traffic.is_in_use {
+    result == Troll { markup: @markup + traffic.crossings * settings.greed, idle_steps: 0 }
+  } else if @idle_steps + 1 < settings.patience * steps_per_beat {
+    result == Troll { markup: @markup, idle_steps: @idle_steps + 1 }
+  } else {
+    // Three quarters of the markup is left, rounded down.
+    result.markup == @markup * 3 / 4 and result.idle_steps == 0
+  }
+
+  if traffic != Traffic {} {
+    return Troll { markup: @markup + traffic.crossings * settings.greed }
+  }
+
+  idle_steps = @idle_steps + 1
+  if idle_steps < settings.patience * steps_per_beat {
+    return Troll { markup: @markup, idle_steps }
+  }
+
+  Troll { markup: @markup - @markup.ceil_div(4) }
+}
+
+spec fn left_alone(troll: Troll, settings: Settings, steps: Int) -> Troll {
+  decreases max(steps, 0)
+
+  if steps <= 0 {
+    troll
+  } else {
+    left_alone(troll.after(Traffic {}, settings), settings, steps - 1)
+  }
+}
+
+// However dear a bridge has become, neglect brings it all the way back to its starting toll.
+pub proof fn neglect_restores_the_starting_toll(troll: Troll, settings: Settings, steps: Int) {
+  spec wait = settings.patience * steps_per_beat
+
+  require steps >= troll.markup * wait - min(troll.idle_steps, wait - 1)
+
+  claim left_alone(troll, settings, steps).markup == 0
+
+  decreases max(steps, 0)
+
+  if steps > 0 {
+    neglect_restores_the_starting_toll(troll.after(Traffic {}, settings), settings, steps - 1)
+  }
+}
+
+pub type Trolls = Map<Span, Troll>
+
+// The troll of a new bridge has yet to add anything.
+pub fn troll_at(trolls: Trolls, span: Span) -> Troll { trolls.get(span) else Troll {} }
+
+pub fn posted_prices(fjord: Fjord, trolls: Trolls) -> Prices {
+  claim every span: Span { result.has(span) == fjord.bridges.has(span) }
+  claim every span, bridge in fjord.bridges {
+    result.get(span) == bridge.starting_toll + troll_at(trolls, span).markup
+  }
+
+  // No toll is ever below its starting price.
+  claim every span, bridge in fjord.bridges {
+    result.get(span) is some(toll) and toll >= bridge.starting_toll
+  }
+
+  var prices: Prices = Map()
+  for span, bridge in fjord.bridges {
+    prices[span] = bridge.starting_toll + troll_at(trolls, span).markup
+  }
+
+  prices
+}
