@@ -1,0 +1,137 @@
+// Plays a fjord one step at a time.
+import ./fjord { Fjord, Goat }
+import ./islands { Island, Span }
+import ./music { Voice, steps_per_beat }
+import ./phrases { Phrase, compose }
+import ./routes { Prices, best_route, is_best_route, is_cut_off }
+import ./tolls { Count, Traffic, Trolls, posted_prices, troll_at }
+
+// A goat grazes for a beat, which lets its phrase breathe.
+pub const grazing_steps = steps_per_beat
+
+// Goats leave only on the first and third beats of a bar, which keeps them in time with each other.
+const steps_between_departures = 2 * steps_per_beat
+
+// The routes other than its theme that each goat has taken, in the order that it found them.
+type Variations = Map<Voice, List<List<Island>>>
+
+pub type Performance {
+  pub readonly next_step: Count = 0,
+  pub readonly trolls: Trolls = Map(),
+  // The phrase of each goat that's away from home. Only these make a sound.
+  pub readonly walks: Map<Voice, Phrase> = Map(),
+  variations: Variations = Map(),
+}
+
+pub fn Performance.new() -> Performance { Performance {} }
+
+pub fn Performance.prices(self, fjord: Fjord) -> Prices { posted_prices(fjord, @trolls) }
+
+spec fn is_fair_departure(phrase: Phrase, prices: Prices, goat: Goat, step: Int) -> Bool {
+  phrase.start() == step and is_best_route(prices, phrase.stops(), goat.home, goat.pasture)
+}
+
+spec fn has_no_walk(prices: Prices, goat: Goat) -> Bool {
+  goat.home == goat.pasture or is_cut_off(prices, goat.home, goat.pasture)
+}
+
+// The trolls post their prices first, so all the goats that leave in this step see the same ones.
+pub fn Performance.advance(edit self, fjord: Fjord) {
+  spec step = old @next_step
+  claim @next_step == step + 1
+
+  // A goat is either keeping to its route, or has just left by the best at the prices now posted.
+  claim every voice, phrase in @walks {
+    (old @walks).get(voice) == phrase
+      or (fjord.goats.get(voice) is some(goat)
+        and is_fair_departure(phrase, @prices(fjord), goat, step))
+  }
+
+  // A goat with no route stays at home.
+  claim every voice, goat in fjord.goats {
+    if not (old @walks).has(voice) and is_cut_off(@prices(fjord), goat.home, goat.pasture) {
+      not @walks.has(voice)
+    }
+  }
+
+  // When it's time to leave, no goat stays at home if it has a way to go.
+  claim every voice, goat in fjord.goats {
+    if step % steps_between_departures == 0 {
+      @walks.has(voice) or has_no_walk(@prices(fjord), goat)
+    }
+  }
+
+  now = @next_step
+  @fit_to(fjord)
+  @trolls = trolls_after(@trolls, fjord, @walks.values(), now)
+  @walks.retain((_, phrase) => now < phrase.end() + grazing_steps)
+  if now % steps_between_departures == 0 { @send_goats_out(fjord, @prices(fjord)) }
+  @next_step += 1
+}
+
+// Forgets the trolls of bridges that have gone, and sends home any goat that can't finish its walk.
+pub fn Performance.fit_to(edit self, fjord: Fjord) {
+  @trolls.retain((span, _) => fjord.bridges.has(span))
+  now = @next_step
+  @walks.retain((voice, phrase) => fjord.goats.has(voice) and can_finish(phrase, fjord, now))
+}
+
+fn can_finish(phrase: Phrase, fjord: Fjord, step: Int) -> Bool {
+  phrase.crossings.all(crossing => crossing.end() < step or fjord.bridges.has(crossing.span()))
+}
+
+fn trolls_after(trolls: Trolls, fjord: Fjord, walks: [Phrase], step: Int) -> Trolls {
+  Map.of(
+    fjord.bridges.keys(),
+    span => (span, troll_at(trolls, span).after(traffic_on(span, walks, step), fjord.settings)),
+  )
+}
+
+fn traffic_on(span: Span, walks: [Phrase], step: Int) -> Traffic {
+  var traffic = Traffic {}
+  for phrase in walks {
+    for crossing in phrase.crossings {
+      if crossing.span() != span { continue }
+      if crossing.end() == step { traffic.crossings += 1 }
+      if crossing.is_under_way(step) { traffic.is_in_use = true }
+    }
+  }
+
+  traffic
+}
+
+fn Performance.send_goats_out(edit self, fjord: Fjord, prices: Prices) {
+  claim @next_step == old @next_step and identical(@trolls, old @trolls)
+  claim every voice, phrase in @walks {
+    (old @walks).get(voice) == phrase
+      or (fjord.goats.get(voice) is some(goat)
+        and is_fair_departure(phrase, prices, goat, @next_step))
+  }
+
+  claim every voice, goat in fjord.goats { @walks.has(voice) or has_no_walk(prices, goat) }
+
+  for voice, goat in fjord.goats {
+    if @walks.has(voice) or goat.home == goat.pasture { continue }
+    stops = best_route(prices, goat.home, goat.pasture) else continue
+    var phrase = compose(fjord, prices, voice, goat, stops, @next_step)
+    if theme(fjord, goat) != stops { phrase.variation = number_of(edit @variations, voice, stops) }
+    @walks[voice] = phrase
+  }
+}
+
+// A goat's theme is the route that it takes while every toll is at its starting price.
+pub fn theme(fjord: Fjord, goat: Goat) -> List<Island>? {
+  best_route(posted_prices(fjord, Map()), goat.home, goat.pasture)
+}
+
+fn number_of(edit variations: Variations, voice: Voice, stops: List<Island>) -> Count {
+  edit known = variations.get_or_insert(voice, [])
+  if known.find(stops) is some(position) { return position + 1 }
+  known.push(stops)
+  known.size
+}
+
+// The phrases that began in the latest step.
+pub fn Performance.departures(self) -> List<Phrase> {
+  @walks.values().filter(phrase => phrase.start() == @next_step - 1)
+}

@@ -1,0 +1,119 @@
+import ./fjord { Bridge, Place, Settings }
+
+// From Alder (0) to Dell (3), it's 2 coins by Birch (1), and 4 by Cairn (2). Each way takes 3
+// beats.
+fn diamond() -> Fjord {
+  var diamond = Fjord(settings: Settings { greed: 2, patience: 16 })
+  for x in [100, 300, 500, 700] { _ = diamond.raise_island(Place { x, y: 100 }) }
+  diamond.set_bridge(Span(0, 1), Bridge { degree: 0 })
+  diamond.set_bridge(Span(1, 3), Bridge { degree: 1, length: :half })
+  diamond.set_bridge(Span(0, 2), Bridge { degree: 2, length: :half, starting_toll: 3 })
+  diamond.set_bridge(Span(2, 3), Bridge { degree: 3 })
+  diamond.set_goat(:melody, Goat { home: 0, pasture: 3 })
+  diamond
+}
+
+fn play(edit performance: Performance, map: Fjord, steps: Int) -> List<Phrase> {
+  var played = List<Phrase>()
+  for _ in 0..steps {
+    performance.advance(map)
+    played.append(performance.departures())
+  }
+
+  played
+}
+
+test "the theme is priced out, and comes back" {
+  var performance = Performance()
+  played = play(edit performance, diamond(), 32)
+  expect played.map(phrase => "{phrase.start()} {phrase.title()} {phrase.fare()}")
+    == ["0 Theme 2", "8 Variation 1 4", "16 Theme 6", "24 Variation 1 8"]
+  expect played[1].route_text() == "Alder → Cairn → Dell"
+  expect played[1].crossings.map(it => "{it.pitch} from {it.start} to {it.end()}")
+    == ["64 from 8 to 12", "67 from 12 to 14"]
+}
+
+test "a toll rises once the goat is across, and not before" {
+  var performance = Performance()
+  _ = play(edit performance, diamond(), 2)
+  expect troll_at(performance.trolls, Span(0, 1)).markup == 0
+  _ = play(edit performance, diamond(), 1)
+  expect troll_at(performance.trolls, Span(0, 1)).markup == 2
+}
+
+test "goats that leave together see the same prices, and both raise them" {
+  var map = diamond(), performance = Performance()
+  map.set_goat(:bass, Goat { home: 3, pasture: 0 })
+  played = play(edit performance, map, 8)
+  expect played.map(phrase => phrase.fare()) == [2, 2]
+  expect performance.prices(map).values() == [5, 5, 3, 1]
+}
+
+test "a plodding goat takes twice as long, and keeps its route as prices rise" {
+  var map = diamond(), performance = Performance()
+  map.set_goat(:bass, Goat { home: 0, pasture: 3, plods: true })
+  bass = play(edit performance, map, 12)[1]
+  expect bass.end() == 12 and bass.stops() == [0, 1, 3]
+  expect performance.walks.get(:bass) == bass
+}
+
+test "a goat with no route waits, and leaves once there's a bridge" {
+  var map = diamond(), performance = Performance()
+  map.remove_bridge(Span(0, 1))
+  map.remove_bridge(Span(2, 3))
+  expect play(edit performance, map, 9).is_empty()
+  expect play(edit performance, diamond(), 4).map(phrase => phrase.start()) == [12]
+}
+
+test "a goat that lives at its pasture plays nothing" {
+  var map = diamond(), performance = Performance()
+  map.set_goat(:melody, Goat { home: 1, pasture: 1 })
+  expect play(edit performance, map, 9).is_empty()
+}
+
+test "a goat starts over if a bridge ahead has gone, but not for one that's behind it" {
+  var map = diamond(), performance = Performance()
+  _ = play(edit performance, map, 3)
+  map.remove_bridge(Span(0, 1))
+  performance.advance(map)
+  expect performance.walks.has(:melody)
+  map.remove_bridge(Span(1, 3))
+  performance.advance(map)
+  expect performance.departures().map(phrase => phrase.stops()) == [[0, 2, 3]]
+}
+
+type Corner = Int where 0 <= it < 4
+
+type Move =
+  | pass(u8)
+  | build(Corner, Corner, Bridge)
+  | demolish(Corner, Corner)
+  | herd(Voice, Corner, Corner, Bool)
+  | dismiss(Voice)
+
+test "whatever is changed in mid-tune, goats keep to bridges and pay what's posted" (
+  moves: List<Move>,
+) {
+  var map = diamond(), performance = Performance()
+  for move in moves {
+    match move {
+      :pass(steps) => _ = play(edit performance, map, steps % 16)
+      :build(a, b, bridge) => if a != b { map.set_bridge(Span(a, b), bridge) }
+      :demolish(a, b) => map.remove_bridge(Span(a, b))
+      :herd(voice, home, pasture, plods) => map.set_goat(voice, Goat { home, pasture, plods })
+      :dismiss(voice) => map.remove_goat(voice)
+    }
+
+    step = performance.next_step
+    performance.advance(map)
+    prices = performance.prices(map)
+    for phrase in performance.departures() {
+      expect phrase.crossings.all(crossing => prices.get(crossing.span()) == crossing.toll)
+    }
+
+    for voice, phrase in performance.walks {
+      expect map.goats.has(voice)
+      if phrase.crossing_at(step) is some(crossing) { expect map.bridges.has(crossing.span()) }
+    }
+  }
+}

@@ -1,0 +1,85 @@
+// A phrase is one goat's walk from home to pasture. It holds all that's needed to play it again,
+// even after its bridges have gone.
+import json { Json }
+import ./fjord { Fjord, Goat }
+import ./islands { Island, Span, name_of }
+import ./music { Pitch, Steps, Voice }
+import ./routes { Coins, Prices }
+import ./tolls { Count }
+
+// One bridge of a walk, and the note that it plays from the step `start`.
+pub data Crossing {
+  from: Island,
+  to: Island,
+  toll: Coins,
+  pitch: Pitch,
+  start: Count,
+  steps: Steps,
+}
+
+pub fn Crossing.span(self) -> Span { Span(@from, @to) }
+
+// The first step after the crossing.
+pub fn Crossing.end(self) -> Int { @start + @steps }
+
+pub fn Crossing.is_under_way(self, step: Int) -> Bool { @start <= step and step - @start < @steps }
+
+// Variation 0 is the theme.
+pub data Phrase { voice: Voice, variation: Count, crossings: List<Crossing> }
+  where crossings.size > 0
+
+pub Phrase is Json
+
+pub fn Phrase.start(self) -> Int { @crossings[0].start }
+pub fn Phrase.last(self) -> Crossing { @crossings[@crossings.size - 1] }
+pub fn Phrase.end(self) -> Int { @last().end() }
+
+// What the route cost at the prices that were posted when the goat left.
+pub fn Phrase.fare(self) -> Int { @crossings.sum(crossing => crossing.toll) }
+
+pub fn Phrase.stops(self) -> List<Island> {
+  [@crossings[0].from] + @crossings.map(crossing => crossing.to)
+}
+
+pub fn Phrase.crossing_at(self, step: Int) -> Crossing? {
+  @crossings.first_where(crossing => crossing.is_under_way(step))
+}
+
+pub fn Phrase.title(self) -> Text {
+  if @variation == 0 { "Theme" } else { "Variation {@variation}" }
+}
+
+pub fn Phrase.route_text(self) -> Text { @stops().map(name_of).join(" → ") }
+
+// Sets a route to music, for a goat that leaves at the step `start`.
+pub fn compose(
+  fjord: Fjord,
+  prices: Prices,
+  voice: Voice,
+  goat: Goat,
+  stops: [Island],
+  start: Count,
+) -> Phrase {
+  require stops.size > 1
+  claim result.voice == voice and result.start() == start and result.stops() == stops
+
+  var crossings = List<Crossing>(), step = start
+  for i in 1..stops.size {
+    invariant crossings.size == i - 1
+    invariant every k, crossing in crossings {
+      crossing.from == stops[k] and crossing.to == stops[k + 1]
+    }
+
+    invariant if i == 1 { step == start } else { crossings[0].start == start }
+
+    (from, to) = (stops[i - 1], stops[i])
+    bridge = fjord.bridges.get(Span(from, to)) else panic("a route keeps to the bridges")
+    toll = prices.get(Span(from, to)) else panic("every bridge has a price")
+    pitch = voice.sings(fjord.settings.scale, bridge.degree)
+    steps = bridge.length.steps * (if goat.plods { 2 } else { 1 })
+    crossings.push(Crossing { from, to, toll, pitch, start: step, steps })
+    step += steps
+  }
+
+  Phrase { voice, variation: 0, crossings }
+}
