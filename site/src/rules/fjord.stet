@@ -38,7 +38,7 @@ pub data Settings {
   scale: Scale = :meadow,
   tempo: Tempo = 112,
   greed: Greed = 3,
-  patience: Patience = 6,
+  patience: Patience = 4,
 }
 
 pub type Refusal = no_room | too_many_islands | goat_lives_there | no_such_island | same_island
