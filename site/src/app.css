@@ -1,0 +1,20 @@
+.app { max-width: 1560px; margin-inline: auto; padding: 12px 18px 32px }
+
+header { display: flex; flex-wrap: wrap; align-items: center; gap: 8px 20px; margin-bottom: 12px }
+hgroup { margin-inline-end: auto }
+h1 { font-size: 1.55rem; line-height: 1.2 }
+hgroup p { margin: 0; color: var(--muted-foreground); font-size: 0.85rem }
+
+main {
+  display: grid;
+  grid-template: "stage side" auto "ledger side" 1fr / minmax(0, 1fr) 320px;
+  gap: 14px;
+  align-items: start;
+}
+
+.stage.panel { grid-area: stage; padding: 0; overflow: hidden }
+
+@media (max-width: 1080px) {
+  .app { padding-inline: 10px }
+  main { grid-template: "stage" "side" "ledger" / minmax(0, 1fr) }
+}

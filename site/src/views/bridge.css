@@ -1,0 +1,12 @@
+.shadow { stroke: #04141c55; stroke-width: 15 }
+.beams { stroke: #46301f; stroke-width: 13 }
+.planks { stroke: #a87c50; stroke-width: 17; stroke-dasharray: 6 2 }
+
+.sign { color: var(--ink) }
+.board { stroke: var(--ink); stroke-width: 1.2 }
+text { fill: var(--ink); font: 700 14px var(--font-sans); text-anchor: middle }
+
+/* A coin is drawn afresh whenever its toll changes, which flips it. */
+.coin { transform-box: fill-box; transform-origin: center; animation: flip 0.3s ease-out }
+.coin rect { fill: var(--gold); stroke: #8a5d10; stroke-width: 2 }
+@keyframes flip { from { scale: 0.2 1.15 } }

@@ -1,0 +1,46 @@
+// A bridge on the map. Its deck goes under the islands, and its troll's sign goes over them.
+import ../rules/fjord { Bridge }
+import ../rules/islands { Span }
+import ../rules/music { Pitch, pitch_name }
+import ../state/workshop
+import ./figures { NoteSymbol, TrollFigure }
+import ./geometry { ends_of }
+
+// A note has the same color in every octave.
+pub fn hue_of(pitch: Pitch) -> Int { (pitch % 12 * 30 + 150) % 360 }
+
+pub view Deck(span: Span) {
+  (from, to) = ends_of(workshop.fjord, span.first, span.second) else return
+  line = "M{from.text()} {to.text()}"
+
+  <g class="deck">
+    <path class="shadow" d={line} transform="translate(0 7)"/>
+    <path class="beams" d={line}/>
+    <path class="planks" d={line}/>
+  </g>
+}
+
+pub view TollSign(span: Span, bridge: Bridge, toll: Int) {
+  (from, to) = ends_of(workshop.fjord, span.first, span.second) else return
+  pitch = workshop.fjord.settings.scale.pitch(bridge.degree)
+  coin_width = max(26, 8 + 9 * "{toll}".size)
+
+  <g class="sign" data-span={span.label()} transform="translate({from.toward(to, 0.5).text()})">
+    <g transform="translate(0 -6)"><TrollFigure markup={toll - bridge.starting_toll}/></g>
+    <rect
+      class="board"
+      x="-36"
+      y="-5"
+      width="58"
+      height="24"
+      rx="6"
+      fill="oklch(0.88 0.075 {hue_of(pitch)})"
+    />
+    <text class="pitch" x="-22" y="12">{pitch_name(pitch)}</text>
+    <g transform="translate(-4 7)"><NoteSymbol length={bridge.length}/></g>
+    <g class="coin" key={toll}>
+      <rect x="10" y="-6" width={coin_width} height="26" rx="13"/>
+      <text class="toll" x={10 + coin_width / 2} y="12">"{toll}"</text>
+    </g>
+  </g>
+}

@@ -1,0 +1,13 @@
+/* On a phone the map keeps a size that can be read, and scrolls sideways. */
+.frame { overflow-x: auto }
+
+svg {
+  display: block;
+  width: 100%;
+  min-width: 700px;
+  max-width: none;
+  background: radial-gradient(ellipse at 50% 35%, #1d5a6b, #133f52 60%, #0e2d3f);
+  user-select: none;
+}
+
+.waves { fill: none; stroke: #9fe0e626; stroke-width: 1.5; stroke-linecap: round }

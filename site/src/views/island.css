@@ -1,0 +1,4 @@
+.shallows { fill: #7fd6d022 }
+.cliff { fill: #55504b; stroke: #2c3338 }
+.grass { fill: #8dbb76; stroke: #c3dc9a; stroke-width: 1.5 }
+text { fill: #16301f; font: 700 13px var(--font-heading); text-anchor: middle }
