@@ -1,5 +1,8 @@
 // Troll Bridge Melodies: goats play the cheapest route, and trolls keep changing what that is.
+import widgets/tooltips
+import ./state/player
 import ./views/chart { Chart }
+import ./views/transport { Transport }
 
 view Page() {
   <div class="app dark">
@@ -8,11 +11,13 @@ view Page() {
         <h1>"Troll Bridge Melodies"</h1>
         <p>"Goats play the cheapest route. Trolls raise the tolls. The tune has to wander."</p>
       </hgroup>
+      <Transport/>
     </header>
     <main>
-      <section class="stage panel" aria-label="The fjord">
+      <section class="stage panel" aria-label="The fjord" style.--step="{player.step_time.ms()}ms">
         <Chart/>
       </section>
     </main>
+    <tooltips.Tooltips/>
   </div>
 }

@@ -1,4 +1,4 @@
-import test_tabs { css, open_tab }
+import test_tabs { css, open_tab, wait }
 import ./helpers { sign_of, tolls_shown }
 
 with test_tabs
@@ -11,4 +11,36 @@ test "the first visit shows a tune, with each bridge's note and toll halfway acr
   expect tab.attribute(sign_of("Alder–Birch"), "transform") == "translate(152.5 222.5)"
   expect tab.texts(css(".island:has(.voice-melody .hut)")) == ["Alder"]
   expect tab.texts(css(".island:has(.voice-melody .flag)")) == ["Lichen"]
+}
+
+// At the opening tune's tempo, a step takes 238 ms.
+test "goats walk their routes, and the tolls rise behind them" {
+  tab = open_tab("/")
+  theme = "75,285 230,160 405,280 595,395 585,175 765,85 930,190"
+  expect tab.attribute(css(".trail.planned.voice-melody"), "points") == theme
+
+  tab.click("Play")
+  wait(100ms)
+  expect tab.attribute(css(".trail.voice-melody:not(.planned)"), "points") == theme
+  expect tab.attribute(css(".goat.voice-melody"), "transform") == "translate(152.5 222.5)"
+
+  wait(700ms)
+  expect tab.attribute(css(".goat.voice-melody"), "transform") == "translate(595.0 395.0)"
+  expect tolls_shown(tab) == "4 4 1 1 1 1 2 4 3 3 2 3 6 4 6 3 3 2"
+  expect tab.count(css(".sign .troll.awake")) == 2
+}
+
+test "Pause holds everything where it is, and Rewind starts over" {
+  tab = open_tab("/")
+  at_first = tolls_shown(tab)
+  expect tab.is_disabled("Rewind")
+  tab.click("Play")
+  wait(800ms)
+  tab.click("Pause")
+  wait(1m)
+  expect tolls_shown(tab).starts_with("4 4 1 ")
+
+  tab.click("Rewind")
+  expect tolls_shown(tab) == at_first
+  expect tab.attribute(css(".goat.voice-melody"), "transform") == "translate(75.0 285.0)"
 }

@@ -7,7 +7,7 @@ pub const steps_per_bar = 8
 // In beats a minute.
 pub type Tempo = Int where 50 <= it <= 200
 
-pub fn seconds_per_step(tempo: Tempo) -> F64 { 60.0 / F64(tempo * steps_per_beat) }
+pub fn time_per_step(tempo: Tempo) -> Duration { 1m / (tempo * steps_per_beat) }
 
 pub type Steps = Int where 1 <= it <= 16
 

@@ -13,7 +13,7 @@ test "every scale rises, and keeps to the white keys" (scale: Scale, degree: Deg
 }
 
 expect hertz(69) == 440.0 and hertz(57) == 220.0 and hertz(60).to_fixed(2) == "261.63"
-expect seconds_per_step(120) == 0.25
+expect time_per_step(120) == 250ms
 
 expect Length.all.map(length => length.label())
   == ["½ beat", "1 beat", "1½ beats", "2 beats", "3 beats", "4 beats"]

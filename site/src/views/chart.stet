@@ -1,7 +1,9 @@
 // The map of the fjord.
 import ../rules/fjord { map_height, map_width }
+import ../state/player
 import ../state/workshop
 import ./bridge { Deck, TollSign }
+import ./herd { Goats, Trails }
 import ./island { IslandPiece }
 
 pub view Chart() {
@@ -9,10 +11,13 @@ pub view Chart() {
     <svg id="map" viewBox="0 0 {map_width} {map_height}" role="group" aria-label="Map of the fjord">
       <path class="waves" d={waves}/>
       for span in workshop.fjord.bridges.keys() key span.label() { <Deck span={span}/> }
+      <Trails/>
       for id, place in workshop.fjord.islands key id { <IslandPiece island={id} place={place}/> }
       for span, built in workshop.fjord.bridges key span.label() {
-        <TollSign span={span} bridge={built} toll={built.starting_toll}/>
+        toll = player.prices.get(span) else continue
+        <TollSign span={span} bridge={built} toll={toll}/>
       }
+      <Goats/>
     </svg>
   </div>
 }
