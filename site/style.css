@@ -6,9 +6,10 @@
   --font-size: 15px;
   --font-heading: "Iowan Old Style", "Palatino Linotype", Palatino, Georgia, serif;
   --radius: 10px;
-  --background: #0a1a24;
-  --card: #10252f;
-  --popover: #142c38;
+  /* The page is always dark, except on paper. */
+  --background: light-dark(#fff, #0a1a24);
+  --card: light-dark(#fff, #10252f);
+  --popover: light-dark(#fff, #142c38);
   --border: #24414e;
   --primary: #f2c14e;
   --primary-foreground: #1c2326;

@@ -1,8 +1,12 @@
 // Troll Bridge Melodies: goats play the cheapest route, and trolls keep changing what that is.
 import widgets/tooltips
+import ./sound/speaker { Speaker }
+import ./sound/synth { Synth }
 import ./state/player
 import ./views/chart { Chart }
 import ./views/transport { Transport }
+
+with Speaker = Synth {}
 
 view Page() {
   <div class="app dark">

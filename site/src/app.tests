@@ -1,7 +1,8 @@
 import test_tabs { css, open_tab, wait }
-import ./helpers { sign_of, tolls_shown }
+import ./helpers { Listener, heard, sign_of, tolls_shown }
+import ./sound/speaker { Speaker }
 
-with test_tabs
+with test_tabs, Speaker = Listener {}
 
 test "the first visit shows a tune, with each bridge's note and toll halfway across it" {
   tab = open_tab("/")
@@ -43,4 +44,16 @@ test "Pause holds everything where it is, and Rewind starts over" {
   tab.click("Rewind")
   expect tolls_shown(tab) == at_first
   expect tab.attribute(css(".goat.voice-melody"), "transform") == "translate(75.0 285.0)"
+}
+
+test "each goat sounds its bridges' notes, for as long as it takes to cross them" {
+  tab = open_tab("/")
+  wait(1s)
+  expect Speaker.play.calls.is_empty()
+
+  tab.click("Play")
+  wait(3s)
+  expect heard(:melody) == "G4 A4 C5 E5 D5 C5"
+  expect heard(:bass) == "C2 E3 G3"
+  expect Speaker.play.calls[..3].map(call => call.args.length.ms()) == [476, 1428, 238]
 }

@@ -1,8 +1,27 @@
 // What the page tests share.
 import test_tabs { BrowserTab, css }
+import ./rules/music { Pitch, Voice, pitch_name }
+import ./sound/speaker { Speaker }
 
 // A bridge is named by its ends, as in "Alder–Birch".
 pub fn sign_of(bridge: Str) -> Text { css(".sign[data-span='{bridge}']") }
 
 // The tolls on the map, in the order that the bridges were built.
 pub fn tolls_shown(tab: BrowserTab) -> Text { tab.texts(css(".sign .toll")).join(" ") }
+
+// A speaker that makes no sound. Tests read the calls that it gets.
+pub data Listener {}
+
+pub Listener is Speaker {
+  fn switch_on(self) {}
+  fn play(self, _voice: Voice, _pitch: Pitch, _length: Duration, _delay: Duration) {}
+  fn hush(self) {}
+}
+
+// Every note that a voice has played so far.
+pub fn heard(voice: Voice) -> Text {
+  Speaker.play.calls
+    .filter(call => call.args.voice == voice)
+    .map(call => pitch_name(call.args.pitch))
+    .join(" ")
+}
