@@ -1,9 +1,11 @@
 // Troll Bridge Melodies: goats play the cheapest route, and trolls keep changing what that is.
+import widgets/toasts
 import widgets/tooltips
 import ./sound/speaker { Speaker }
 import ./sound/synth { Synth }
 import ./state/player
 import ./views/chart { Chart }
+import ./views/toolbar { Toolbar }
 import ./views/transport { Transport }
 
 with Speaker = Synth {}
@@ -19,9 +21,11 @@ view Page() {
     </header>
     <main>
       <section class="stage panel" aria-label="The fjord" style.--step="{player.step_time.ms()}ms">
+        <Toolbar/>
         <Chart/>
       </section>
     </main>
+    <toasts.ToastList/>
     <tooltips.Tooltips/>
   </div>
 }

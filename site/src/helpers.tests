@@ -25,3 +25,18 @@ pub fn heard(voice: Voice) -> Text {
     .map(call => pitch_name(call.args.pitch))
     .join(" ")
 }
+
+pub const map = css("#map")
+
+pub fn click_at(tab: BrowserTab, x: F64, y: F64) {
+  tab.point_at(map, x, y)
+  tab.pointer_down()
+  tab.pointer_up()
+}
+
+// This leaves the button held down.
+pub fn drag_to(tab: BrowserTab, from: (F64, F64), to: (F64, F64)) {
+  tab.point_at(map, from.0, from.1)
+  tab.pointer_down()
+  tab.point_at(map, to.0, to.1)
+}

@@ -1,7 +1,7 @@
 // A fjord is all that the player composes: its islands, bridges and goats, and how they're played.
 import json { Json }
 import ./islands { Island, Span, most_islands }
-import ./music { Degree, Length, Scale, Tempo, Voice }
+import ./music { Degree, Length, Scale, Tempo, Voice, degree_count }
 
 pub const map_width = 1000
 pub const map_height = 560
@@ -109,6 +109,22 @@ pub fn Fjord.set_bridge(edit self, span: Span, bridge: Bridge) {
   if span.first == span.second { fail Refusal.same_island }
   if not @islands.has(span.first) or not @islands.has(span.second) { fail Refusal.no_such_island }
   @bridges[span] = bridge
+}
+
+// A new bridge sounds as it looks: higher up the map is a higher note, and longer is a longer one.
+pub fn Fjord.join(edit self, from: Island, to: Island) {
+  if @bridges.has(Span(from, to)) { return }
+  (some(a), some(b)) = (@islands.get(from), @islands.get(to)) else fail Refusal.no_such_island
+  height = map_height - margin - (a.y + b.y) / 2
+  degree = height * degree_count / (map_height - 2 * margin + 1)
+  length = length_across(max((a.x - b.x).abs(), (a.y - b.y).abs()))
+  @set_bridge(Span(from, to), Bridge { degree, length })
+}
+
+table length_across(distance: Int) -> Length {
+  0..=169   => :eighth
+  170..=299 => :quarter
+  else      => :half
 }
 
 pub fn Fjord.remove_bridge(edit self, span: Span) { @bridges.retain((other, _) => other != span) }

@@ -1,4 +1,86 @@
-// The fjord that the player is working on.
+// The fjord that the player is working on, and the changes that they can make to it.
+import widgets/toasts
+import ../rules/fjord { Fjord, Place, Refusal }
+import ../rules/islands { Island, Span, most_islands }
+import ../rules/music { time_per_step }
 import ../rules/tunes { Tune }
+import ../sound/speaker { Speaker }
 
-pub var fjord = Tune.morning_crossing.fjord()
+pub type Piece = island(Island) | bridge(Span)
+
+var built = Tune.morning_crossing.fjord()
+var chosen: Piece? = none
+
+// An island that's being dragged shows at its new place, but hasn't moved until it's put down.
+var carried: (Island, Place)? = none
+
+pub live fjord = with_carried(@built, @carried)
+
+pub live selected: Piece? = match @chosen {
+  some(:island(island)) if @fjord.islands.has(island) => @chosen
+  some(:bridge(span)) if @fjord.bridges.has(span) => @chosen
+  else => none
+}
+
+fn with_carried(take map: Fjord, held: (Island, Place)?) -> Fjord {
+  if held is some((island, place)) { map.move_island(island, place) }
+  map
+}
+
+// Makes the whole of a change, or else none of it and says why.
+fn change(make_change: fn(edit Fjord) fails Refusal) {
+  var changed = @built
+  make_change(edit changed) catch refusal { return toasts.show(explain(refusal)) }
+  @built = changed
+}
+
+fn explain(refusal: Refusal) -> Text {
+  match refusal {
+    :no_room => "There's no room for an island there. Try more open water."
+    :too_many_islands => "The fjord holds only {most_islands} islands."
+    :goat_lives_there => "A goat's home or pasture is on that island. Move that first."
+    :no_such_island => "That island has sunk."
+    :same_island => "A bridge needs two islands."
+  }
+}
+
+// A bridge plays its note as it's chosen.
+pub fn select(piece: Piece?) {
+  @chosen = piece
+  if piece is some(:bridge(span)) and @fjord.bridges.get(span) is some(bridge) {
+    length = time_per_step(@fjord.settings.tempo) * bridge.length.steps
+    Speaker.switch_on()
+    Speaker.play(:melody, @fjord.settings.scale.pitch(bridge.degree), length, 10ms)
+  }
+}
+
+pub fn raise_island(place: Place) {
+  change((edit map) => @chosen = :island(map.raise_island(place)))
+}
+
+pub fn join(from: Island, to: Island) {
+  change((edit map) => map.join(from, to))
+  select(:bridge(Span(from, to)))
+}
+
+pub fn join_to_new_island(from: Island, place: Place) {
+  var made: Piece? = none
+  change((edit map) => {
+    to = map.raise_island(place)
+    map.join(from, to)
+    made = :bridge(Span(from, to))
+  })
+
+  select(made)
+}
+
+pub fn carry(island: Island, place: Place) {
+  if @fjord.has_room_at(place, moving: island) { @carried = (island, place) }
+}
+
+pub fn put_down() {
+  (island, place) = @carried.take() else return
+  change((edit map) => map.move_island(island, place))
+}
+
+pub fn put_back() { @carried = none }

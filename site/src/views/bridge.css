@@ -6,6 +6,10 @@
 .board { stroke: var(--ink); stroke-width: 1.2 }
 text { fill: var(--ink); font: 700 14px var(--font-sans); text-anchor: middle }
 
+.deck, .sign { cursor: pointer; outline: none }
+.sign:is(:hover, :focus-visible, .selected) .board { stroke: white; stroke-width: 3 }
+.selected .beams { stroke: white; stroke-width: 23 }
+
 /* A coin is drawn afresh whenever its toll changes, which flips it. */
 .coin { transform-box: fill-box; transform-origin: center; animation: flip 0.3s ease-out }
 .coin rect { fill: var(--gold); stroke: #8a5d10; stroke-width: 2 }

@@ -4,7 +4,7 @@ import ../rules/islands { Span }
 import ../rules/music { Pitch, pitch_name }
 import ../state/workshop
 import ./figures { NoteSymbol, TrollFigure }
-import ./geometry { ends_of }
+import ../rules/geometry { ends_of }
 
 // A note has the same color in every octave.
 pub fn hue_of(pitch: Pitch) -> Int { (pitch % 12 * 30 + 150) % 360 }
@@ -13,7 +13,11 @@ pub view Deck(span: Span) {
   (from, to) = ends_of(workshop.fjord, span.first, span.second) else return
   line = "M{from.text()} {to.text()}"
 
-  <g class="deck">
+  <g
+    class="deck"
+    class.selected={workshop.selected == :bridge(span)}
+    on.click={workshop.select(:bridge(span))}
+  >
     <path class="shadow" d={line} transform="translate(0 7)"/>
     <path class="beams" d={line}/>
     <path class="planks" d={line}/>
@@ -25,7 +29,17 @@ pub view TollSign(span: Span, bridge: Bridge, toll: Int) {
   pitch = workshop.fjord.settings.scale.pitch(bridge.degree)
   coin_width = max(26, 8 + 9 * "{toll}".size)
 
-  <g class="sign" data-span={span.label()} transform="translate({from.toward(to, 0.5).text()})">
+  <g
+    class="sign"
+    class.selected={workshop.selected == :bridge(span)}
+    role="button"
+    tabindex="0"
+    aria-label="{span.label()}: {pitch_name(pitch)}, {bridge.length.label()}, {toll.with_noun("coin", "coins")}"
+    on.click={workshop.select(:bridge(span))}
+    on.keydown.enter={workshop.select(:bridge(span))}
+    data-span={span.label()}
+    transform="translate({from.toward(to, 0.5).text()})"
+  >
     <g transform="translate(0 -6)"><TrollFigure markup={toll - bridge.starting_toll}/></g>
     <rect
       class="board"

@@ -11,3 +11,11 @@ svg {
 }
 
 .waves { fill: none; stroke: #9fe0e626; stroke-width: 1.5; stroke-linecap: round }
+.water { fill: transparent }
+
+.tool-build { --island-cursor: crosshair }
+.tool-build .water { cursor: copy }
+.tool-move { --island-cursor: move }
+
+.draft { fill: none; stroke: #ffffff55; stroke-width: 4; stroke-dasharray: 8 6; pointer-events: none }
+.draft.possible { stroke: var(--gold) }

@@ -1,15 +1,34 @@
 // The map of the fjord.
-import ../rules/fjord { map_height, map_width }
+import browser
+import ../rules/fjord { Place, map_height, map_width }
+import ../state/gestures { Draft }
 import ../state/player
 import ../state/workshop
 import ./bridge { Deck, TollSign }
+import ../rules/geometry { Point }
 import ./herd { Goats, Trails }
 import ./island { IslandPiece }
 
 pub view Chart() {
-  <div class="frame">
-    <svg id="map" viewBox="0 0 {map_width} {map_height}" role="group" aria-label="Map of the fjord">
+  <div class="frame" on.mount={hold_still_while_dragging(element)}>
+    <svg
+      id="map"
+      viewBox="0 0 {map_width} {map_height}"
+      role="group"
+      aria-label="Map of the fjord"
+      class="tool-{gestures.tool.name}"
+      on.pointerdown={gestures.press(event)}
+      on.pointermove={gestures.drag(event)}
+      on.pointerup={gestures.release(event)}
+      on.pointercancel={gestures.cancel()}
+    >
       <path class="waves" d={waves}/>
+      <rect
+        class="water"
+        width={map_width}
+        height={map_height}
+        on.click={gestures.click_water(event)}
+      />
       for span in workshop.fjord.bridges.keys() key span.label() { <Deck span={span}/> }
       <Trails/>
       for id, place in workshop.fjord.islands key id { <IslandPiece island={id} place={place}/> }
@@ -18,8 +37,32 @@ pub view Chart() {
         <TollSign span={span} bridge={built} toll={toll}/>
       }
       <Goats/>
+      if gestures.draft is some(draft) { <DraftBridge draft={draft}/> }
     </svg>
   </div>
+}
+
+// A finger on the water scrolls the map, and one on an island mustn't. The `touch-action` style
+// can't say so, since browsers ignore it inside an <svg>.
+fn hold_still_while_dragging(frame: HTMLElement) {
+  frame.on_touchmove(event => if gestures.is_holding { event.prevent_default() }, passive: false)
+}
+
+// The outline of a bridge that's being drawn, with a ring where it would land.
+view DraftBridge(draft: Draft) {
+  from = Point.at(workshop.fjord.islands.get(draft.from) else return)
+  shore: Place? = match draft.landing {
+    :island(other) if other != draft.from => workshop.fjord.islands.get(other)
+    :new_island(place) if workshop.fjord.has_room_at(place) => place
+    else => none
+  }
+
+  to = shore.map(Point.at) else draft.at
+
+  <g class="draft" class.possible={shore is not none}>
+    <path d="M{from.text()} {to.text()}"/>
+    if shore is not none { <ellipse cx={to.x} cy={to.y} rx="52" ry="40"/> }
+  </g>
 }
 
 // Strides that don't divide the map scatter the waves over it.

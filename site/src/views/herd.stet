@@ -7,7 +7,7 @@ import ../rules/routes { best_route }
 import ../state/player
 import ../state/workshop
 import ./figures { GoatFigure }
-import ./geometry { Point, ends_of }
+import ../rules/geometry { Point, ends_of }
 
 // Each goat keeps a little to one side, so that none hides another.
 table lane(voice: Voice) -> F64 {

@@ -2,9 +2,10 @@
 import ../rules/fjord { Place }
 import ../rules/islands { Island, name_of }
 import ../rules/music { Voice }
+import ../state/gestures
 import ../state/workshop
 import ./figures { Fir, Flag, Hut }
-import ./geometry { coastline }
+import ../rules/geometry { coastline }
 
 type Landmark = hut(Voice) | flag(Voice) | fir
 
@@ -23,7 +24,34 @@ pub view IslandPiece(island: Island, place: Place) {
   live coast = coastline(island)
   live landmarks = landmarks_on(island)
 
-  <g class="island" transform="translate({place.x} {place.y})">
+  fn nudge(right: Int, down: Int) {
+    workshop.carry(island, Place.nearest(place.x + 20 * right, place.y + 20 * down))
+    workshop.put_down()
+  }
+
+  fn press_key(event: KeyEvent) {
+    match event.key {
+      "Enter" => workshop.select(:island(island))
+      "ArrowLeft" => nudge(-1, 0)
+      "ArrowRight" => nudge(1, 0)
+      "ArrowUp" => nudge(0, -1)
+      "ArrowDown" => nudge(0, 1)
+      else => return
+    }
+
+    event.prevent_default()
+  }
+
+  <g
+    class="island"
+    transform="translate({place.x} {place.y})"
+    class.selected={workshop.selected == :island(island)}
+    role="button"
+    tabindex="0"
+    aria-label={name_of(island)}
+    on.pointerdown={gestures.press_island(island)}
+    on.keydown={press_key(event)}
+  >
     <path class="shallows" d={@coast} transform="translate(0 5) scale(1.25 1.35)"/>
     <path class="cliff" d={@coast} transform="translate(0 8)"/>
     <path class="grass" d={@coast}/>
