@@ -13,6 +13,7 @@ main {
 }
 
 .stage.panel { grid-area: stage; padding: 0; overflow: hidden }
+aside { grid-area: side; --gap: 14px }
 
 @media (max-width: 1080px) {
   .app { padding-inline: 10px }

@@ -5,6 +5,7 @@ import ./sound/speaker { Speaker }
 import ./sound/synth { Synth }
 import ./state/player
 import ./views/chart { Chart }
+import ./views/inspector { Inspector }
 import ./views/toolbar { Toolbar }
 import ./views/transport { Transport }
 
@@ -24,6 +25,9 @@ view Page() {
         <Toolbar/>
         <Chart/>
       </section>
+      <aside class="stack">
+        <Inspector/>
+      </aside>
     </main>
     <toasts.ToastList/>
     <tooltips.Tooltips/>

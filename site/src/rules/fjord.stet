@@ -22,7 +22,9 @@ fn Place.is_near(self, other: Place) -> Bool {
   across * across + down * down < least_gap * least_gap
 }
 
-pub type StartingToll = Int where 1 <= it <= 20
+pub const dearest_start = 20
+
+pub type StartingToll = Int where 1 <= it <= dearest_start
 pub data Bridge { degree: Degree, length: Length = :quarter, starting_toll: StartingToll = 1 }
 
 // A goat that plods takes twice as long over each bridge.

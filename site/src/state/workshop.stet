@@ -1,8 +1,8 @@
 // The fjord that the player is working on, and the changes that they can make to it.
 import widgets/toasts
-import ../rules/fjord { Fjord, Place, Refusal }
+import ../rules/fjord { Bridge, Fjord, Goat, Place, Refusal }
 import ../rules/islands { Island, Span, most_islands }
-import ../rules/music { time_per_step }
+import ../rules/music { Voice, time_per_step }
 import ../rules/tunes { Tune }
 import ../sound/speaker { Speaker }
 
@@ -73,6 +73,21 @@ pub fn join_to_new_island(from: Island, place: Place) {
 
   select(made)
 }
+
+pub fn retune(span: Span, bridge: Bridge) {
+  change((edit map) => map.set_bridge(span, bridge))
+  select(:bridge(span))
+}
+
+pub fn remove_selected() {
+  piece = @selected else return
+  match piece {
+    :island(island) => change((edit map) => map.sink_island(island))
+    :bridge(span) => change((edit map) => map.remove_bridge(span))
+  }
+}
+
+pub fn set_goat(voice: Voice, goat: Goat) { change((edit map) => map.set_goat(voice, goat)) }
 
 pub fn carry(island: Island, place: Place) {
   if @fjord.has_room_at(place, moving: island) { @carried = (island, place) }

@@ -1,0 +1,28 @@
+.inspector.panel { --gap: 10px; border-color: var(--gold); outline: none }
+
+.keys { display: flex; gap: 2px }
+
+.keys button {
+  flex: 1;
+  min-width: 0;
+  padding: 34px 0 6px;
+  border-radius: 2px 2px 7px 7px;
+  background: oklch(0.4 0.055 var(--hue));
+  color: white;
+  font-size: 0.75rem;
+  font-weight: 700;
+  text-align: center;
+  justify-content: center;
+}
+
+.keys button:hover { background: oklch(0.5 0.07 var(--hue)) }
+.keys button[aria-pressed="true"] { background: oklch(0.88 0.075 var(--hue)); color: var(--ink) }
+
+.lengths { display: flex; width: 100% }
+.lengths button { flex: 1; padding-inline: 0 }
+.lengths svg { width: 24px; height: 24px }
+.asking { color: var(--gold) }
+
+.roles { display: grid; grid-template-columns: 1fr 1fr; gap: 6px }
+.roles button { padding-inline: 6px; color: var(--voice) }
+.roles button[aria-pressed="true"] { background: var(--voice); color: var(--ink) }
