@@ -4,6 +4,7 @@ header { display: flex; flex-wrap: wrap; align-items: center; gap: 8px 20px; mar
 hgroup { margin-inline-end: auto }
 h1 { font-size: 1.55rem; line-height: 1.2 }
 hgroup p { margin: 0; color: var(--muted-foreground); font-size: 0.85rem }
+.extras { --gap: 0px }
 
 main {
   display: grid;

@@ -6,6 +6,7 @@ import ./sound/synth { Synth }
 import ./state/player
 import ./views/chart { Chart }
 import ./views/inspector { Inspector }
+import ./views/library { TunesMenu }
 import ./views/toolbar { Toolbar }
 import ./views/transport { Transport }
 
@@ -19,6 +20,7 @@ view Page() {
         <p>"Goats play the cheapest route. Trolls raise the tolls. The tune has to wander."</p>
       </hgroup>
       <Transport/>
+      <div class="row extras"><TunesMenu/></div>
     </header>
     <main>
       <section class="stage panel" aria-label="The fjord" style.--step="{player.step_time.ms()}ms">

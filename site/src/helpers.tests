@@ -1,7 +1,15 @@
 // What the page tests share.
-import test_tabs { BrowserTab, css }
+import test_tabs { BrowserTab, css, open_tab }
 import ./rules/music { Pitch, Voice, pitch_name }
+import ./rules/tunes { Tune }
 import ./sound/speaker { Speaker }
+
+pub fn open_tune(tune: Tune) -> BrowserTab {
+  tab = open_tab("/")
+  tab.click("Tunes")
+  tab.click(tune.title)
+  tab
+}
 
 // A bridge is named by its ends, as in "Alder–Birch".
 pub fn sign_of(bridge: Str) -> Text { css(".sign[data-span='{bridge}']") }

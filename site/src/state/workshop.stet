@@ -1,4 +1,6 @@
 // The fjord that the player is working on, and the changes that they can make to it.
+import storage
+import extra/undo { History }
 import widgets/toasts
 import ../rules/fjord { Bridge, Fjord, Goat, Place, Refusal }
 import ../rules/islands { Island, Span, most_islands }
@@ -8,13 +10,19 @@ import ../sound/speaker { Speaker }
 
 pub type Piece = island(Island) | bridge(Span)
 
-var built = Tune.morning_crossing.fjord()
+// When another tab changes the fjord the history goes, or Undo would erase that tab's work.
+live saved =
+  storage.slot("fjord", Tune.morning_crossing.fjord(), on.outside_change: @history.clear())
+
+var history = History<Fjord>.new()
 var chosen: Piece? = none
 
 // An island that's being dragged shows at its new place, but hasn't moved until it's put down.
 var carried: (Island, Place)? = none
 
-pub live fjord = with_carried(@built, @carried)
+pub live fjord = with_carried(@saved.value, @carried)
+pub live can_undo = @history.can_undo()
+pub live can_redo = @history.can_redo()
 
 pub live selected: Piece? = match @chosen {
   some(:island(island)) if @fjord.islands.has(island) => @chosen
@@ -29,9 +37,19 @@ fn with_carried(take map: Fjord, held: (Island, Place)?) -> Fjord {
 
 // Makes the whole of a change, or else none of it and says why.
 fn change(make_change: fn(edit Fjord) fails Refusal) {
-  var changed = @built
-  make_change(edit changed) catch refusal { return toasts.show(explain(refusal)) }
-  @built = changed
+  var changed = copy @saved.value
+  @history.change(edit changed, make_change) catch refusal { return toasts.show(explain(refusal)) }
+  @saved.set(changed)
+}
+
+pub fn undo_change() {
+  var earlier = copy @saved.value
+  if @history.undo(edit earlier) { @saved.set(earlier) }
+}
+
+pub fn redo_change() {
+  var later = copy @saved.value
+  if @history.redo(edit later) { @saved.set(later) }
 }
 
 fn explain(refusal: Refusal) -> Text {
@@ -54,8 +72,18 @@ pub fn select(piece: Piece?) {
   }
 }
 
+pub fn replace_with(other: Fjord) {
+  (@chosen, @carried) = (none, none)
+  change((edit map) => map = other)
+}
+
 pub fn raise_island(place: Place) {
   change((edit map) => @chosen = :island(map.raise_island(place)))
+}
+
+pub fn raise_island_anywhere() {
+  place = @fjord.open_water() else return toasts.show("There's no open water left.")
+  raise_island(place)
 }
 
 pub fn join(from: Island, to: Island) {

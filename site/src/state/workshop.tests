@@ -1,0 +1,68 @@
+import test_tabs { css, open_blank_tab, open_tab, wait }
+import ../helpers { Listener, drag_to, open_tune, sign_of, tolls_shown }
+
+with test_tabs, Speaker = Listener {}
+
+test "the fjord outlasts a reload, and its tolls start over" {
+  tab = open_tune(:two_ways_round)
+  tab.click(sign_of("Alder–Birch"))
+  tab.type("Starting toll", "2")
+  tab.click("Play")
+  wait(1s)
+  expect tolls_shown(tab) == "4 1 5 4"
+  tab.reload()
+  expect tolls_shown(tab) == "2 1 5 4"
+}
+
+test "Undo and Redo go through the changes, and skip what changed nothing" {
+  tab = open_tune(:two_ways_round)
+  tab.click(sign_of("Alder–Birch"))
+  tab.click("1 beat")
+  tab.click("Remove bridge")
+  tab.click("Undo")
+  expect tolls_shown(tab) == "1 1 5 4"
+  tab.click("Undo")
+  expect tab.count(css(".sign")) == 18 and tab.is_disabled("Undo")
+  for _ in 0..2 { tab.click("Redo") }
+  expect tolls_shown(tab) == "1 5 4" and tab.is_disabled("Redo")
+}
+
+test "a whole drag is one step to undo" {
+  tab = open_tab("/")
+  tab.click("Move")
+  drag_to(tab, (75.0, 285.0), (80.0, 400.0))
+  tab.point_at(helpers.map, 80.0, 490.0)
+  tab.pointer_up()
+  tab.click("Undo")
+  expect tab.attribute("Alder", "transform") == "translate(75 285)" and tab.is_disabled("Undo")
+}
+
+test "opening a tune in mid-play starts it at its own tolls" {
+  tab = open_tab("/")
+  tab.click("Play")
+  wait(2s)
+  tab.click("Tunes")
+  tab.click("Two ways round")
+  expect tolls_shown(tab) == "1 1 5 4"
+}
+
+test "Undo can't erase what another tab has built" {
+  (first, second) = (open_tab("/"), open_tab("/"))
+  first.click("Add an island")
+  second.click("Add an island")
+  expect first.count(css(".island")) == 14 and first.is_disabled("Undo")
+}
+
+test "a damaged save gives way to the opening tune" {
+  tab = open_blank_tab()
+  tab.store(:local, "fjord", `{"islands": [[0, {"x": -5, "y": 0}]]}`)
+  tab.visit("/")
+  expect tab.count(css(".island")) == 12
+}
+
+test "building goes on when the browser can't save" {
+  tab = open_tab("/")
+  tab.set_storage_full(true)
+  for _ in 0..2 { tab.click("Add an island") }
+  expect tab.count(css(".island")) == 14
+}

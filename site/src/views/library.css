@@ -1,0 +1,1 @@
+.tune { display: grid; padding-block: 3px; text-align: start }
