@@ -10,6 +10,9 @@
   --background: light-dark(#fff, #0a1a24);
   --card: light-dark(#fff, #10252f);
   --popover: light-dark(#fff, #142c38);
+  --muted: light-dark(#f3f5f6, #1b3744);
+  --secondary: var(--muted);
+  --accent: light-dark(#f3f5f6, #22414f);
   --border: #24414e;
   --primary: #f2c14e;
   --primary-foreground: #1c2326;
@@ -28,6 +31,8 @@
   border: 1px solid var(--border);
   border-radius: 14px;
   padding: 14px;
+  outline: none;
+  --gap: 10px;
 }
 
 h1, h2 { font-family: var(--font-heading); color: var(--cream) }

@@ -5,8 +5,10 @@ import ./sound/speaker { Speaker }
 import ./sound/synth { Synth }
 import ./state/player
 import ./views/chart { Chart }
+import ./views/goats { GoatsPanel }
 import ./views/inspector { Inspector }
 import ./views/library { TunesMenu }
+import ./views/settings { MusicPanel, TrollsPanel }
 import ./views/toolbar { Toolbar }
 import ./views/transport { Transport }
 
@@ -29,6 +31,9 @@ view Page() {
       </section>
       <aside class="stack">
         <Inspector/>
+        <GoatsPanel/>
+        <TrollsPanel/>
+        <MusicPanel/>
       </aside>
     </main>
     <toasts.ToastList/>

@@ -2,7 +2,7 @@
 import storage
 import extra/undo { History }
 import widgets/toasts
-import ../rules/fjord { Bridge, Fjord, Goat, Place, Refusal }
+import ../rules/fjord { Bridge, Fjord, Goat, Place, Refusal, Settings }
 import ../rules/islands { Island, Span, most_islands }
 import ../rules/music { Voice, time_per_step }
 import ../rules/tunes { Tune }
@@ -116,6 +116,27 @@ pub fn remove_selected() {
 }
 
 pub fn set_goat(voice: Voice, goat: Goat) { change((edit map) => map.set_goat(voice, goat)) }
+
+// A new goat walks from the westernmost island to the easternmost, except that the bass plods the
+// other way.
+pub fn add_goat(voice: Voice) {
+  west_to_east = @fjord.islands.map((island, place) => (place.x, island)).sorted()
+  (some((_, west)), some((_, east))) = (west_to_east.first(), west_to_east.last())
+    else return toasts.show("A goat needs an island to stand on.")
+
+  set_goat(
+    voice,
+    if voice == :bass {
+      Goat { home: east, pasture: west, plods: true }
+    } else {
+      Goat { home: west, pasture: east }
+    },
+  )
+}
+
+pub fn remove_goat(voice: Voice) { change((edit map) => map.remove_goat(voice)) }
+
+pub fn adjust(settings: Settings) { change((edit map) => map.settings = settings) }
 
 pub fn carry(island: Island, place: Place) {
   if @fjord.has_room_at(place, moving: island) { @carried = (island, place) }

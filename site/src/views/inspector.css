@@ -1,4 +1,4 @@
-.inspector.panel { --gap: 10px; border-color: var(--gold); outline: none }
+.inspector.panel { border-color: var(--gold) }
 
 .keys { display: flex; gap: 2px }
 

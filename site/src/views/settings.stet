@@ -1,0 +1,53 @@
+// The panels for the trolls' tempers and the music's scale and tempo.
+import ../rules/fjord { Settings }
+import ../rules/music { Scale }
+import ../state/workshop { adjust }
+import ./slider { Slider }
+
+live current = workshop.fjord.settings
+
+pub view TrollsPanel() {
+  <section class="panel stack" aria-label="Trolls">
+    <h2>"Trolls"</h2>
+    <Slider
+      label="Greed"
+      amount={@current.greed}
+      least={1}
+      most={9}
+      on.set={adjust(Settings { ..@current, greed: value })}
+    >
+      view reading(coins) { "{coins.with_noun("coin", "coins")} more after a crossing" }
+    </Slider>
+    <Slider
+      label="Patience"
+      amount={@current.patience}
+      least={2}
+      most={16}
+      on.set={adjust(Settings { ..@current, patience: value })}
+    >
+      view reading(beats) { "cheaper every {beats} idle beats" }
+    </Slider>
+  </section>
+}
+
+pub view MusicPanel() {
+  <section class="panel stack" aria-label="Music">
+    <h2>"Music"</h2>
+    <select
+      aria-label="Scale"
+      value={@current.scale}
+      on.change={adjust(Settings { ..@current, scale: value })}
+    >
+      for scale in Scale.all { <option value={scale.name}>{scale.label}</option> }
+    </select>
+    <Slider
+      label="Tempo"
+      amount={@current.tempo}
+      least={50}
+      most={200}
+      on.set={adjust(Settings { ..@current, tempo: value })}
+    >
+      view reading(beats) { "{beats} beats a minute" }
+    </Slider>
+  </section>
+}

@@ -1,0 +1,23 @@
+import test_tabs { wait }
+import ../helpers { Listener, heard, open_tune, tolls_shown }
+import ../sound/speaker { Speaker }
+
+with test_tabs, Speaker = Listener {}
+
+test "the trolls and the music do as their sliders say" {
+  tab = open_tune(:two_ways_round)
+  tab.type("Greed", "9")
+  tab.type("Patience", "2")
+  tab.type("Tempo", "60")
+  tab.type("Scale", "Mountain (A minor)")
+  tab.click("Play")
+  wait(1.1s)
+  expect heard(:melody) == "D4 F4" and tolls_shown(tab) == "10 1 5 4"
+  wait(2s)
+  expect tolls_shown(tab) == "7 10 5 4"
+
+  // With nobody crossing, each toll sinks to its starting price and no further.
+  tab.click("Send Pip away")
+  wait(30s)
+  expect tolls_shown(tab) == "1 1 5 4"
+}
