@@ -1,4 +1,5 @@
 // Troll Bridge Melodies: goats play the cheapest route, and trolls keep changing what that is.
+import widgets/dialog
 import widgets/toasts
 import widgets/tooltips
 import ./sound/speaker { Speaker }
@@ -8,6 +9,7 @@ import ./views/chart { Chart }
 import ./views/goats { GoatsPanel }
 import ./views/inspector { Inspector }
 import ./views/library { TunesMenu }
+import ./views/phrase_table { LedgerPanel }
 import ./views/settings { MusicPanel, TrollsPanel }
 import ./views/toolbar { Toolbar }
 import ./views/transport { Transport }
@@ -35,7 +37,9 @@ view Page() {
         <TrollsPanel/>
         <MusicPanel/>
       </aside>
+      <LedgerPanel/>
     </main>
+    <dialog.ConfirmDialog/>
     <toasts.ToastList/>
     <tooltips.Tooltips/>
   </div>

@@ -1,32 +1,60 @@
-// Plays the fjord in real time.
-import ../rules/music { time_per_step }
+// Plays the fjord, or part of the ledger, in real time.
+import ../rules/music { Voice, time_per_step }
 import ../rules/performance { Performance }
+import ../rules/recording { Entry, Replay }
 import ../sound/speaker { Speaker }
+import ./ledger
 import ./workshop
 
-type Mode = paused | playing
+type Mode = paused | playing | replaying(Replay)
 
 var mode = Mode.paused
 var concert = Performance()
 
+pub live is_paused = @mode is :paused
 pub live is_playing = @mode is :playing
+pub live is_replaying = @mode is :replaying(_)
 pub live has_begun = @concert.next_step > 0
 pub live prices = @concert.prices(workshop.fjord)
-pub live step_time = time_per_step(workshop.fjord.settings.tempo)
+pub live goats_away = @concert.walks
 
-// The latest step to be played, and the phrases of the goats that were out in it.
-pub live step = @concert.next_step - 1
-pub live walks = @concert.walks.values()
+// The latest step to be heard, and the phrases of the goats that were out in it.
+pub live step = if @mode is :replaying(replay) { replay.step } else { @concert.next_step - 1 }
+pub live walks = if @mode is :replaying(replay) { replay.walks() } else { @goats_away.values() }
+
+live tempo = if @mode is :replaying(replay) {
+  replay.tempo()
+} else {
+  workshop.fjord.settings.tempo
+}
+
+pub live step_time = time_per_step(@tempo)
 
 pub fn play_or_pause() {
-  Speaker.hush()
-  @mode = if @is_playing { :paused } else { :playing }
+  switch_to(if @is_playing { :paused } else { :playing })
+}
+
+pub fn replay_phrase(entry: Entry) { switch_to(:replaying(Replay([entry], entry.phrase.start()))) }
+
+pub fn replay_from(entry: Entry) {
+  switch_to(:replaying(Replay(ledger.onward_from(entry), entry.phrase.start())))
+}
+
+pub fn stop_replay() {
+  if @is_replaying { switch_to(:paused) }
 }
 
 // Sends the goats home, and puts every toll back to its starting price.
 pub fn rewind() {
-  Speaker.hush()
   @concert = Performance()
+  ledger.end_sitting()
+  switch_to(if @is_playing { :playing } else { :paused })
+}
+
+fn switch_to(next: Mode) {
+  Speaker.hush()
+  @mode = next
+  keep_time()
 }
 
 task follow_the_workshop {
@@ -39,24 +67,40 @@ task follow_the_workshop {
 // late. After a longer stall the beat starts afresh, and doesn't rush to catch up.
 const slack = 80ms
 
-task keep_time {
-  run while @mode is not :paused
+action keep_time() {
+  restart if running
 
-  Speaker.switch_on()
+  if not @is_paused { Speaker.switch_on() }
   var due = Clock.monotonic()
-  loop {
+  while not @is_paused {
     if Clock.monotonic() > due + slack { due = Clock.monotonic() }
-    @concert.advance(workshop.fjord)
-    sound_the_step(max(due + slack - Clock.monotonic(), 0s))
+    take_a_step(due + slack)
     due += @step_time
     await sleep(due - Clock.monotonic())
   }
 }
 
-fn sound_the_step(delay: Duration) {
+fn take_a_step(heard_at: MonotonicTime) {
+  if edit @mode is :replaying(replay) {
+    replay.advance()
+    if replay.is_over() { @mode = :paused } else { sound_the_step(heard_at) }
+  } else {
+    @concert.advance(workshop.fjord)
+    sound_the_step(heard_at)
+    for phrase in @concert.departures() { ledger.enter(phrase, @tempo) }
+  }
+}
+
+// Whoever asks for a replay wants to hear it, even if its goat is muted now.
+pub fn is_muted(voice: Voice) -> Bool {
+  not @is_replaying and workshop.fjord.goats.get(voice)?.is_muted == true
+}
+
+fn sound_the_step(heard_at: MonotonicTime) {
   for phrase in @walks {
-    if workshop.fjord.goats.get(phrase.voice)?.is_muted == true { continue }
-    if phrase.crossing_at(@step) is some(crossing) and crossing.start == @step {
+    crossing = phrase.crossing_at(@step) else continue
+    if crossing.start == @step and not is_muted(phrase.voice) {
+      delay = max(heard_at - Clock.monotonic(), 0s)
       Speaker.play(phrase.voice, crossing.pitch, @step_time * crossing.steps, delay)
     }
   }

@@ -27,7 +27,7 @@ pub view GoatsPanel() {
 }
 
 fn status_of(voice: Voice, goat: Goat) -> Text {
-  if player.walks.first_where(walk => walk.voice == voice) is some(phrase) {
+  if player.goats_away.get(voice) is some(phrase) {
     "{phrase.title()}, for {phrase.fare().with_noun("coin", "coins")}"
   } else if goat.home == goat.pasture {
     "Lives at the pasture"

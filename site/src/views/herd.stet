@@ -17,11 +17,19 @@ table lane(voice: Voice) -> F64 {
   :bells   => 1.5
 }
 
-fn is_at_home(voice: Voice) -> Bool { player.walks.all(phrase => phrase.voice != voice) }
+// A replay has the map to itself.
+fn is_at_home(voice: Voice) -> Bool { not player.is_replaying and not player.goats_away.has(voice) }
+
+// A replay whose bridges have gone is heard but not seen, since a goat can't walk on water.
+live seen_walks = player.walks.filter(phrase => not player.is_replaying or still_stands(phrase))
+
+fn still_stands(phrase: Phrase) -> Bool {
+  phrase.crossings.all(crossing => workshop.fjord.bridges.has(crossing.span()))
+}
 
 // While the music is paused, a dotted trail shows the way that's cheapest for a goat at home.
 pub view Trails() {
-  for phrase in player.walks key phrase.voice {
+  for phrase in @seen_walks key phrase.voice {
     <Trail voice={phrase.voice} stops={phrase.stops()}/>
   }
   if player.is_playing { return }
@@ -48,7 +56,7 @@ pub view Goats() {
   for voice, goat in workshop.fjord.goats key voice {
     if is_at_home(voice) { <GoatAtHome voice={voice} goat={goat}/> }
   }
-  for phrase in player.walks key phrase.voice { <GoatAway phrase={phrase} step={player.step}/> }
+  for phrase in @seen_walks key phrase.voice { <GoatAway phrase={phrase} step={player.step}/> }
 }
 
 view GoatAtHome(voice: Voice, goat: Goat) {

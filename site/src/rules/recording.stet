@@ -1,0 +1,43 @@
+// Phrases as the ledger keeps them, and how they're played again.
+import json { Json }
+import ./music { Tempo, Voice }
+import ./performance { grazing_steps }
+import ./phrases { Phrase }
+import ./tolls { Count }
+
+// A sitting is the music from one rewind to the next. A later sitting has a higher number.
+pub data Entry is Json { sitting: Count, tempo: Tempo, phrase: Phrase }
+
+// Keys sort in the order that their phrases began.
+pub fn Entry.key(self) -> Text {
+  "{@sitting.zero_pad(15)}-{@phrase.start().zero_pad(10)}-{Int(@phrase.voice)}"
+}
+
+// Some entries of one sitting, in order, and the step that they've been played to.
+pub type Replay { pub readonly entries: List<Entry>, pub readonly step: Int } where entries.size > 0
+
+pub fn Replay.new(take entries: List<Entry>, first_step: Int) -> Replay {
+  Replay { entries, step: first_step - 1 }
+}
+
+pub fn Replay.advance(edit self) { @step += 1 }
+
+// The phrases of the goats that were away from home at this step. If a goat was sent home early,
+// its next phrase takes over from the one that was cut short.
+pub fn Replay.walks(self) -> List<Phrase> {
+  Voice.all.filter_map(voice => {
+    latest = try @entries.last_where(
+      entry => entry.phrase.voice == voice and entry.phrase.start() <= @step
+    )
+    if @step < latest.phrase.end() + grazing_steps { some(copy latest.phrase) } else { none }
+  })
+}
+
+pub fn Replay.is_over(self) -> Bool {
+  @entries.all(entry => @step >= entry.phrase.end() + grazing_steps)
+}
+
+// The tempo at which the latest phrase began.
+pub fn Replay.tempo(self) -> Tempo {
+  @entries.last_where(entry => entry.phrase.start() <= @step)?.tempo else @entries[0].tempo
+}

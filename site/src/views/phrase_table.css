@@ -1,0 +1,16 @@
+.ledger { grid-area: ledger }
+.tally { margin-inline-end: auto }
+.singer { color: var(--voice) }
+.theme { color: var(--gold); font-weight: 700 }
+.notes { display: flex; flex-wrap: wrap; gap: 2px; margin-bottom: 2px }
+
+.notes span {
+  width: calc(18px + 8px * var(--steps));
+  padding: 0 4px;
+  border-radius: 4px;
+  background: oklch(0.88 0.075 var(--hue));
+  color: var(--ink);
+  font-size: 0.75rem;
+  font-weight: 700;
+  white-space: nowrap;
+}

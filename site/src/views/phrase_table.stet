@@ -1,0 +1,151 @@
+// The ledger's table, with the newest phrase first.
+import fields
+import icons { Icon }
+import extra/data_table { FilterOption, Query }
+import widgets/dialog
+import ../rules/music { Voice, pitch_name }
+import ../rules/phrases { Phrase }
+import ../state/ledger
+import ../state/player
+import ./bridge { hue_of }
+import ./icon_button { IconButton }
+
+pub data Line { number: Int, entry_key: Text }
+pub Line is fields.Fields
+
+live columns = [
+  data_table.column("number", "No.", sortable: false),
+  data_table.column("goat", "Goat", sortable: false, options: Voice.all.map(voice => FilterOption {
+    value: voice.name,
+    label: voice.goat,
+  })),
+  data_table.column("phrase", "Phrase", has_data: false),
+  data_table.column("notes", "Notes and route", cell_class: "wrap", has_data: false),
+  data_table.column("fare", "Coins", numeric: true, has_data: false),
+  data_table.actions_column("Replay", width: 88),
+]
+
+var query = Query { page_size: 10 }
+
+// While the pointer is on the table it lists only this many, so that no row moves from under a
+// click.
+var held_count: Int? = none
+
+// The pointer never leaves a table that has vanished from under it.
+task let_go {
+  run while ledger.keys.is_empty()
+
+  @held_count = none
+}
+
+// The positions in the ledger of the phrases that pass the filter.
+live matches = {
+  voices = @query.filter_values("goat").filter_map(name => Voice.from_name(name))
+  var found = List<Int>()
+  for position in reverse 0..min(@held_count else ledger.keys.size, ledger.keys.size) {
+    if voices.is_empty() or voices.has(ledger.voice_at(ledger.keys[position]) else continue) {
+      found.push(position)
+    }
+  }
+
+  found
+}
+
+// The table is handed one page at a time, as a server would, which keeps a long ledger quick.
+live lines = @query.page_of(@matches).rows
+  .map(position => Line { number: position + 1, entry_key: ledger.keys[position] })
+
+action ask_to_clear() {
+  skip if running
+
+  detail = "Every phrase in it will be gone for good. Your islands and bridges stay."
+  if await dialog.confirm(
+    "Clear the ledger?",
+    detail: detail,
+    accept: "Clear it",
+    is_destructive: true,
+  ) {
+    player.stop_replay()
+    ledger.clear()
+  }
+}
+
+pub view LedgerPanel() {
+  live table = data_table.table(
+    @lines,
+    line => line.entry_key,
+    @columns,
+    @query,
+    server_total: @matches.size,
+    on.query: @query = value,
+  )
+
+  <section class="ledger panel stack" aria-label="Ledger">
+    <header class="row">
+      <h2>"Ledger"</h2>
+      <span class="tally muted">
+        {ledger.keys.size.with_noun("phrase", "phrases")}
+        if @held_count is some(count) and count < ledger.keys.size {
+          ". New rows wait while you point."
+        }
+      </span>
+      if player.is_replaying {
+        <button on.click={player.stop_replay()}><Icon name={icons.square}/> "Stop replay"</button>
+      }
+      if not ledger.keys.is_empty() {
+        <data_table.Filter table={@table} field="goat"/>
+        <button class="ghost" on.click={ask_to_clear()}>"Clear"</button>
+      }
+    </header>
+    if ledger.keys.is_empty() {
+      <p class="muted">"Press Play. Every phrase is written down here, to be heard again."</p>
+    } else {
+      <data_table.Table
+        table={@table}
+        label="Phrases"
+        on.pointerenter={if not event.touch { @held_count = ledger.keys.size }}
+        on.pointerleave={@held_count = none}
+      >
+        view cell(line, field) { <Cell line={line} field={field}/> }
+      </data_table.Table>
+      <data_table.Footer table={@table}/>
+    }
+  </section>
+}
+
+view Cell(line: Line, field: Str) {
+  entry = ledger.entry_at(line.entry_key) else return
+  phrase = entry.phrase
+
+  match field {
+    "number" => "{line.number}"
+    "goat" => <b class="singer voice-{phrase.voice.name}">{phrase.voice.goat}</b>
+    "phrase" => <span class.theme={phrase.variation == 0}>{phrase.title()}</span>
+    "notes" => <Notes phrase={phrase}/>
+    "fare" => "{phrase.fare()}"
+    else => {
+      <IconButton label="Replay phrase {line.number}" on.click={player.replay_phrase(entry)}>
+        <Icon name={icons.play}/>
+      </IconButton>
+      <IconButton
+        label="Replay all goats from phrase {line.number}"
+        on.click={player.replay_from(entry)}
+      >
+        <Icon name={icons.list_music}/>
+      </IconButton>
+    }
+  }
+}
+
+view Notes(phrase: Phrase) {
+  <div>
+    <div class="notes">
+      for crossing in phrase.crossings key crossing.start {
+        <span style.--hue={hue_of(crossing.pitch)} style.--steps={crossing.steps}>
+          {pitch_name(crossing.pitch)}
+        </span>
+      }
+    </div>
+    <small class="muted">{phrase.route_text()}</small>
+  </div>
+}

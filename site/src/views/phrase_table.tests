@@ -1,0 +1,125 @@
+import test_tabs { BrowserTab, css, role, wait }
+import ../helpers { Listener, heard, open_tune, tolls_shown }
+import ../sound/speaker { Speaker }
+
+with test_tabs, Speaker = Listener {}
+
+const rows = css(".ledger tbody tr")
+const numbers = css(".ledger tbody tr > :first-child")
+const three_phrases = "G4 C5 G4 C5 A4"
+
+// In "Two ways round", a phrase begins every 2.5 seconds.
+fn play_for(time: Duration) -> BrowserTab {
+  tab = open_tune(:two_ways_round)
+  tab.click("Play")
+  wait(time)
+  tab.click("Pause")
+  tab
+}
+
+test "the ledger lists each phrase at the price that was posted when its goat left" {
+  tab = play_for(10s - 100ms)
+
+  // The theme costs 5 + 5 as the third phrase begins, and has eased to 4 + 4 by the fourth.
+  expect tab.texts(rows) == [
+    "4 Pip Theme G4 C5 Alder → Birch → Dell 8",
+    "3 Pip Variation 1 A4 E4 Alder → Cairn → Dell 9",
+    "2 Pip Theme G4 C5 Alder → Birch → Dell 6",
+    "1 Pip Theme G4 C5 Alder → Birch → Dell 2",
+  ]
+}
+
+test "a rewind or a reload loses no phrase, and the oldest is on the last page" {
+  tab = play_for(24s)
+  for _ in 0..2 {
+    tab.click("Rewind")
+    tab.click("Play")
+    tab.click("Pause")
+  }
+
+  tab.reload()
+  tab.click("Play")
+  expect tab.texts(css(".tally")) == ["13 phrases"]
+  tab.click("Page 2")
+  expect tab.texts(numbers) == ["3", "2", "1"]
+}
+
+test "a replay leaves the tolls alone, and Play carries on from where it was" {
+  tab = play_for(1s)
+  tab.click("Replay phrase 1")
+  wait(10s)
+  expect heard(:melody) == "G4 C5 G4 C5" and tolls_shown(tab) == "3 1 5 4"
+  expect tab.texts(numbers) == ["1"]
+  tab.click("Play")
+  wait(1s)
+  expect heard(:melody) == "G4 C5 G4 C5" and tolls_shown(tab) == "3 3 5 4"
+}
+
+test "a phrase replays with its own notes and tempo, after its bridges have gone" {
+  tab = play_for(1s)
+  tab.click("Tunes")
+  tab.click("The mountain king")
+  tab.click("Mute Pip")
+  tab.click("Replay phrase 1")
+  wait(1s)
+  expect heard(:melody) == "G4 C5 G4 C5" and tab.count(css(".goat")) == 0
+  expect Speaker.play.calls[3].args.length == 1250ms
+}
+
+test "replaying from a phrase plays the rest of its sitting, with every goat" {
+  tab = open_tune(:two_ways_round)
+  tab.click("Add bass")
+  tab.click("Play")
+  wait(6s)
+  expect (heard(:melody), heard(:bass)) == (three_phrases, "C3 G2 E2")
+  tab.click("Rewind")
+
+  // The bass is halfway through its first walk as the melody's second begins.
+  tab.click("Replay all goats from phrase 3")
+  wait(20s)
+  expect heard(:melody) == "{three_phrases} G4 G4 C5 A4 E4"
+  expect heard(:bass) == "C3 G2 E2 C3 G2 E2 A2"
+}
+
+test "a replay can be stopped, or give way to another" {
+  tab = play_for(8s)
+  before = heard(:melody)
+  tab.click("Replay phrase 1")
+  wait(100ms)
+  tab.click("Replay phrase 3")
+  wait(100ms)
+  tab.click("Stop replay")
+  wait(5s)
+  expect heard(:melody) == "{before} G4 A4"
+}
+
+test "the filter keeps one goat's phrases, under their own numbers" {
+  tab = open_tune(:two_ways_round)
+  tab.click("Add bass")
+  tab.click("Play")
+  wait(6s)
+  tab.click("Filter by Goat")
+  tab.click(role(:checkbox, "Gruff"))
+  expect tab.texts(numbers) == ["5", "2"]
+}
+
+test "rows hold still under the pointer" {
+  tab = open_tune(:two_ways_round)
+  tab.click("Play")
+  tab.hover("Replay phrase 1")
+  wait(3s)
+  expect tab.texts(numbers) == ["1"]
+  tab.hover("Pause")
+  expect tab.texts(numbers) == ["2", "1"]
+}
+
+test "the ledger is cleared only after a yes" {
+  tab = play_for(3s)
+  tab.click("Clear")
+  tab.click("Cancel")
+  expect tab.count(rows) == 2
+  tab.click("Clear")
+  tab.click("Clear it")
+  tab.reload()
+  expect tab.texts(css(".tally")) == ["0 phrases"]
+}
