@@ -10,6 +10,7 @@ import ./views/goats { GoatsPanel }
 import ./views/inspector { Inspector }
 import ./views/library { TunesMenu }
 import ./views/phrase_table { LedgerPanel }
+import ./views/score { Score }
 import ./views/settings { MusicPanel, TrollsPanel }
 import ./views/toolbar { Toolbar }
 import ./views/transport { Transport }
@@ -30,6 +31,7 @@ view Page() {
       <section class="stage panel" aria-label="The fjord" style.--step="{player.step_time.ms()}ms">
         <Toolbar/>
         <Chart/>
+        <Score/>
       </section>
       <aside class="stack">
         <Inspector/>

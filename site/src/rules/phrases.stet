@@ -51,6 +51,17 @@ pub fn Phrase.title(self) -> Text {
 
 pub fn Phrase.route_text(self) -> Text { @stops().map(name_of).join(" → ") }
 
+// A crossing apart from its phrase. A phrase's first note says which variation it `opens`.
+pub data Note { voice: Voice, crossing: Crossing, opens: Count? }
+
+pub fn Phrase.notes(self) -> List<Note> {
+  @crossings.map(crossing => Note {
+    voice: @voice,
+    crossing,
+    opens: if crossing.start == @start() { @variation } else { none },
+  })
+}
+
 // Sets a route to music, for a goat that leaves at the step `start`.
 pub fn compose(
   fjord: Fjord,

@@ -2,7 +2,7 @@
 import json { Json }
 import ./music { Tempo, Voice }
 import ./performance { grazing_steps }
-import ./phrases { Phrase }
+import ./phrases { Note, Phrase }
 import ./tolls { Count }
 
 // A sitting is the music from one rewind to the next. A later sitting has a higher number.
@@ -31,6 +31,13 @@ pub fn Replay.walks(self) -> List<Phrase> {
     )
     if @step < latest.phrase.end() + grazing_steps { some(copy latest.phrase) } else { none }
   })
+}
+
+// The notes of the phrases that have begun, and hadn't ended by the step `earliest`.
+pub fn Replay.notes_since(self, earliest: Int) -> List<Note> {
+  @entries
+    .filter(entry => entry.phrase.start() <= @step and entry.phrase.end() > earliest)
+    .flat_map(entry => entry.phrase.notes())
 }
 
 pub fn Replay.is_over(self) -> Bool {

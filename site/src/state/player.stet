@@ -1,6 +1,7 @@
 // Plays the fjord, or part of the ledger, in real time.
 import ../rules/music { Voice, time_per_step }
 import ../rules/performance { Performance }
+import ../rules/phrases { Note }
 import ../rules/recording { Entry, Replay }
 import ../sound/speaker { Speaker }
 import ./ledger
@@ -10,6 +11,10 @@ type Mode = paused | playing | replaying(Replay)
 
 var mode = Mode.paused
 var concert = Performance()
+
+// The concert's notes are remembered for as long as the score could show them.
+const steps_remembered = 96
+var played: List<Note> = []
 
 pub live is_paused = @mode is :paused
 pub live is_playing = @mode is :playing
@@ -30,6 +35,16 @@ live tempo = if @mode is :replaying(replay) {
 
 pub live step_time = time_per_step(@tempo)
 
+// The recent notes, and those that the goats who are out have still to play.
+pub live notes = if @mode is :replaying(replay) {
+  replay.notes_since(@step - steps_remembered)
+} else {
+  @played + @walk_notes.filter(note => note.crossing.start > @step)
+}
+
+live walk_notes = @walks.flat_map(phrase => phrase.notes())
+live new_notes = @walk_notes.filter(note => note.crossing.start == @step)
+
 pub fn play_or_pause() {
   switch_to(if @is_playing { :paused } else { :playing })
 }
@@ -47,6 +62,7 @@ pub fn stop_replay() {
 // Sends the goats home, and puts every toll back to its starting price.
 pub fn rewind() {
   @concert = Performance()
+  @played.clear()
   ledger.end_sitting()
   switch_to(if @is_playing { :playing } else { :paused })
 }
@@ -87,6 +103,7 @@ fn take_a_step(heard_at: MonotonicTime) {
   } else {
     @concert.advance(workshop.fjord)
     sound_the_step(heard_at)
+    @played = @played.filter(note => note.crossing.start > @step - steps_remembered) + @new_notes
     for phrase in @concert.departures() { ledger.enter(phrase, @tempo) }
   }
 }
@@ -97,11 +114,9 @@ pub fn is_muted(voice: Voice) -> Bool {
 }
 
 fn sound_the_step(heard_at: MonotonicTime) {
-  for phrase in @walks {
-    crossing = phrase.crossing_at(@step) else continue
-    if crossing.start == @step and not is_muted(phrase.voice) {
-      delay = max(heard_at - Clock.monotonic(), 0s)
-      Speaker.play(phrase.voice, crossing.pitch, @step_time * crossing.steps, delay)
-    }
+  for note in @new_notes {
+    if is_muted(note.voice) { continue }
+    delay = max(heard_at - Clock.monotonic(), 0s)
+    Speaker.play(note.voice, note.crossing.pitch, @step_time * note.crossing.steps, delay)
   }
 }
