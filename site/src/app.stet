@@ -8,7 +8,7 @@ import ./state/player
 import ./views/chart { Chart }
 import ./views/goats { GoatsPanel }
 import ./views/inspector { Inspector }
-import ./views/library { TunesMenu }
+import ./views/library { ShareButton, TunesMenu }
 import ./views/phrase_table { LedgerPanel }
 import ./views/score { Score }
 import ./views/settings { MusicPanel, TrollsPanel }
@@ -25,7 +25,7 @@ view Page() {
         <p>"Goats play the cheapest route. Trolls raise the tolls. The tune has to wander."</p>
       </hgroup>
       <Transport/>
-      <div class="row extras"><TunesMenu/></div>
+      <div class="row extras"><TunesMenu/><ShareButton/></div>
     </header>
     <main>
       <section class="stage panel" aria-label="The fjord" style.--step="{player.step_time.ms()}ms">

@@ -1,17 +1,33 @@
-// The menu of ready-made tunes.
+// Opens other fjords, from the menu of ready-made tunes or from a link, and shares this one.
+import browser
+import codec
 import icons { Icon }
+import json
+import router
+import widgets/dialog
 import widgets/menus
 import widgets/toasts
+import ../rules/fjord { Fjord }
 import ../rules/tunes { Tune }
 import ../state/player
 import ../state/workshop
 
-fn open(tune: Tune) {
-  if tune.fjord() != workshop.fjord {
-    toasts.show("Opened “{tune.title}”. Undo brings back what you had.")
+// This asks first if the fjord that would go is the player's own work.
+action open(other: Fjord, title: Text) {
+  restart if running
+
+  if workshop.fjord != other and Tune.all.all(tune => tune.fjord() != workshop.fjord) {
+    detail = "Undo brings yours back until you leave this page. To keep it for good, use Share and save the link."
+    if not await dialog.confirm(
+      "Replace your fjord with {title}?",
+      detail: detail,
+      accept: "Replace it",
+    ) {
+      return
+    }
   }
 
-  workshop.replace_with(tune.fjord())
+  workshop.replace_with(other)
   player.rewind()
 }
 
@@ -19,9 +35,53 @@ pub view TunesMenu() {
   <menus.Menu class="ghost">
     view label() { <Icon name={icons.music}/> "Tunes" }
     for tune in Tune.all {
-      <menus.MenuItem aria-label={tune.title} on.click={open(tune)}>
+      <menus.MenuItem aria-label={tune.title} on.click={open(tune.fjord(), "“{tune.title}”")}>
         <span class="tune">{tune.title} <small class="muted">{tune.blurb}</small></span>
       </menus.MenuItem>
     }
   </menus.Menu>
+}
+
+// A link has the whole fjord in its fragment, so it needs no server.
+const link_prefix = "fjord="
+
+task open_links {
+  restart on router.url
+
+  fragment = router.fragment()
+  encoded = fragment.strip_prefix(link_prefix) else return
+  if codec.from_base64(encoded)?.utf8() is some(text)
+      and json.try_decode<Fjord>(text) is some(shared) {
+    open(shared, "the one in this link")
+  } else {
+    toasts.show("That link is damaged, so its fjord can't be opened.", kind: :warning)
+  }
+
+  // Otherwise a reload would open the link again, over any changes.
+  router.replace("#")
+}
+
+pub view ShareButton() {
+  // If the browser won't copy the link, it's shown for the player to copy.
+  var uncopied: Text? = none
+
+  fn share() {
+    page_address = window.location.href
+    link = "{page_address.cut('#').0}#{link_prefix}{codec.base64(json.encode(workshop.fjord))}"
+    if await Clipboard.write(link) {
+      toasts.show("Copied a link to this fjord.", kind: :success)
+    } else {
+      @uncopied = link
+    }
+  }
+
+  <button class="ghost" on.click={await share()}><Icon name={icons.link}/> "Share"</button>
+  if @uncopied is some(link) {
+    <dialog.Dialog aria-label="Share" on.close={@uncopied = none}>
+      <form on.submit={@uncopied = none}>
+        <label>"Copy this link" <input readonly value={link}/></label>
+        <footer><button>"Done"</button></footer>
+      </form>
+    </dialog.Dialog>
+  }
 }

@@ -1,0 +1,47 @@
+import test_tabs { BrowserTab, css, open_tab }
+import ../helpers { open_tune, sign_of, tolls_shown }
+
+with test_tabs
+
+fn own_work() -> BrowserTab {
+  tab = open_tune(:two_ways_round)
+  tab.click(sign_of("Alder–Birch"))
+  tab.type("Starting toll", "7")
+  tab
+}
+
+fn shared_link(tab: BrowserTab) -> Text {
+  tab.click("Share")
+  link = tab.copied() else panic("nothing was copied")
+  "/#{link.cut('#').1 else panic("the link has no fragment")}"
+}
+
+test "a friend gets the same fjord from a link, and keeps their changes to it" {
+  friend = open_tab(shared_link(own_work()), browser: "friend")
+  expect tolls_shown(friend) == "7 1 5 4"
+  friend.click("Add an island")
+  friend.reload()
+  expect friend.count(css(".island")) == 5 and friend.count(css("dialog")) == 0
+}
+
+test "a link or a tune replaces the player's own work only after a yes" {
+  tab = own_work()
+  link = shared_link(tab)
+  tab.type("Starting toll", "8")
+  tab.visit(link)
+  tab.click("Cancel")
+  expect tolls_shown(tab) == "8 1 5 4"
+
+  tab.click("Tunes")
+  tab.click("Open water")
+  tab.click("Replace it")
+  expect tolls_shown(tab) == ""
+  tab.click("Undo")
+  expect tolls_shown(tab) == "8 1 5 4"
+}
+
+test "a link that's been cut short is refused" {
+  tab = open_tab(shared_link(own_work()).first_bytes(200), browser: "friend")
+  expect tab.is_visible("That link is damaged, so its fjord can't be opened.")
+  expect tab.count(css(".island")) == 12
+}
