@@ -1,10 +1,13 @@
 // The ledger's table, with the newest phrase first.
+import browser
 import fields
 import icons { Icon }
 import extra/data_table { FilterOption, Query }
 import widgets/dialog
+import ../rules/midi { midi_file }
 import ../rules/music { Voice, pitch_name }
 import ../rules/phrases { Phrase }
+import ../rules/recording { Entry }
 import ../state/ledger
 import ../state/player
 import ./bridge { hue_of }
@@ -22,7 +25,7 @@ live columns = [
   data_table.column("phrase", "Phrase", has_data: false),
   data_table.column("notes", "Notes and route", cell_class: "wrap", has_data: false),
   data_table.column("fare", "Coins", numeric: true, has_data: false),
-  data_table.actions_column("Replay", width: 88),
+  data_table.actions_column("Replay", width: 116),
 ]
 
 var query = Query { page_size: 10 }
@@ -68,6 +71,11 @@ action ask_to_clear() {
     player.stop_replay()
     ledger.clear()
   }
+}
+
+fn download_from(entry: Entry) {
+  bytes = midi_file(ledger.onward_from(entry))
+  Files.download(File([Uint8Array(bytes)], "troll-bridge-melody.mid"))
 }
 
 pub view LedgerPanel() {
@@ -132,6 +140,9 @@ view Cell(line: Line, field: Str) {
         on.click={player.replay_from(entry)}
       >
         <Icon name={icons.list_music}/>
+      </IconButton>
+      <IconButton label="Save as MIDI from phrase {line.number}" on.click={download_from(entry)}>
+        <Icon name={icons.download}/>
       </IconButton>
     }
   }

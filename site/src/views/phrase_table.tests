@@ -123,3 +123,13 @@ test "the ledger is cleared only after a yes" {
   tab.reload()
   expect tab.texts(css(".tally")) == ["0 phrases"]
 }
+
+test "a MIDI file has the chosen phrase and those after it" {
+  tab = play_for(6s)
+  tab.click("Save as MIDI from phrase 2")
+  file = tab.downloads()[0]
+  expect file.name == "troll-bridge-melody.mid"
+
+  // A note's pitch follows the byte that starts it.
+  expect file.body.split(0x90).list()[1..].map(rest => rest[0]) == [67, 72, 69, 64]
+}
