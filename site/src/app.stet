@@ -4,9 +4,11 @@ import widgets/toasts
 import widgets/tooltips
 import ./sound/speaker { Speaker }
 import ./sound/synth { Synth }
+import ./state/commands
 import ./state/player
 import ./views/chart { Chart }
 import ./views/goats { GoatsPanel }
+import ./views/help { HelpButton }
 import ./views/inspector { Inspector }
 import ./views/library { ShareButton, TunesMenu }
 import ./views/phrase_table { LedgerPanel }
@@ -18,14 +20,14 @@ import ./views/transport { Transport }
 with Speaker = Synth {}
 
 view Page() {
-  <div class="app dark">
+  <div class="app dark" on.keydown={commands.press(event)}>
     <header>
       <hgroup>
         <h1>"Troll Bridge Melodies"</h1>
         <p>"Goats play the cheapest route. Trolls raise the tolls. The tune has to wander."</p>
       </hgroup>
       <Transport/>
-      <div class="row extras"><TunesMenu/><ShareButton/></div>
+      <div class="row extras"><TunesMenu/><ShareButton/><HelpButton/></div>
     </header>
     <main>
       <section class="stage panel" aria-label="The fjord" style.--step="{player.step_time.ms()}ms">

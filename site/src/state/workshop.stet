@@ -72,6 +72,12 @@ pub fn select(piece: Piece?) {
   }
 }
 
+// The piece's panel is many presses of Tab away, so the focus goes straight there.
+pub fn select_by_key(piece: Piece) {
+  select(piece)
+  Window.focus("inspector")
+}
+
 pub fn replace_with(other: Fjord) {
   (@chosen, @carried) = (none, none)
   change((edit map) => map = other)

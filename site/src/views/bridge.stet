@@ -36,7 +36,7 @@ pub view TollSign(span: Span, bridge: Bridge, toll: Int) {
     tabindex="0"
     aria-label="{span.label()}: {pitch_name(pitch)}, {bridge.length.label()}, {toll.with_noun("coin", "coins")}"
     on.click={workshop.select(:bridge(span))}
-    on.keydown.enter={workshop.select(:bridge(span))}
+    on.keydown.enter={workshop.select_by_key(:bridge(span))}
     data-span={span.label()}
     transform="translate({from.toward(to, 0.5).text()})"
   >

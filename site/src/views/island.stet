@@ -31,7 +31,7 @@ pub view IslandPiece(island: Island, place: Place) {
 
   fn press_key(event: KeyEvent) {
     match event.key {
-      "Enter" => workshop.select(:island(island))
+      "Enter" => workshop.select_by_key(:island(island))
       "ArrowLeft" => nudge(-1, 0)
       "ArrowRight" => nudge(1, 0)
       "ArrowUp" => nudge(0, -1)

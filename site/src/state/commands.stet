@@ -1,0 +1,42 @@
+// The keyboard's shortcuts.
+import browser
+import widgets/shortcuts { Command, Listener }
+import ./gestures
+import ./player
+import ./workshop
+
+pub type Action = play | rewind | build | move | remove | undo | redo | let_go | help
+
+pub const all: List<Command<Action>> = [
+  Command { id: :play, label: "Play or pause", keys: "space" },
+  Command { id: :rewind, label: "Rewind", keys: "r" },
+  Command { id: :build, label: "Build", keys: "b" },
+  Command { id: :move, label: "Move", keys: "m" },
+  Command { id: :undo, label: "Undo", keys: "mod+z" },
+  Command { id: :redo, label: "Redo", keys: "mod+shift+z" },
+  Command { id: :remove, label: "Remove what's selected", keys: "delete" },
+  Command { id: :let_go, label: "Let go of it", keys: "escape" },
+  Command { id: :help, label: "Help", keys: "?" },
+]
+
+var listener = Listener()
+pub var is_help_open = false
+
+pub fn show_help(is_open: Bool) { @is_help_open = is_open }
+
+pub fn press(event: KeyEvent) {
+  // Space belongs to a button that has the focus.
+  if event.key == " " and (event.repeat or document.active_element?.tag_name == "BUTTON") { return }
+  chosen = @listener.press(event, all) else return
+  match chosen {
+    :play => player.play_or_pause()
+    :rewind => player.rewind()
+    :build => gestures.choose_tool(:build)
+    :move => gestures.choose_tool(:move)
+    :remove => workshop.remove_selected()
+    :undo => workshop.undo_change()
+    :redo => workshop.redo_change()
+    :let_go => if gestures.is_holding { gestures.cancel() } else { workshop.select(none) }
+    :help => show_help(true)
+  }
+}

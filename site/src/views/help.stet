@@ -1,0 +1,43 @@
+// Explains the rules and the keys.
+import icons { Icon }
+import widgets/dialog
+import widgets/shortcuts
+import ../state/commands { show_help }
+
+pub view HelpButton() {
+  <button class="ghost" on.click={show_help(true)}><Icon name={icons.book_open}/> "Help"</button>
+  if commands.is_help_open {
+    <dialog.Dialog aria-label="Help" on.close={show_help(false)}>
+      <div class="stack">
+        <header class="row">
+          <h2>"The law of the fjord"</h2>
+          <button class="end" on.click={show_help(false)}>"Done"</button>
+        </header>
+        <Laws/>
+        <shortcuts.Sheet commands={commands.all}/>
+        <p class="muted">
+          "On the map, Tab goes to each island and troll, Enter selects it, and the arrows move an island."
+        </p>
+      </div>
+    </dialog.Dialog>
+  }
+}
+
+view Laws() {
+  <p>
+    <b>"Goats are thrifty. "</b>
+    "Each walks from its hut to its flag by the route that's cheapest as it leaves, and sings the "
+    "bridges on the way. Where equally cheap routes part, it turns to the island that's first in the "
+    "alphabet. With no route, it waits in silence."
+  </p>
+  <p>
+    <b>"Trolls are greedy. "</b>
+    "After each crossing, the toll goes up. A troll who's left waiting takes off a quarter of what "
+    "it has added, rounded up, again and again until it dozes off at the starting toll."
+  </p>
+  <p>
+    <b>"So the tune wanders. "</b>
+    "Write your theme on cheap bridges, and build dearer ways round for its variations. If the theme "
+    "stays away too long, make the trolls less greedy or less patient."
+  </p>
+}
