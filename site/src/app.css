@@ -20,3 +20,10 @@ aside { grid-area: side; --gap: 14px }
   .app { padding-inline: 10px }
   main { grid-template: "stage" "side" "ledger" / minmax(0, 1fr) }
 }
+
+@media (max-width: 700px) {
+  header { gap: 8px 0; justify-content: space-between }
+  hgroup { flex-basis: 100% }
+  .extras :global(button) { padding-inline: 6px }
+  .extras :global(svg) { display: none }
+}

@@ -57,3 +57,22 @@ test "each goat sounds its bridges' notes, for as long as it takes to cross them
   expect heard(:bass) == "C2 E3 G3"
   expect Speaker.play.calls[..3].map(call => call.args.length.ms()) == [476, 1428, 238]
 }
+
+test "the page fits a phone, where a bridge's panel is in view as soon as it's tapped" {
+  tab = open_tab("/")
+  tab.resize(390, 800)
+  tab.click("Play")
+  tab.tap(sign_of("Alder–Birch"))
+  expect not tab.overflows_horizontally(css("html"))
+  expect not tab.bounding_box("Replay phrase 1")
+    .overlaps(tab.bounding_box("Save as MIDI from phrase 1"))
+  panel = tab.bounding_box(css("#inspector"))
+  expect panel.y + panel.height <= 800.0 and panel.x >= 0.0 and panel.x + panel.width <= 390.0
+}
+
+test "nothing that's done at random breaks the page" {
+  set_time_limit(120s)
+  tab = open_tab("/")
+  tab.click("Play")
+  tab.run_random_steps(60)
+}

@@ -19,6 +19,9 @@ pub const all: List<Command<Action>> = [
   Command { id: :help, label: "Help", keys: "?" },
 ]
 
+// A Mac's key for deleting is Backspace.
+const aliases: List<Command<Action>> = [Command { id: :remove, label: "Remove", keys: "backspace" }]
+
 var listener = Listener()
 pub var is_help_open = false
 
@@ -27,7 +30,7 @@ pub fn show_help(is_open: Bool) { @is_help_open = is_open }
 pub fn press(event: KeyEvent) {
   // Space belongs to a button that has the focus.
   if event.key == " " and (event.repeat or document.active_element?.tag_name == "BUTTON") { return }
-  chosen = @listener.press(event, all) else return
+  chosen = @listener.press(event, all + aliases) else return
   match chosen {
     :play => player.play_or_pause()
     :rewind => player.rewind()

@@ -55,6 +55,12 @@ pub fn replay_from(entry: Entry) {
   switch_to(:replaying(Replay(ledger.onward_from(entry), entry.phrase.start())))
 }
 
+pub fn is_being_replayed(entry: Entry) -> Bool {
+  @mode is :replaying(replay)
+    and replay.entries[0].sitting == entry.sitting
+    and @walks.has(entry.phrase)
+}
+
 pub fn stop_replay() {
   if @is_replaying { switch_to(:paused) }
 }

@@ -1,6 +1,6 @@
 .shadow { stroke: #04141c55; stroke-width: 15 }
 .beams { stroke: #46301f; stroke-width: 13 }
-.planks { stroke: #a87c50; stroke-width: 17; stroke-dasharray: 6 2 }
+.planks { stroke: #8d6c4b; stroke-width: 17; stroke-dasharray: 6 2 }
 
 .sign { color: var(--ink) }
 .board { stroke: var(--ink); stroke-width: 1.2 }

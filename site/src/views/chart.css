@@ -1,10 +1,14 @@
-/* On a phone the map keeps a size that can be read, and scrolls sideways. */
 .frame { overflow-x: auto }
+.magnified svg { min-width: 760px }
+.magnify { display: none; width: 100%; border-radius: 0 }
+
+@media (max-width: 700px) {
+  .magnify { display: block }
+}
 
 svg {
   display: block;
   width: 100%;
-  min-width: 700px;
   max-width: none;
   background: radial-gradient(ellipse at 50% 35%, #1d5a6b, #133f52 60%, #0e2d3f);
   user-select: none;

@@ -10,7 +10,10 @@ import ./herd { Goats, Trails }
 import ./island { IslandPiece }
 
 pub view Chart() {
-  <div class="frame" on.mount={hold_still_while_dragging(element)}>
+  // This matters only on a phone, where the whole map is too small to build on.
+  var is_magnified = false
+
+  <div class="frame" class.magnified={@is_magnified} on.mount={hold_still_while_dragging(element)}>
     <svg
       id="map"
       viewBox="0 0 {map_width} {map_height}"
@@ -40,12 +43,16 @@ pub view Chart() {
       if gestures.draft is some(draft) { <DraftBridge draft={draft}/> }
     </svg>
   </div>
+  <button class="magnify small" on.click={@is_magnified = not @is_magnified}>
+    if @is_magnified { "Show the whole map" } else { "Magnify the map" }
+  </button>
 }
 
 // A finger on the water scrolls the map, and one on an island mustn't. The `touch-action` style
-// can't say so, since browsers ignore it inside an <svg>.
+// can't say so, since browsers ignore it inside an <svg>. This also keeps a tap on an island from
+// clicking a button in the panel that opens under the finger.
 fn hold_still_while_dragging(frame: HTMLElement) {
-  frame.on_touchmove(event => if gestures.is_holding { event.prevent_default() }, passive: false)
+  frame.on_touchstart(event => if gestures.is_holding { event.prevent_default() }, passive: false)
 }
 
 // The outline of a bridge that's being drawn, with a ring where it would land.

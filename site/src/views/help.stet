@@ -7,14 +7,16 @@ import ../state/commands { show_help }
 pub view HelpButton() {
   <button class="ghost" on.click={show_help(true)}><Icon name={icons.book_open}/> "Help"</button>
   if commands.is_help_open {
-    <dialog.Dialog aria-label="Help" on.close={show_help(false)}>
+    <dialog.Dialog class="help" aria-label="Help" on.close={show_help(false)}>
       <div class="stack">
         <header class="row">
           <h2>"The law of the fjord"</h2>
           <button class="end" on.click={show_help(false)}>"Done"</button>
         </header>
-        <Laws/>
-        <shortcuts.Sheet commands={commands.all}/>
+        <div class="columns">
+          <div class="stack"><Laws/></div>
+          <shortcuts.Sheet commands={commands.all}/>
+        </div>
         <p class="muted">
           "On the map, Tab goes to each island and troll, Enter selects it, and the arrows move an island."
         </p>

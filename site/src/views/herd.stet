@@ -44,12 +44,16 @@ view Trail(voice: Voice, stops: [Island], is_planned: Bool = false) {
   points =
     stops.filter_map(stop => workshop.fjord.islands.get(stop).map(place => "{place.x},{place.y}"))
 
-  <polyline
-    class="trail voice-{voice.name}"
-    class.planned={is_planned}
-    points={points.join(" ")}
-    transform="translate({lane(voice) * 3.0} {lane(voice) * 7.0})"
-  />
+  <g transform="translate({lane(voice) * 4.0} {lane(voice) * 10.0})">
+    if not is_planned {
+      <polyline class="glow voice-{voice.name}" points={points.join(" ")}/>
+    }
+    <polyline
+      class="trail voice-{voice.name}"
+      class.planned={is_planned}
+      points={points.join(" ")}
+    />
+  </g>
 }
 
 pub view Goats() {
@@ -76,6 +80,18 @@ view GoatAway(phrase: Phrase, step: Int) {
   (from, to) = ends_of(workshop.fjord, crossing.from, crossing.to) else return
 
   if crossing.is_under_way(step) {
+    if not player.is_muted(phrase.voice) {
+      <ellipse
+        key={crossing.start}
+        class="ripple voice-{phrase.voice.name}"
+        cx={from.x}
+        cy={from.y}
+        style.--steps={crossing.steps}
+        rx="50"
+        ry="37"
+      />
+    }
+
     // The goat is drawn where this step ends, and its style has it hop there from a stride back.
     stride = 1.0 / F64(crossing.steps)
     <g
@@ -100,7 +116,7 @@ type Pose = ready | stranded | hopping | grazing
 
 view Standing(voice: Voice, at: Point, faces_left: Bool, pose: Pose) {
   <g class="goat voice-{voice.name} {pose.name}" transform="translate({at.text()})">
-    <g transform="translate({lane(voice) * 14.0} {lane(voice) * 4.0})">
+    <g transform="translate({10.0 + lane(voice) * 12.0} {3.0 + lane(voice) * 3.0})">
       <g class="body" class.faces-left={faces_left}><GoatFigure/></g>
       if pose == :stranded {
         <circle class="thought" cx="-4" cy="-54" r="11"/>

@@ -26,3 +26,16 @@
 .roles { display: grid; grid-template-columns: 1fr 1fr; gap: 6px }
 .roles button { padding-inline: 6px; color: var(--voice) }
 .roles button[aria-pressed="true"] { background: var(--voice); color: var(--ink) }
+
+/* With no room beside the map, the panel rises from the foot of the window. */
+@media (max-width: 1080px) {
+  .inspector.panel {
+    position: fixed;
+    inset: auto 8px 8px auto;
+    z-index: 10;
+    width: min(100% - 16px, 380px);
+    max-height: 60dvh;
+    overflow-y: auto;
+    box-shadow: 0 0 24px black;
+  }
+}

@@ -56,7 +56,10 @@ pub view IslandPiece(island: Island, place: Place) {
     <path class="cliff" d={@coast} transform="translate(0 8)"/>
     <path class="grass" d={@coast}/>
     for i, landmark in @landmarks key i {
-      <g transform="translate({(2 * i + 1 - @landmarks.size) * 30 / max(@landmarks.size, 3)} {i % 2 * 4 - 9})">
+      // Huts and flags stand back and to the left, where a goat won't hide them.
+      (x, y) = if landmark == :fir { (0, -7) } else { (-17, -14) }
+      spread = (2 * i + 1 - @landmarks.size) * 30 / max(@landmarks.size, 3)
+      <g transform="translate({x + spread} {y + i % 2 * 4})">
         match landmark {
           :hut(voice) => <g class="voice-{voice.name}"><Hut/></g>
           :flag(voice) => <g class="voice-{voice.name}"><Flag/></g>
@@ -64,6 +67,6 @@ pub view IslandPiece(island: Island, place: Place) {
         }
       </g>
     }
-    <text y="16">{name_of(island)}</text>
+    <text y="19">{name_of(island)}</text>
   </g>
 }

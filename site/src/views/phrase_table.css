@@ -2,6 +2,7 @@
 .tally { margin-inline-end: auto }
 .singer { color: var(--voice) }
 .theme { color: var(--gold); font-weight: 700 }
+.actions { display: flex }
 .notes { display: flex; flex-wrap: wrap; gap: 2px; margin-bottom: 2px }
 
 .notes span {
@@ -14,3 +15,5 @@
   font-weight: 700;
   white-space: nowrap;
 }
+
+.ledger :global(tr:has(.replaying)) { --row-background: var(--accent) }

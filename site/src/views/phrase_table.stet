@@ -126,12 +126,12 @@ view Cell(line: Line, field: Str) {
   phrase = entry.phrase
 
   match field {
-    "number" => "{line.number}"
+    "number" => <span class.replaying={player.is_being_replayed(entry)}>"{line.number}"</span>
     "goat" => <b class="singer voice-{phrase.voice.name}">{phrase.voice.goat}</b>
     "phrase" => <span class.theme={phrase.variation == 0}>{phrase.title()}</span>
     "notes" => <Notes phrase={phrase}/>
     "fare" => "{phrase.fare()}"
-    else => {
+    else => <div class="actions">
       <IconButton label="Replay phrase {line.number}" on.click={player.replay_phrase(entry)}>
         <Icon name={icons.play}/>
       </IconButton>
@@ -144,7 +144,7 @@ view Cell(line: Line, field: Str) {
       <IconButton label="Save as MIDI from phrase {line.number}" on.click={download_from(entry)}>
         <Icon name={icons.download}/>
       </IconButton>
-    }
+    </div>
   }
 }
 

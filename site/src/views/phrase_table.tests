@@ -88,6 +88,7 @@ test "a replay can be stopped, or give way to another" {
   wait(100ms)
   tab.click("Replay phrase 3")
   wait(100ms)
+  expect tab.texts(css(".replaying")) == ["3"]
   tab.click("Stop replay")
   wait(5s)
   expect heard(:melody) == "{before} G4 A4"
