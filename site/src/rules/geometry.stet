@@ -1,7 +1,7 @@
 // Points and outlines on the map.
 import math { tau }
-import ../rules/fjord { Fjord, Place }
-import ../rules/islands { Island }
+import ./fjord { Fjord, Place }
+import ./islands { Island, Span }
 
 pub data Point { x: F64, y: F64 }
 
@@ -18,6 +18,30 @@ pub fn Point.text(self) -> Text { "{@x.to_fixed(1)} {@y.to_fixed(1)}" }
 // This is none if either island has sunk, as it may have since a phrase was played.
 pub fn ends_of(map: Fjord, from: Island, to: Island) -> (Point, Point)? {
   (Point.at(try map.islands.get(from)), Point.at(try map.islands.get(to)))
+}
+
+// A sign goes in the middle of its bridge. If an island or an older sign is in the way there, as it
+// is where bridges cross, it slides along to where there's most room.
+pub fn sign_posts(map: Fjord) -> Map<Span, Point> {
+  var posts = Map<Span, Point>(), taken = map.islands.values().map(Point.at)
+  for span in map.bridges.keys() {
+    (from, to) = ends_of(map, span.first, span.second) else panic("a bridge joins two islands")
+    choices = [0.5, 0.4, 0.6, 0.3, 0.7, 0.22, 0.78].map(fraction => from.toward(to, fraction))
+    post = choices.min_by(choice => crowding(choice, taken)) else panic("there are choices")
+    posts[span] = post
+    taken.push(post)
+  }
+
+  posts
+}
+
+const room_for_a_sign = 75
+
+// How much closer the nearest neighbor is than it should be.
+fn crowding(point: Point, neighbors: [Point]) -> Int {
+  var gap = room_for_a_sign
+  for other in neighbors { gap = point.distance_to(other).to_int_clamped(0, gap) }
+  room_for_a_sign - gap
 }
 
 // An SVG path round a wobbly oval, which is different for each island.

@@ -1,7 +1,7 @@
 // Turns clicks and drags on the map into changes in the workshop.
 import ../rules/fjord { Place, map_height, map_width }
-import ../rules/islands { Island }
 import ../rules/geometry { Point }
+import ../rules/islands { Island }
 import ./workshop
 
 pub table Tool | label: Str | hint: Str {

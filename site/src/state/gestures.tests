@@ -81,3 +81,13 @@ test "the arrow keys move an island" {
   tab.press("right")
   expect tab.attribute("Alder", "transform") == "translate(95 305)"
 }
+
+test "where two bridges cross, neither troll hides the other" {
+  tab = helpers.open_tune(:two_ways_round)
+  drag_to(tab, (500.0, 120.0), (500.0, 440.0))
+  tab.pointer_up()
+  drag_to(tab, (200.0, 280.0), (800.0, 280.0))
+  tab.pointer_up()
+  expect not tab.bounding_box(sign_of("Alder–Dell"))
+    .overlaps(tab.bounding_box(sign_of("Birch–Cairn")))
+}

@@ -1,10 +1,10 @@
 // A bridge on the map. Its deck goes under the islands, and its troll's sign goes over them.
 import ../rules/fjord { Bridge }
+import ../rules/geometry { Point, ends_of }
 import ../rules/islands { Span }
 import ../rules/music { Pitch, pitch_name }
 import ../state/workshop
 import ./figures { NoteSymbol, TrollFigure }
-import ../rules/geometry { ends_of }
 
 // A note has the same color in every octave.
 pub fn hue_of(pitch: Pitch) -> Int { (pitch % 12 * 30 + 150) % 360 }
@@ -24,8 +24,7 @@ pub view Deck(span: Span) {
   </g>
 }
 
-pub view TollSign(span: Span, bridge: Bridge, toll: Int) {
-  (from, to) = ends_of(workshop.fjord, span.first, span.second) else return
+pub view TollSign(span: Span, bridge: Bridge, toll: Int, at: Point) {
   pitch = workshop.fjord.settings.scale.pitch(bridge.degree)
   coin_width = max(26, 8 + 9 * "{toll}".size)
 
@@ -38,7 +37,7 @@ pub view TollSign(span: Span, bridge: Bridge, toll: Int) {
     on.click={workshop.select(:bridge(span))}
     on.keydown.enter={workshop.select_by_key(:bridge(span))}
     data-span={span.label()}
-    transform="translate({from.toward(to, 0.5).text()})"
+    transform="translate({at.text()})"
   >
     <g transform="translate(0 -6)"><TrollFigure markup={toll - bridge.starting_toll}/></g>
     <rect

@@ -1,17 +1,18 @@
 // The map of the fjord.
 import browser
 import ../rules/fjord { Place, map_height, map_width }
+import ../rules/geometry { Point, sign_posts }
 import ../state/gestures { Draft }
 import ../state/player
 import ../state/workshop
 import ./bridge { Deck, TollSign }
-import ../rules/geometry { Point }
 import ./herd { Goats, Trails }
 import ./island { IslandPiece }
 
 pub view Chart() {
   // This matters only on a phone, where the whole map is too small to build on.
   var is_magnified = false
+  live posts = sign_posts(workshop.fjord)
 
   <div class="frame" class.magnified={@is_magnified} on.mount={hold_still_while_dragging(element)}>
     <svg
@@ -37,7 +38,8 @@ pub view Chart() {
       for id, place in workshop.fjord.islands key id { <IslandPiece island={id} place={place}/> }
       for span, built in workshop.fjord.bridges key span.label() {
         toll = player.prices.get(span) else continue
-        <TollSign span={span} bridge={built} toll={toll}/>
+        post = @posts.get(span) else continue
+        <TollSign span={span} bridge={built} toll={toll} at={post}/>
       }
       <Goats/>
       if gestures.draft is some(draft) { <DraftBridge draft={draft}/> }

@@ -1,5 +1,6 @@
 // The goats on the map, and the trails that show their routes.
 import ../rules/fjord { Goat }
+import ../rules/geometry { Point, ends_of }
 import ../rules/islands { Island }
 import ../rules/music { Voice }
 import ../rules/phrases { Phrase }
@@ -7,7 +8,6 @@ import ../rules/routes { best_route }
 import ../state/player
 import ../state/workshop
 import ./figures { GoatFigure }
-import ../rules/geometry { Point, ends_of }
 
 // Each goat keeps a little to one side, so that none hides another.
 table lane(voice: Voice) -> F64 {

@@ -1,11 +1,11 @@
 // An island on the map.
 import ../rules/fjord { Place }
+import ../rules/geometry { coastline }
 import ../rules/islands { Island, name_of }
 import ../rules/music { Voice }
 import ../state/gestures
 import ../state/workshop
 import ./figures { Fir, Flag, Hut }
-import ../rules/geometry { coastline }
 
 type Landmark = hut(Voice) | flag(Voice) | fir
 
