@@ -15,6 +15,7 @@ pub view Deck(span: Span) {
 
   <g
     class="deck"
+    role="presentation"
     class.selected={workshop.selected == :bridge(span)}
     on.click={workshop.select(:bridge(span))}
   >

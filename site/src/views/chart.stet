@@ -29,6 +29,7 @@ pub view Chart() {
       <path class="waves" d={waves}/>
       <rect
         class="water"
+        role="presentation"
         width={map_width}
         height={map_height}
         on.click={gestures.click_water(event)}
