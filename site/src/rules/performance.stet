@@ -25,7 +25,15 @@ pub type Performance {
 
 pub fn Performance.new() -> Performance { Performance {} }
 
-pub fn Performance.prices(self, fjord: Fjord) -> Prices { posted_prices(fjord, @trolls) }
+pub fn Performance.prices(self, fjord: Fjord) -> Prices {
+  // Every bridge is for hire, at no less than its starting toll, and nothing else is.
+  claim every span: Span { result.has(span) == fjord.bridges.has(span) }
+  claim every span, bridge in fjord.bridges {
+    result.get(span) is some(toll) and toll >= bridge.starting_toll
+  }
+
+  posted_prices(fjord, @trolls)
+}
 
 spec fn is_fair_departure(phrase: Phrase, prices: Prices, goat: Goat, step: Int) -> Bool {
   phrase.start() == step and is_best_route(prices, phrase.stops(), goat.home, goat.pasture)
