@@ -9,11 +9,10 @@
   /* The page is always dark, except on paper. */
   --background: light-dark(#fff, #0a1a24);
   --card: light-dark(#fff, #10252f);
-  --popover: light-dark(#fff, #142c38);
+  --popover: light-dark(#fff, #0d202b);
   --muted: light-dark(#f3f5f6, #19333f);
   --secondary: var(--muted);
-  --accent: light-dark(#f3f5f6, #1f3c4a);
-  --input: #738a95;
+  --accent: var(--muted);
   --border: #24414e;
   --primary: #f2c14e;
   --primary-foreground: #1c2326;

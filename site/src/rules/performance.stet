@@ -117,6 +117,9 @@ fn Performance.send_goats_out(edit self, fjord: Fjord, prices: Prices) {
   }
 
   claim every voice, goat in fjord.goats { @walks.has(voice) or has_no_walk(prices, goat) }
+  claim every voice, goat in fjord.goats {
+    if is_cut_off(prices, goat.home, goat.pasture) { @walks.has(voice) == (old @walks).has(voice) }
+  }
 
   for voice, goat in fjord.goats {
     if @walks.has(voice) or goat.home == goat.pasture { continue }

@@ -64,6 +64,7 @@ pub fn best_route(prices: Prices, from: Island, to: Island) -> List<Island>? {
   prove every other: List<Island> {
     if is_route(prices, other, from, to) { is_preferred(prices, stops, other) }
   } by {
+    // Our route costs no more than the fare, and the other costs no less, so at best it's a tie.
     no_route_beats_the_fare(prices, fares, other, from, to)
     first_turns_win_ties(prices, fares, stops, other, from, to)
   }
@@ -115,16 +116,8 @@ fn fares_to(prices: Prices, to: Island) -> Fares {
     decreases (fares.count(known => known is none), fares.sum(known => max(known else 0, 0)))
 
     (here, next, fare) = find_shortcut(prices, fares) else return fares
-    spec before = fares
     fares[here] = fare
     prove can_go_by(prices, fares, here, next, fare)
-    prove every a: Island {
-      every b: Island {
-        if a != here and before[a] is some(budget) and can_go_by(prices, before, a, b, budget) {
-          can_go_by(prices, fares, a, b, budget)
-        }
-      }
-    }
   }
 }
 
@@ -201,7 +194,6 @@ proof fn no_route_beats_the_fare(
 
   if stops.size > 1 {
     no_route_beats_the_fare(prices, fares, stops[1..], stops[1], to)
-    prove is_no_shortcut(prices, fares, from, stops[1])
   }
 }
 
@@ -220,7 +212,6 @@ proof fn first_turns_win_ties(
 
   if ours.size > 1 and other.size > 1 {
     no_route_beats_the_fare(prices, fares, other[1..], other[1], to)
-    prove is_no_shortcut(prices, fares, from, other[1])
     if ours[1] == other[1] {
       first_turns_win_ties(prices, fares, ours[1..], other[1..], ours[1], to)
     }
