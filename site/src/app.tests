@@ -37,7 +37,9 @@ test "Pause holds everything where it is, and Rewind starts over" {
   expect tab.is_disabled("Rewind")
   tab.click("Play")
   wait(800ms)
+  hushes = Speaker.hush.calls.size
   tab.click("Pause")
+  expect Speaker.hush.calls.size == hushes + 1
   wait(1m)
   expect tolls_shown(tab).starts_with("4 4 1 ")
 

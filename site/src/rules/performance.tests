@@ -41,6 +41,17 @@ test "a toll rises once the goat is across, and not before" {
   expect troll_at(performance.trolls, Span(0, 1)).markup == 2
 }
 
+test "a toll doesn't fall while a goat is on the bridge" {
+  var map = diamond(), performance = Performance()
+  map.settings.patience = 2
+  map.set_bridge(Span(0, 3), Bridge { degree: 0, length: :dotted_half })
+  map.remove_bridge(Span(0, 1))
+
+  // The second crossing takes steps 8 to 13, which is longer than the troll's patience.
+  _ = play(edit performance, map, 14)
+  expect troll_at(performance.trolls, Span(0, 3)).markup == 2
+}
+
 test "goats that leave together see the same prices, and both raise them" {
   var map = diamond(), performance = Performance()
   map.set_goat(:bass, Goat { home: 3, pasture: 0 })

@@ -34,6 +34,7 @@ test "a goat follows its new home, pasture and speed" {
   tab.type("Home of Pip", "Dell")
   expect tab.texts(statuses) == ["Lives at the pasture"]
   tab.type("Pasture of Pip", "Cairn")
+  expect (tab.value("Home of Pip"), tab.value("Pasture of Pip")) == ("3", "2")
   tab.click("Pip at half speed")
   tab.click("Play")
   wait(2s)

@@ -62,3 +62,34 @@ test "an island can be sunk once no goat lives there" {
   expect tab.count(css(".island")) == 11 and tab.count(css(".sign")) == 16
   expect tab.count(css(".inspector")) == 0
 }
+
+test "the panel and the sign show a bridge's own note and duration" {
+  tab = open_tab("/")
+  tab.click(sign_of("Birch–Dell"))
+  expect tab.texts(css(".keys [aria-pressed=true]")) == ["E5"]
+  expect tab.name_of(css(".lengths [aria-pressed=true]")) == "1½ beats"
+
+  // These count a written note's hollow heads, its stem and flag, and its dots.
+  for (length, marks) in [
+    ("½ beat", [0, 2, 0]),
+    ("1 beat", [0, 1, 0]),
+    ("1½ beats", [0, 1, 1]),
+    ("2 beats", [1, 1, 0]),
+    ("3 beats", [1, 1, 1]),
+    ("4 beats", [1, 0, 0]),
+  ] {
+    tab.click(length)
+    expect [".hollow", "path", "circle"].map(
+      mark => tab.count(css(".selected .note-symbol {mark}"))
+    ) == marks
+  }
+}
+
+test "even in a pause, a goat doesn't stand on a bridge that has gone" {
+  tab = open_tab("/")
+  tab.click("Play")
+  tab.click("Pause")
+  tab.click(sign_of("Alder–Birch"))
+  tab.click("Remove bridge")
+  expect tab.attribute(css(".goat.voice-melody"), "transform") == "translate(75.0 285.0)"
+}

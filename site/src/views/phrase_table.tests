@@ -134,3 +134,11 @@ test "a MIDI file has the chosen phrase and those after it" {
   // A note's pitch follows the byte that starts it.
   expect file.body.split(0x90).list()[1..].map(rest => rest[0]) == [67, 72, 69, 64]
 }
+
+test "each note in the ledger is as wide as it's long" {
+  tab = play_for(1s)
+  for (note, steps) in [("G4", 2), ("C5", 4)] {
+    expect tab.attribute(css(".notes span", text: note), "style")?.contains("--steps: {steps}")
+      == true
+  }
+}

@@ -18,6 +18,9 @@ test "the score puts each note at its time and pitch, under its phrase's title" 
   // This is an A4 of four steps, from step 16.
   expect sounding(tab) == ["160", "59", "39"]
 
+  // The end of step 16 is rolling up to the playhead, at 760.
+  expect tab.attribute(css(".roll"), "style")?.contains("590px") == true
+
   tab.click("Replay phrase 2")
   expect tab.count(css(".score .note")) == 2 and sounding(tab) == ["80", "63", "19"]
   tab.click("Rewind")

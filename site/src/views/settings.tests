@@ -1,4 +1,4 @@
-import test_tabs { wait }
+import test_tabs { css, wait }
 import ../helpers { Listener, heard, open_tune, tolls_shown }
 import ../sound/speaker { Speaker }
 
@@ -6,6 +6,11 @@ with test_tabs, Speaker = Listener {}
 
 test "the trolls and the music do as their sliders say" {
   tab = open_tune(:two_ways_round)
+  expect ["Greed", "Patience", "Tempo", "Scale"].map(field => tab.value(field))
+    == ["2", "4", "96", "meadow"]
+  expect tab.texts(css(".reading"))
+    == ["2 coins more after a crossing", "cheaper every 4 idle beats", "96 beats a minute"]
+
   tab.type("Greed", "9")
   tab.type("Patience", "2")
   tab.type("Tempo", "60")
