@@ -1,6 +1,6 @@
 // Writes a sitting as a Standard MIDI File of one track, with a channel for each goat.
 import ./music { Voice, steps_per_beat }
-import ./recording { Entry }
+import ./recording { Entry, without_overlaps }
 
 const ticks_per_step = 48
 const loudness = 90
@@ -38,17 +38,13 @@ pub fn midi_file(entries: [Entry]) -> List<u8> {
 
 fn events_of(entries: [Entry]) -> List<Event> {
   var events = List<Event>()
-  for i, entry in entries {
+  for entry in without_overlaps(entries) {
     voice = entry.phrase.voice
     events.push(Event { step: entry.phrase.start(), message: set_tempo(entry.tempo) })
-
-    // As in a replay, a goat's next phrase takes over from one that was cut short.
-    cutoff = entries[i + 1..].first_where(later => later.phrase.voice == voice)?.phrase.start()
-      else entry.phrase.end()
-    for crossing in entry.phrase.crossings.filter(it => it.start < cutoff) {
+    for crossing in entry.phrase.crossings {
       (channel, pitch) = (u8(Int(voice)), u8(crossing.pitch))
       events.push(Event { step: crossing.start, message: [0x90 + channel, pitch, loudness] })
-      events.push(Event { step: min(crossing.end(), cutoff), message: [0x80 + channel, pitch, 0] })
+      events.push(Event { step: crossing.end(), message: [0x80 + channel, pitch, 0] })
     }
   }
 

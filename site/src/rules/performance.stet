@@ -131,7 +131,7 @@ fn Performance.send_goats_out(edit self, fjord: Fjord, prices: Prices) {
 }
 
 // A goat's theme is the route that it takes while every toll is at its starting price.
-pub fn theme(fjord: Fjord, goat: Goat) -> List<Island>? {
+fn theme(fjord: Fjord, goat: Goat) -> List<Island>? {
   best_route(posted_prices(fjord, Map()), goat.home, goat.pasture)
 }
 

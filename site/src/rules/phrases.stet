@@ -45,6 +45,16 @@ pub fn Phrase.crossing_at(self, step: Int) -> Crossing? {
   @crossings.first_where(crossing => crossing.is_under_way(step))
 }
 
+pub fn Phrase.until(self, step: Int) -> Phrase {
+  require step > @start()
+
+  begun = @crossings.filter(crossing => crossing.start < step)
+  Phrase {
+    ..self,
+    crossings: begun.map(it => Crossing { ..it, steps: min(it.steps, step - it.start) }),
+  }
+}
+
 pub fn Phrase.title(self) -> Text {
   if @variation == 0 { "Theme" } else { "Variation {@variation}" }
 }

@@ -13,17 +13,29 @@ pub fn Entry.key(self) -> Text {
   "{@sitting.zero_pad(15)}-{@phrase.start().zero_pad(10)}-{Int(@phrase.voice)}"
 }
 
+// A goat that was sent home early left again before its phrase was over. This ends each such phrase
+// where the next begins. The entries have to be from one sitting, and in order.
+pub fn without_overlaps(take entries: List<Entry>) -> List<Entry> {
+  var next_starts = Map<Voice, Int>()
+  for i in reverse 0..entries.size {
+    edit phrase = entries[i].phrase
+    if next_starts.get(phrase.voice) is some(step) { phrase = phrase.until(step) }
+    next_starts[phrase.voice] = phrase.start()
+  }
+
+  entries
+}
+
 // Some entries of one sitting, in order, and the step that they've been played to.
 pub type Replay { pub readonly entries: List<Entry>, pub readonly step: Int } where entries.size > 0
 
 pub fn Replay.new(take entries: List<Entry>, first_step: Int) -> Replay {
-  Replay { entries, step: first_step - 1 }
+  Replay { entries: without_overlaps(entries), step: first_step - 1 }
 }
 
 pub fn Replay.advance(edit self) { @step += 1 }
 
-// The phrases of the goats that were away from home at this step. If a goat was sent home early,
-// its next phrase takes over from the one that was cut short.
+// The phrases of the goats that were away from home at this step.
 pub fn Replay.walks(self) -> List<Phrase> {
   Voice.all.filter_map(voice => {
     latest = try @entries.last_where(

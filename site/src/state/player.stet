@@ -58,7 +58,9 @@ pub fn replay_from(entry: Entry) {
 pub fn is_being_replayed(entry: Entry) -> Bool {
   @mode is :replaying(replay)
     and replay.entries[0].sitting == entry.sitting
-    and @walks.has(entry.phrase)
+    and @walks.any(
+      walk => walk.voice == entry.phrase.voice and walk.start() == entry.phrase.start()
+    )
 }
 
 pub fn stop_replay() {

@@ -34,3 +34,17 @@ test "the score drops the notes that a goat never reached" {
   wait(2s)
   expect tab.count(css(".score .note")) == 1
 }
+
+test "in a replay, a phrase that was cut short gives way to its goat's next" {
+  tab = open_tune(:two_ways_round)
+  tab.click("Pip at half speed")
+  tab.click("Play")
+  tab.click(helpers.sign_of("Birch–Dell"))
+  tab.click("Remove bridge")
+  wait(2s)
+
+  // The lost note and the next phrase were both to begin at step 4.
+  tab.click("Replay all goats from phrase 1")
+  wait(2s)
+  expect tab.count(css(".score .note")) == 3 and sounding(tab) == ["40", "59", "79"]
+}
