@@ -25,7 +25,7 @@ The fjord and the ledger are saved in the browser. Tolls start over at a reload 
 
 These are proved for every fjord, in site/src/rules.
 
-- A goat leaves by a route that no other beats, at the prices posted as it leaves. It doesn't change that route on the way.
+- A goat leaves by a route that no other beats, at the prices posted as it leaves.
 - Of equally cheap routes, it takes the one whose islands come first in a fixed order. That this is the alphabet's order is tested.
 - A goat with no route stays at home. One that has bridges to its pasture leaves on the next first or third beat of a bar.
 - Every toll is a whole number of coins, and is never below its bridge's starting toll.
@@ -36,6 +36,7 @@ The search for a route is also proved to end. The proofs don't cover a sum that 
 
 ### Only tested
 
+- A goat keeps to its route until it reaches the pasture, however the prices change.
 - The notes sent to the synthesizer are those of each goat's route, so a goat with no route is silent. The tests run the synthesizer, but don't listen to it.
 - The ledger keeps every phrase until you clear it. A replay has the phrase's own notes and tempo, and leaves the tolls alone.
 - In each of the four ready-made pieces, the melody's theme wanders off and keeps returning.
