@@ -1,0 +1,177 @@
+#!/usr/bin/env python3
+"""Records the built page in Chromium, and checks what comes out of its loudspeaker.
+
+A page test can only see the notes that are sent to the synthesizer. This hears what it makes of them.
+"""
+import cmath
+import http.server
+import json
+import math
+import os
+import queue
+import shutil
+import signal
+import subprocess
+import tempfile
+import threading
+import unittest
+from pathlib import Path
+
+SITE = Path(os.environ["SITE"])
+SAMPLE_RATE = 16000
+
+# The page sounds each note this many seconds after its step.
+SLACK = 0.08
+
+
+def serve(scene, answers):
+    """Serves the site with ear.js in it, and puts what that sends back in `answers`."""
+    page = (SITE / "index.html").read_text()
+    ear = Path(__file__).with_name("ear.js").read_text()
+    changed = {
+        "/": ("text/html", page.replace("<script", '<script src="/ear.js"></script><script', 1)),
+        "/ear.js": ("text/javascript", f"const scene = {json.dumps(scene)};\n{ear}"),
+    }
+
+    class Handler(http.server.SimpleHTTPRequestHandler):
+        def __init__(self, *args):
+            super().__init__(*args, directory=SITE)
+
+        def do_GET(self):
+            if self.path in changed:
+                self.reply(*changed[self.path])
+            else:
+                super().do_GET()
+
+        def do_POST(self):
+            answer = json.loads(self.rfile.read(int(self.headers["Content-Length"])))
+            self.reply("text/plain", "")
+            answers.put(answer)
+
+        def reply(self, content_type, text):
+            self.send_response(200)
+            self.send_header("Content-Type", f"{content_type}; charset=utf-8")
+            self.end_headers()
+            self.wfile.write(text.encode())
+
+        def log_message(self, *_):
+            pass
+
+    server = http.server.ThreadingHTTPServer(("127.0.0.1", 0), Handler)
+    threading.Thread(target=server.serve_forever, args=[0.05], daemon=True).start()
+    return server
+
+
+def open_chromium(address, profile):
+    program = os.environ.get("CHROME_PATH") or shutil.which("chromium") or "google-chrome"
+    flags = ["--headless", "--disable-background-networking", f"--user-data-dir={profile}"]
+    if os.environ.get("STET_NO_BROWSER_SANDBOX") == "1":
+        flags.append("--no-sandbox")
+    return subprocess.Popen(
+        [program, *flags, address], stderr=subprocess.DEVNULL, start_new_session=True
+    )
+
+
+def record(fjord, seconds, presses=((0, "Play"),)):
+    scene = {"fjord": fjord, "seconds": seconds, "presses": presses, "sample_rate": SAMPLE_RATE}
+    answers = queue.Queue()
+    with serve(scene, answers) as server:
+        with tempfile.TemporaryDirectory(ignore_cleanup_errors=True) as profile:
+            browser = open_chromium(f"http://127.0.0.1:{server.server_port}/", profile)
+            try:
+                answer = answers.get(timeout=60)
+            finally:
+                os.killpg(browser.pid, signal.SIGTERM)
+                browser.wait()
+                server.shutdown()
+    assert "error" not in answer, answer["error"]
+    return Sound(*answer["channels"])
+
+
+class Sound:
+    """A recording. Its times are in seconds from when the first note is due."""
+
+    def __init__(self, left, right):
+        self.peak = max(map(abs, left + right))
+        self.samples = [a + b for a, b in zip(left, right)]
+
+    def between(self, start, end):
+        return self.samples[round((start + SLACK) * SAMPLE_RATE):round((end + SLACK) * SAMPLE_RATE)]
+
+    def loudness(self, start, end):
+        samples = self.between(start, end)
+        return math.sqrt(sum(sample * sample for sample in samples) / len(samples))
+
+    def pitch(self, start, end):
+        """The strongest pitch, as a MIDI note number, to the nearest quarter tone."""
+        samples = self.between(start, end)
+
+        def strength(pitch):
+            turn = cmath.exp(2j * math.pi * 440 * 2 ** ((pitch - 69) / 12) / SAMPLE_RATE)
+            total = 0
+            for sample in samples:
+                total = total * turn + sample
+            return abs(total)
+
+        return max((half / 2 for half in range(2 * 24, 2 * 100)), key=strength)
+
+
+def causeway(voices, bridges):
+    """Four islands in a row, with a beat to each second. The bridges start from the goats' home."""
+    return {
+        "islands": [[i, {"x": 100 + 200 * i, "y": 100}] for i in range(4)],
+        "bridges": [
+            [{"first": i, "second": i + 1}, {"degree": degree, "length": length, "starting_toll": 1}]
+            for i, (degree, length) in enumerate(bridges)
+        ],
+        "goats": [[voice, {"home": 0, "pasture": 3}] for voice in voices],
+        "settings": {"scale": "meadow", "tempo": 60},
+    }
+
+
+# G4 for a second, C5 for half of one, and A4 for two.
+TUNE = [(3, "quarter"), (5, "eighth"), (4, "half")]
+
+# This is 40 dB below the loudest sound that there can be.
+AUDIBLE = 0.01
+
+
+class Listen(unittest.TestCase):
+    def test_each_goat_is_heard_in_tune_and_in_time(self):
+        for voice, pitch_in_each_step in {
+            "melody": [67, 67, 72, 69, 69, 69, 69],
+            "bass": [43, 43, 48, 45, 45, 45, 45],
+            "harmony": [62, 62, 67, 64, 64, 64, 64],
+            "bells": [79, 79, 84, 81, 81, 81, 81],
+        }.items():
+            with self.subTest(voice):
+                sound = record(causeway([voice], TUNE), 4)
+                self.assertEqual(sound.loudness(-SLACK, 0), 0)
+                for start in [0, 1, 1.5]:
+                    self.assertGreater(sound.loudness(start, start + 0.04), AUDIBLE)
+                heard = [sound.pitch(step / 2, step / 2 + 0.3) for step in range(7)]
+                self.assertEqual(heard, pitch_in_each_step)
+
+    # The harmony's flute hardly fades by itself, so it shows when a note is ended.
+    def test_a_note_is_held_until_the_goat_is_across(self):
+        sound = record(causeway(["harmony"], TUNE), 5)
+        self.assertGreater(sound.loudness(3.4, 3.5), sound.loudness(1.6, 1.7) / 3)
+        self.assertLess(sound.loudness(3.9, 4.9), AUDIBLE)
+
+    def test_pause_cuts_a_note_short_and_play_is_heard_after_it(self):
+        presses = [(0, "Play"), (0.25, "Pause"), (2, "Play")]
+        sound = record(causeway(["harmony"], TUNE), 3, presses)
+        self.assertGreater(sound.loudness(0, 0.15), AUDIBLE)
+        self.assertLess(sound.loudness(0.6, 1), AUDIBLE)
+        self.assertGreater(sound.loudness(2.5, 2.8), AUDIBLE)
+        self.assertEqual(sound.pitch(2.5, 2.8), 67)
+
+    def test_a_goat_with_no_route_makes_no_sound(self):
+        self.assertEqual(record(causeway(["melody"], TUNE[:2]), 3).peak, 0)
+
+    def test_four_goats_at_once_do_not_clip(self):
+        sound = record(causeway(["melody", "bass", "harmony", "bells"], TUNE), 4)
+        self.assertTrue(0.2 < sound.peak < 1, sound.peak)
+
+
+unittest.main()
