@@ -58,5 +58,12 @@ pub fn Replay.is_over(self) -> Bool {
 
 // The tempo at which the latest phrase began.
 pub fn Replay.tempo(self) -> Tempo {
+  claim every i, entry in @entries {
+    if entry.phrase.start() <= @step
+        and (every later in i + 1..@entries.size { @entries[later].phrase.start() > @step }) {
+      result == entry.tempo
+    }
+  }
+
   @entries.last_where(entry => entry.phrase.start() <= @step)?.tempo else @entries[0].tempo
 }

@@ -81,6 +81,19 @@ test "replaying from a phrase plays the rest of its sitting, with every goat" {
   expect heard(:bass) == "C3 G2 E2 C3 G2 E2 A2"
 }
 
+test "each phrase of a sitting replays at its own tempo" {
+  tab = play_for(2s)
+  tab.type("Tempo", "60")
+  tab.click("Play")
+  wait(3s)
+  tab.click("Pause")
+  tab.type("Tempo", "200")
+  tab.click("Replay all goats from phrase 1")
+  wait(20s)
+  expect Speaker.play.calls.map(call => call.args.length.ms())
+    == [625, 1250, 1000, 2000, 625, 1250, 1000, 2000]
+}
+
 test "a replay can be stopped, or give way to another" {
   tab = play_for(8s)
   before = heard(:melody)
