@@ -27,3 +27,14 @@ test "a replay takes each phrase's tempo in the step that it begins" {
 
   expect tempos == [60, 60, 180, 180, 180, 180, 90, 90]
 }
+
+test "keys sort by sitting, step and voice, however many digits those have" {
+  var keys = List<Text>()
+  for sitting in [9, 10, 1_800_000_000_000, 10_000_000_000_000] {
+    for start in [0, 8, 12, 100, 99_996, 100_000, 999_999_996, 1_000_000_000] {
+      for voice in Voice.all { keys.push(Entry { ..sung(voice, start, 1), sitting }.key()) }
+    }
+  }
+
+  for i in 1..keys.size { expect keys[i - 1] < keys[i] }
+}

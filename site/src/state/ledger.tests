@@ -1,0 +1,44 @@
+import json
+import test_tabs { BrowserTab, css, open_tab, wait }
+import ../helpers { Listener, open_tune }
+import ../rules/phrases { Crossing }
+import ../sound/speaker { Speaker }
+
+with test_tabs, Speaker = Listener {}
+
+// The newest phrase is first. In "Two ways round", one begins every 2.5 seconds, and a sitting's
+// first three cost 2, 6 and 9.
+fn fares(tab: BrowserTab) -> Text { tab.texts(css(".ledger tbody tr > :nth-child(5)")).join(" ") }
+
+// Saves a phrase as the page would have while its clock was fast.
+fn save_from_the_future(tab: BrowserTab, ahead: Duration, fare: Int) {
+  crossing = Crossing { from: 0, to: 1, toll: fare, pitch: 60, start: 0, steps: 2 }
+  phrase = Phrase { voice: :melody, variation: 0, crossings: [crossing] }
+  entry = Entry { sitting: (Clock.now() + ahead).ms(), tempo: 120, phrase }
+  tab.store_file("ledger/{entry.key()}", json.encode(entry).bytes)
+}
+
+test "new phrases come last and replace none, though the clock has gone back" {
+  tab = open_tune(:two_ways_round)
+  save_from_the_future(tab, 1h, 77)
+  save_from_the_future(tab, 24h * 365, 88)
+  tab.reload()
+  tab.click("Play")
+  wait(3s)
+  tab.click("Rewind")
+  wait(6s)
+  expect fares(tab) == "9 6 2 6 2 88 77"
+  tab.reload()
+  expect fares(tab) == "9 6 2 6 2 88 77"
+}
+
+test "two tabs that play at once each keep their own sitting" {
+  first = open_tune(:two_ways_round)
+  second = open_tab("/")
+  first.click("Play")
+  second.click("Play")
+  wait(3s)
+  second.click("Pause")
+  wait(3s)
+  expect [fares(first), fares(second)] == ["6 2 9 6 2", "6 2 9 6 2"]
+}
