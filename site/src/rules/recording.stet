@@ -26,6 +26,12 @@ pub fn without_overlaps(take entries: List<Entry>) -> List<Entry> {
   entries
 }
 
+// The entries of a sitting that were still to end at `step`. Each is cut short first, since the
+// phrase that cut it short may itself be over by then.
+pub fn heard_from(take entries: List<Entry>, step: Int) -> List<Entry> {
+  without_overlaps(entries).filter(entry => entry.phrase.end() > step)
+}
+
 // Some entries of one sitting, in order, and the step that they've been played to.
 pub type Replay { pub readonly entries: List<Entry>, pub readonly step: Int } where entries.size > 0
 

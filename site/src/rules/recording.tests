@@ -38,3 +38,11 @@ test "keys sort by sitting, step and voice, however many digits those have" {
 
   for i in 1..keys.size { expect keys[i - 1] < keys[i] }
 }
+
+test "a phrase that was cut short isn't heard after the cut" {
+  // The bass set out for 20 steps, but started over at step 4, and was home again by step 8.
+  sitting: List<Entry> = [sung(:bass, 0, 10), sung(:bass, 4, 1), sung(:melody, 8, 1)]
+  expect heard_from(sitting, 3) == [sung(:bass, 0, 2), sitting[1], sitting[2]]
+  expect heard_from(sitting, 4) == sitting[1..]
+  expect heard_from(sitting, 8) == sitting[2..]
+}

@@ -2,7 +2,7 @@
 import storage
 import ../rules/music { Tempo, Voice }
 import ../rules/phrases { Phrase }
-import ../rules/recording { Entry }
+import ../rules/recording { Entry, heard_from }
 
 live book = storage.records<Entry>("ledger")
 
@@ -34,14 +34,12 @@ pub fn end_sitting() { @sitting = none }
 
 // This entry, those that were sounding as it began, and the rest of its sitting.
 pub fn onward_from(first: Entry) -> List<Entry> {
-  @keys.filter_map(key => {
+  whole_sitting = @keys.filter_map(key => {
     entry = try @book.all.get(key)
-    if entry.sitting == first.sitting and entry.phrase.end() > first.phrase.start() {
-      some(copy entry)
-    } else {
-      none
-    }
+    if entry.sitting == first.sitting { some(copy entry) } else { none }
   })
+
+  heard_from(whole_sitting, first.phrase.start())
 }
 
 pub fn clear() {

@@ -42,3 +42,27 @@ test "two tabs that play at once each keep their own sitting" {
   wait(3s)
   expect [fares(first), fares(second)] == ["6 2 9 6 2", "6 2 9 6 2"]
 }
+
+test "a phrase that was cut short long before isn't in a later replay or MIDI file" {
+  tab = open_tune(:two_ways_round)
+  tab.click("Pip at half speed")
+  for bridge in ["Alder–Birch", "Birch–Dell"] {
+    tab.click(helpers.sign_of(bridge))
+    tab.click("4 beats")
+  }
+
+  // The first phrase was to last until step 32. The next three begin at steps 4, 12 and 20.
+  tab.click("Play")
+  tab.click("Remove bridge")
+  tab.click("Pip at half speed")
+  wait(7s)
+  tab.click("Pause")
+  before = helpers.heard(:melody)
+  tab.click("Replay all goats from phrase 3")
+  wait(10s)
+  expect helpers.heard(:melody) == "{before} A4 E4 A4 E4"
+
+  // A note's pitch follows the byte that starts it.
+  tab.click("Save as MIDI from phrase 3")
+  expect tab.downloads()[0].body.split(0x90).list()[1..].map(rest => rest[0]) == [69, 64, 69, 64]
+}
