@@ -56,5 +56,5 @@
   localStorage.setItem("fjord", JSON.stringify(scene.fjord));
   record(scene)
     .then((channels) => ({ channels }), (error) => ({ error: error.stack }))
-    .then((answer) => fetch("/recording", { method: "POST", body: JSON.stringify(answer) }));
+    .then((answer) => fetch("/answer", { method: "POST", body: JSON.stringify(answer) }));
 }

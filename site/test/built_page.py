@@ -1,0 +1,75 @@
+"""Opens the built page in Chromium, for what a page test can't reach."""
+import http.server
+import json
+import os
+import queue
+import shutil
+import signal
+import subprocess
+import tempfile
+import threading
+from pathlib import Path
+
+SITE = Path(os.environ["SITE"])
+
+
+def serve(script, scene, answers):
+    """Serves the site with the script in it, and puts what that sends back in `answers`."""
+    page = (SITE / "index.html").read_text()
+    code = Path(__file__).with_name(script).read_text()
+    changed = {
+        "/": ("text/html", page.replace("<script", '<script src="/test.js"></script><script', 1)),
+        "/test.js": ("text/javascript", f"const scene = {json.dumps(scene)};\n{code}"),
+    }
+
+    class Handler(http.server.SimpleHTTPRequestHandler):
+        def __init__(self, *args):
+            super().__init__(*args, directory=SITE)
+
+        def do_GET(self):
+            if self.path in changed:
+                self.reply(*changed[self.path])
+            else:
+                super().do_GET()
+
+        def do_POST(self):
+            answer = json.loads(self.rfile.read(int(self.headers["Content-Length"])))
+            self.reply("text/plain", "")
+            answers.put(answer)
+
+        def reply(self, content_type, text):
+            self.send_response(200)
+            self.send_header("Content-Type", f"{content_type}; charset=utf-8")
+            self.end_headers()
+            self.wfile.write(text.encode())
+
+        def log_message(self, *_):
+            pass
+
+    server = http.server.ThreadingHTTPServer(("127.0.0.1", 0), Handler)
+    threading.Thread(target=server.serve_forever, args=[0.05], daemon=True).start()
+    return server
+
+
+def open_chromium(address, profile):
+    program = os.environ.get("CHROME_PATH") or shutil.which("chromium") or "google-chrome"
+    flags = ["--headless", "--disable-background-networking", f"--user-data-dir={profile}"]
+    if os.environ.get("STET_NO_BROWSER_SANDBOX") == "1":
+        flags.append("--no-sandbox")
+    return subprocess.Popen(
+        [program, *flags, address], stderr=subprocess.DEVNULL, start_new_session=True
+    )
+
+
+def visit(script, scene=None):
+    """Runs a script of this folder before the page's own, and returns the JSON that it posts."""
+    answers = queue.Queue()
+    with serve(script, scene, answers) as server:
+        with tempfile.TemporaryDirectory(ignore_cleanup_errors=True) as profile:
+            browser = open_chromium(f"http://127.0.0.1:{server.server_port}/", profile)
+            try:
+                return answers.get(timeout=60)
+            finally:
+                os.killpg(browser.pid, signal.SIGTERM)
+                browser.wait()
+                server.shutdown()
