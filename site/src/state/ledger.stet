@@ -6,8 +6,9 @@ import ../rules/recording { Entry, heard_from }
 
 live book = storage.records<Entry>("ledger")
 
-// This is none until a sitting's first phrase.
-var sitting: Int? = none
+// A sitting gets its number as its first phrase is written.
+var sitting = 0
+var has_sitting_begun = false
 
 // The ledger grows by thousands of entries an hour, so only their keys are put in order.
 pub live keys = @book.all.keys().sorted()
@@ -17,9 +18,17 @@ pub fn entry_at(key: Str) -> Entry? { @book.all.get(key) }
 pub fn voice_at(key: Str) -> Voice? { @book.all.get(key)?.phrase.voice }
 
 pub fn enter(phrase: Phrase, tempo: Tempo) {
-  number = @sitting else next_sitting()
-  @sitting = number
-  entry = Entry { sitting: number, tempo, phrase }
+  write(phrase, tempo, opens_sitting: not @has_sitting_begun)
+  @has_sitting_begun = true
+}
+
+// A sitting has to come after all that are saved, and a long ledger takes a while to read.
+action write(phrase: Phrase, tempo: Tempo, opens_sitting: Bool) {
+  queue if running
+
+  await until not @book.is_loading or @book.is_unavailable
+  if opens_sitting { @sitting = next_sitting() }
+  entry = Entry { sitting: @sitting, tempo, phrase }
   @book.set(entry.key(), entry)
 }
 
@@ -30,7 +39,7 @@ fn next_sitting() -> Int {
   max(Clock.now().ms(), latest + 1)
 }
 
-pub fn end_sitting() { @sitting = none }
+pub fn end_sitting() { @has_sitting_begun = false }
 
 // This entry, those that were sounding as it began, and the rest of its sitting.
 pub fn onward_from(first: Entry) -> List<Entry> {
