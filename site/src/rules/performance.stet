@@ -2,7 +2,7 @@
 import ./fjord { Fjord, Goat }
 import ./islands { Island, Span }
 import ./music { Voice, steps_per_beat }
-import ./phrases { Phrase, compose }
+import ./phrases { Phrase, compose, is_unbroken, plays_its_bridge }
 import ./routes { Prices, best_route, is_best_route, is_cut_off }
 import ./tolls { Count, Traffic, Trolls, posted_prices, troll_at }
 
@@ -22,6 +22,7 @@ pub type Performance {
   pub readonly walks: Map<Voice, Phrase> = Map(),
   variations: Variations = Map(),
 }
+  claim every voice, phrase in @walks { phrase.voice == voice }
 
 pub fn Performance.new() -> Performance { Performance {} }
 
@@ -35,8 +36,15 @@ pub fn Performance.prices(self, fjord: Fjord) -> Prices {
   posted_prices(fjord, @trolls)
 }
 
-spec fn is_fair_departure(phrase: Phrase, prices: Prices, goat: Goat, step: Int) -> Bool {
-  phrase.start() == step and is_best_route(prices, phrase.stops(), goat.home, goat.pasture)
+// The goat leaves in this step by the best route at these prices, and sings the bridges on it.
+spec fn is_fair_departure(phrase: Phrase, fjord: Fjord, prices: Prices, step: Int) -> Bool {
+  fjord.goats.get(phrase.voice) is some(goat)
+    and phrase.start() == step
+    and is_best_route(prices, phrase.stops(), goat.home, goat.pasture)
+    and is_unbroken(phrase.crossings)
+    and every crossing in phrase.crossings {
+      plays_its_bridge(crossing, fjord, prices, phrase.voice, goat)
+    }
 }
 
 spec fn has_no_walk(prices: Prices, goat: Goat) -> Bool {
@@ -50,9 +58,7 @@ pub fn Performance.advance(edit self, fjord: Fjord) {
 
   // A goat is either keeping to its route, or has just left by the best at the prices now posted.
   claim every voice, phrase in @walks {
-    (old @walks).get(voice) == phrase
-      or (fjord.goats.get(voice) is some(goat)
-        and is_fair_departure(phrase, @prices(fjord), goat, step))
+    (old @walks).get(voice) == phrase or is_fair_departure(phrase, fjord, @prices(fjord), step)
   }
 
   // A goat with no route stays at home.
@@ -111,9 +117,7 @@ fn traffic_on(span: Span, walks: [Phrase], step: Int) -> Traffic {
 fn Performance.send_goats_out(edit self, fjord: Fjord, prices: Prices) {
   claim @next_step == old @next_step and identical(@trolls, old @trolls)
   claim every voice, phrase in @walks {
-    (old @walks).get(voice) == phrase
-      or (fjord.goats.get(voice) is some(goat)
-        and is_fair_departure(phrase, prices, goat, @next_step))
+    (old @walks).get(voice) == phrase or is_fair_departure(phrase, fjord, prices, @next_step)
   }
 
   claim every voice, goat in fjord.goats { @walks.has(voice) or has_no_walk(prices, goat) }

@@ -72,6 +72,28 @@ pub fn Phrase.notes(self) -> List<Note> {
   })
 }
 
+// A crossing has its bridge's note and duration, and the toll that was posted there.
+pub spec fn plays_its_bridge(
+  crossing: Crossing,
+  fjord: Fjord,
+  prices: Prices,
+  voice: Voice,
+  goat: Goat,
+) -> Bool {
+  fjord.bridges.get(crossing.span()) is some(bridge)
+    and crossing.pitch == voice.sings(fjord.settings.scale, bridge.degree)
+    and crossing.steps == (if goat.plods { 2 * bridge.length.steps } else { bridge.length.steps })
+    and prices.get(crossing.span()) == crossing.toll
+}
+
+// Each crossing begins where and when the one before it ended.
+pub spec fn is_unbroken(crossings: [Crossing]) -> Bool {
+  every i in 1..crossings.size {
+    crossings[i].from == crossings[i - 1].to
+      and crossings[i].start == crossings[i - 1].start + crossings[i - 1].steps
+  }
+}
+
 // Sets a route to music, for a goat that leaves at the step `start`.
 pub fn compose(
   fjord: Fjord,
@@ -83,6 +105,11 @@ pub fn compose(
 ) -> Phrase {
   require stops.size > 1
   claim result.voice == voice and result.start() == start and result.stops() == stops
+  claim every crossing in result.crossings {
+    plays_its_bridge(crossing, fjord, prices, voice, goat)
+  }
+
+  claim is_unbroken(result.crossings)
 
   var crossings = List<Crossing>(), step = start
   for i in 1..stops.size {
@@ -92,6 +119,9 @@ pub fn compose(
     }
 
     invariant if i == 1 { step == start } else { crossings[0].start == start }
+    invariant if crossings.last() is some(last) { step == last.start + last.steps }
+    invariant is_unbroken(crossings)
+    invariant every crossing in crossings { plays_its_bridge(crossing, fjord, prices, voice, goat) }
 
     (from, to) = (stops[i - 1], stops[i])
     bridge = fjord.bridges.get(Span(from, to)) else panic("a route keeps to the bridges")
