@@ -1,7 +1,7 @@
 // Plays a fjord one step at a time.
 import ./fjord { Fjord, Goat }
 import ./islands { Island, Span }
-import ./music { Voice, steps_per_beat }
+import ./music { Voice, steps_per_bar, steps_per_beat }
 import ./phrases { Phrase, compose, is_unbroken, plays_its_bridge }
 import ./routes { Prices, best_route, is_best_route, is_cut_off }
 import ./tolls { Count, Traffic, Trolls, posted_prices, troll_at }
@@ -51,28 +51,52 @@ spec fn has_no_walk(prices: Prices, goat: Goat) -> Bool {
   goat.home == goat.pasture or is_cut_off(prices, goat.home, goat.pasture)
 }
 
+spec fn is_first_or_third_beat(step: Int) -> Bool {
+  step % steps_per_bar == 0 or step % steps_per_bar == 2 * steps_per_beat
+}
+
+// The goat is still in the fjord, and so is each bridge that it hadn't got across before this step.
+spec fn has_way_ahead(phrase: Phrase, fjord: Fjord, step: Int) -> Bool {
+  fjord.goats.has(phrase.voice) and every crossing in phrase.crossings {
+    if crossing.start + crossing.steps >= step { fjord.bridges.has(crossing.span()) }
+  }
+}
+
+// A walk lasts until the goat has grazed for a beat, unless the player takes its way away.
+spec fn goes_on(phrase: Phrase, fjord: Fjord, step: Int) -> Bool {
+  has_way_ahead(phrase, fjord, step)
+    and step < phrase.last().start + phrase.last().steps + steps_per_beat
+}
+
 // The trolls post their prices first, so all the goats that leave in this step see the same ones.
 pub fn Performance.advance(edit self, fjord: Fjord) {
   spec step = old @next_step
   claim @next_step == step + 1
 
-  // A goat is either keeping to its route, or has just left by the best at the prices now posted.
-  claim every voice, phrase in @walks {
-    (old @walks).get(voice) == phrase or is_fair_departure(phrase, fjord, @prices(fjord), step)
+  // A goat keeps to its route until the end, however the prices change.
+  claim every voice, phrase in old @walks {
+    if goes_on(phrase, fjord, step) { @walks.get(voice) == phrase }
   }
 
-  // A goat with no route stays at home.
+  // Any other goat that's out has just left, by the best route at the prices now posted.
+  claim every voice, phrase in @walks {
+    ((old @walks).get(voice) == phrase and goes_on(phrase, fjord, step))
+      or (is_first_or_third_beat(step) and is_fair_departure(phrase, fjord, @prices(fjord), step))
+  }
+
+  // No goat walks on water, or plays on after it's been sent away.
+  claim every _, phrase in @walks { has_way_ahead(phrase, fjord, step) }
+
+  // A goat with no route stays at home, once any walk that it had begun is over.
   claim every voice, goat in fjord.goats {
-    if not (old @walks).has(voice) and is_cut_off(@prices(fjord), goat.home, goat.pasture) {
-      not @walks.has(voice)
+    if is_cut_off(@prices(fjord), goat.home, goat.pasture) and @walks.get(voice) is some(phrase) {
+      (old @walks).get(voice) == phrase and goes_on(phrase, fjord, step)
     }
   }
 
   // When it's time to leave, no goat stays at home if it has a way to go.
   claim every voice, goat in fjord.goats {
-    if step % steps_between_departures == 0 {
-      @walks.has(voice) or has_no_walk(@prices(fjord), goat)
-    }
+    if is_first_or_third_beat(step) { @walks.has(voice) or has_no_walk(@prices(fjord), goat) }
   }
 
   now = @next_step
@@ -85,6 +109,16 @@ pub fn Performance.advance(edit self, fjord: Fjord) {
 
 // Forgets the trolls of bridges that have gone, and sends home any goat that can't finish its walk.
 pub fn Performance.fit_to(edit self, fjord: Fjord) {
+  claim @next_step == old @next_step and identical(@variations, old @variations)
+  claim every span: Span {
+    @trolls.get(span) == if fjord.bridges.has(span) { (old @trolls).get(span) } else { none }
+  }
+
+  claim every voice, phrase in @walks { (old @walks).get(voice) == phrase }
+  claim every voice, phrase in old @walks {
+    @walks.has(voice) == has_way_ahead(phrase, fjord, @next_step)
+  }
+
   @trolls.retain((span, _) => fjord.bridges.has(span))
   now = @next_step
   @walks.retain((voice, phrase) => fjord.goats.has(voice) and can_finish(phrase, fjord, now))
@@ -116,6 +150,7 @@ fn traffic_on(span: Span, walks: [Phrase], step: Int) -> Traffic {
 
 fn Performance.send_goats_out(edit self, fjord: Fjord, prices: Prices) {
   claim @next_step == old @next_step and identical(@trolls, old @trolls)
+  claim every voice, phrase in old @walks { @walks.get(voice) == phrase }
   claim every voice, phrase in @walks {
     (old @walks).get(voice) == phrase or is_fair_departure(phrase, fjord, prices, @next_step)
   }

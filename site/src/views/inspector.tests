@@ -1,5 +1,5 @@
 import test_tabs { css, open_tab, role, wait }
-import ../helpers { Listener, heard, sign_of }
+import ../helpers { Listener, heard, sign_of, tolls_shown }
 import ../sound/speaker { Speaker }
 
 with test_tabs, Speaker = Listener {}
@@ -92,4 +92,16 @@ test "even in a pause, a goat doesn't stand on a bridge that has gone" {
   tab.click(sign_of("Alder–Birch"))
   tab.click("Remove bridge")
   expect tab.attribute(css(".goat.voice-melody"), "transform") == "translate(75.0 285.0)"
+}
+
+test "a bridge that's removed and brought back in a pause has a new troll" {
+  tab = open_tab("/")
+  tab.click("Play")
+  wait(800ms)
+  tab.click("Pause")
+  expect tolls_shown(tab).starts_with("4 4 1 ")
+  tab.click(sign_of("Alder–Birch"))
+  tab.click("Remove bridge")
+  tab.click("Undo")
+  expect tolls_shown(tab).starts_with("1 4 1 ")
 }
