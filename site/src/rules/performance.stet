@@ -4,7 +4,7 @@ import ./islands { Island, Span }
 import ./music { Voice, steps_per_bar, steps_per_beat }
 import ./phrases { Phrase, compose, is_unbroken, plays_its_bridge }
 import ./routes { Prices, best_route, is_best_route, is_cut_off }
-import ./tolls { Count, Traffic, Trolls, posted_prices, troll_at }
+import ./tolls { Count, Traffic, Trolls, follows_traffic, posted_prices, troll_at }
 
 // A goat grazes for a beat, which lets its phrase breathe.
 pub const grazing_steps = steps_per_beat
@@ -31,6 +31,10 @@ pub fn Performance.prices(self, fjord: Fjord) -> Prices {
   claim every span: Span { result.has(span) == fjord.bridges.has(span) }
   claim every span, bridge in fjord.bridges {
     result.get(span) is some(toll) and toll >= bridge.starting_toll
+  }
+
+  claim every span, bridge in fjord.bridges {
+    result.get(span) == bridge.starting_toll + troll_at(@trolls, span).markup
   }
 
   posted_prices(fjord, @trolls)
@@ -68,6 +72,19 @@ spec fn goes_on(phrase: Phrase, fjord: Fjord, step: Int) -> Bool {
     and step < phrase.last().start + phrase.last().steps + steps_per_beat
 }
 
+// How many goats reach the far end of a bridge in this step.
+spec fn arrivals(walks: [Phrase], span: Span, step: Int) -> Int {
+  walks.sum(
+    phrase => phrase.crossings.count(it => it.span() == span and it.start + it.steps == step)
+  )
+}
+
+spec fn is_walked_on(walks: [Phrase], span: Span, step: Int) -> Bool {
+  any phrase in walks {
+    any it in phrase.crossings { it.span() == span and it.start <= step < it.start + it.steps }
+  }
+}
+
 // The trolls post their prices first, so all the goats that leave in this step see the same ones.
 pub fn Performance.advance(edit self, fjord: Fjord) {
   spec step = old @next_step
@@ -99,8 +116,30 @@ pub fn Performance.advance(edit self, fjord: Fjord) {
     if is_first_or_third_beat(step) { @walks.has(voice) or has_no_walk(@prices(fjord), goat) }
   }
 
+  // Every troll answers to all the goats on its bridge, and to no others.
+  spec walking = (old @walks).values().filter(phrase => has_way_ahead(phrase, fjord, step))
+  claim every span, _ in fjord.bridges {
+    follows_traffic(
+      troll_at(old @trolls, span),
+      troll_at(@trolls, span),
+      arrivals(walking, span, step),
+      is_walked_on(walking, span, step),
+      fjord.settings,
+    )
+  }
+
+  // No toll rises unless a goat has just crossed that very bridge.
+  claim every span: Span {
+    if troll_at(@trolls, span).markup > troll_at(old @trolls, span).markup {
+      arrivals(walking, span, step) > 0
+    }
+  }
+
+  claim every span, _ in @trolls { fjord.bridges.has(span) }
+
   now = @next_step
   @fit_to(fjord)
+  prove @walks.values() == walking
   @trolls = trolls_after(@trolls, fjord, @walks.values(), now)
   @walks.retain((_, phrase) => now < phrase.end() + grazing_steps)
   if now % steps_between_departures == 0 { @send_goats_out(fjord, @prices(fjord)) }
@@ -119,6 +158,9 @@ pub fn Performance.fit_to(edit self, fjord: Fjord) {
     @walks.has(voice) == has_way_ahead(phrase, fjord, @next_step)
   }
 
+  claim @walks.values()
+    == (old @walks).values().filter(phrase => has_way_ahead(phrase, fjord, @next_step))
+
   @trolls.retain((span, _) => fjord.bridges.has(span))
   now = @next_step
   @walks.retain((voice, phrase) => fjord.goats.has(voice) and can_finish(phrase, fjord, now))
@@ -129,13 +171,29 @@ fn can_finish(phrase: Phrase, fjord: Fjord, step: Int) -> Bool {
 }
 
 fn trolls_after(trolls: Trolls, fjord: Fjord, walks: [Phrase], step: Int) -> Trolls {
-  Map.of(
-    fjord.bridges.keys(),
-    span => (span, troll_at(trolls, span).after(traffic_on(span, walks, step), fjord.settings)),
-  )
+  claim every span, _ in result { fjord.bridges.has(span) }
+  claim every span, _ in fjord.bridges {
+    follows_traffic(
+      troll_at(trolls, span),
+      troll_at(result, span),
+      arrivals(walks, span, step),
+      is_walked_on(walks, span, step),
+      fjord.settings,
+    )
+  }
+
+  var later: Trolls = Map()
+  for span, _ in fjord.bridges {
+    later[span] = troll_at(trolls, span).after(traffic_on(span, walks, step), fjord.settings)
+  }
+
+  later
 }
 
 fn traffic_on(span: Span, walks: [Phrase], step: Int) -> Traffic {
+  claim result.crossings == arrivals(walks, span, step)
+  claim result.is_in_use == is_walked_on(walks, span, step)
+
   var traffic = Traffic {}
   for phrase in walks {
     for crossing in phrase.crossings {

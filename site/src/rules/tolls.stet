@@ -14,17 +14,27 @@ pub data Troll { markup: Count = 0, idle_steps: Count = 0 }
 // way.
 pub data Traffic { crossings: Count = 0, is_in_use: Bool = false }
 
-// The troll as it is one step later.
-pub fn Troll.after(self, traffic: Traffic, settings: Settings) -> Troll {
-  // Each crossing raises the toll by the troll's greed, and nothing else raises it.
-  claim if traffic.crossings > 0 or traffic.is_in_use {
-    result == Troll { markup: @markup + traffic.crossings * settings.greed, idle_steps: 0 }
-  } else if @idle_steps + 1 < settings.patience * steps_per_beat {
-    result == Troll { markup: @markup, idle_steps: @idle_steps + 1 }
+// The rule for one step. Each crossing raises the toll by the troll's greed, and neglect lowers it.
+pub spec fn follows_traffic(
+  before: Troll,
+  after: Troll,
+  crossings: Int,
+  is_in_use: Bool,
+  settings: Settings,
+) -> Bool {
+  if crossings > 0 or is_in_use {
+    after.markup == before.markup + crossings * settings.greed and after.idle_steps == 0
+  } else if before.idle_steps + 1 < settings.patience * steps_per_beat {
+    after.markup == before.markup and after.idle_steps == before.idle_steps + 1
   } else {
     // Three quarters of the markup is left, rounded down.
-    result.markup == @markup * 3 / 4 and result.idle_steps == 0
+    after.markup == before.markup * 3 / 4 and after.idle_steps == 0
   }
+}
+
+// The troll as it is one step later.
+pub fn Troll.after(self, traffic: Traffic, settings: Settings) -> Troll {
+  claim follows_traffic(self, result, traffic.crossings, traffic.is_in_use, settings)
 
   if traffic != Traffic {} {
     return Troll { markup: @markup + traffic.crossings * settings.greed }
@@ -66,7 +76,15 @@ pub proof fn neglect_restores_the_starting_toll(troll: Troll, settings: Settings
 pub type Trolls = Map<Span, Troll>
 
 // The troll of a new bridge has yet to add anything.
-pub fn troll_at(trolls: Trolls, span: Span) -> Troll { trolls.get(span) else Troll {} }
+pub fn troll_at(trolls: Trolls, span: Span) -> Troll {
+  claim if trolls.has(span) {
+    trolls.get(span) == result
+  } else {
+    result.markup == 0 and result.idle_steps == 0
+  }
+
+  trolls.get(span) else Troll {}
+}
 
 pub fn posted_prices(fjord: Fjord, trolls: Trolls) -> Prices {
   claim every span: Span { result.has(span) == fjord.bridges.has(span) }
