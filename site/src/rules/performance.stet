@@ -3,8 +3,8 @@ import ./fjord { Fjord, Goat }
 import ./islands { Island, Span }
 import ./music { Voice, steps_per_bar, steps_per_beat }
 import ./phrases { Phrase, compose, is_unbroken, plays_its_bridge }
-import ./routes { Prices, best_route, is_best_route, is_cut_off }
-import ./tolls { Count, Traffic, Trolls, follows_traffic, posted_prices, troll_at }
+import ./routes { Prices, best_route, is_best_route, is_cut_off, only_one_route_is_best }
+import ./tolls { Count, Traffic, Trolls, follows_traffic, posted_prices, starting_prices, troll_at }
 
 // A goat grazes for a beat, which lets its phrase breathe.
 pub const grazing_steps = steps_per_beat
@@ -41,10 +41,13 @@ pub fn Performance.prices(self, fjord: Fjord) -> Prices {
 }
 
 // The goat leaves in this step by the best route at these prices, and sings the bridges on it.
+// Its phrase is called the theme just if that route is also the best at the starting tolls.
 spec fn is_fair_departure(phrase: Phrase, fjord: Fjord, prices: Prices, step: Int) -> Bool {
   fjord.goats.get(phrase.voice) is some(goat)
     and phrase.start() == step
     and is_best_route(prices, phrase.stops(), goat.home, goat.pasture)
+    and (phrase.variation == 0)
+      == is_best_route(starting_prices(fjord), phrase.stops(), goat.home, goat.pasture)
     and is_unbroken(phrase.crossings)
     and every crossing in phrase.crossings {
       plays_its_bridge(crossing, fjord, prices, phrase.voice, goat)
@@ -222,17 +225,32 @@ fn Performance.send_goats_out(edit self, fjord: Fjord, prices: Prices) {
     if @walks.has(voice) or goat.home == goat.pasture { continue }
     stops = best_route(prices, goat.home, goat.pasture) else continue
     var phrase = compose(fjord, prices, voice, goat, stops, @next_step)
-    if theme(fjord, goat) != stops { phrase.variation = number_of(edit @variations, voice, stops) }
+    if not is_theme(fjord, goat, stops) {
+      phrase.variation = number_of(edit @variations, voice, stops)
+    }
+
+    prove phrase.stops() == stops
+    prove is_best_route(prices, phrase.stops(), goat.home, goat.pasture)
+    prove (phrase.variation == 0)
+      == is_best_route(starting_prices(fjord), stops, goat.home, goat.pasture)
+    prove is_fair_departure(phrase, fjord, prices, @next_step)
     @walks[voice] = phrase
   }
 }
 
 // A goat's theme is the route that it takes while every toll is at its starting price.
-fn theme(fjord: Fjord, goat: Goat) -> List<Island>? {
-  best_route(posted_prices(fjord, Map()), goat.home, goat.pasture)
+fn is_theme(fjord: Fjord, goat: Goat, stops: List<Island>) -> Bool {
+  claim result == is_best_route(starting_prices(fjord), stops, goat.home, goat.pasture)
+
+  prices = starting_prices(fjord)
+  theme = best_route(prices, goat.home, goat.pasture) else return false
+  proof only_one_route_is_best(prices, theme, stops, goat.home, goat.pasture)
+  theme == stops
 }
 
 fn number_of(edit variations: Variations, voice: Voice, stops: List<Island>) -> Count {
+  claim result > 0 and variations.get(voice)?.get(result - 1) == stops
+
   edit known = variations.get_or_insert(voice, [])
   if known.find(stops) is some(position) { return position + 1 }
   known.push(stops)

@@ -56,6 +56,8 @@ pub fn Phrase.until(self, step: Int) -> Phrase {
 }
 
 pub fn Phrase.title(self) -> Text {
+  claim (result == "Theme") == (@variation == 0)
+
   if @variation == 0 { "Theme" } else { "Variation {@variation}" }
 }
 

@@ -34,6 +34,8 @@ pub spec fn is_preferred(prices: Prices, a: [Island], b: [Island]) -> Bool {
 }
 
 pub spec fn is_best_route(prices: Prices, stops: [Island], from: Island, to: Island) -> Bool {
+  opaque
+
   is_route(prices, stops, from, to) and every other: List<Island> {
     if is_route(prices, other, from, to) { is_preferred(prices, stops, other) }
   }
@@ -70,6 +72,25 @@ pub fn best_route(prices: Prices, from: Island, to: Island) -> List<Island>? {
   }
 
   stops
+}
+
+// Ties are settled consistently, since the same prices never leave a goat two best routes.
+pub proof fn only_one_route_is_best(
+  prices: Prices,
+  a: List<Island>,
+  b: List<Island>,
+  from: Island,
+  to: Island,
+) {
+  claim if is_best_route(prices, a, from, to) and is_best_route(prices, b, from, to) { a == b }
+
+  only_equals_sort_both_ways(a, b)
+}
+
+proof fn only_equals_sort_both_ways(a: [Island], b: [Island]) {
+  claim if sorts_first(a, b) and sorts_first(b, a) { a == b }
+
+  if a.size > 0 and b.size > 0 { only_equals_sort_both_ways(a[1..], b[1..]) }
 }
 
 // For each island, the least that's known to get a goat from there to its goal.

@@ -104,3 +104,10 @@ pub fn posted_prices(fjord: Fjord, trolls: Trolls) -> Prices {
 
   prices
 }
+
+pub fn starting_prices(fjord: Fjord) -> Prices {
+  claim every span: Span { result.has(span) == fjord.bridges.has(span) }
+  claim every span, bridge in fjord.bridges { result.get(span) == bridge.starting_toll }
+
+  posted_prices(fjord, Map())
+}
