@@ -23,6 +23,8 @@ pub type Performance {
   variations: Variations = Map(),
 }
   claim every voice, phrase in @walks { phrase.voice == voice }
+  // Every walk began in a step that's been played, so none can be taken for a departure again.
+  claim every _, phrase in @walks { phrase.start() < @next_step }
 
 pub fn Performance.new() -> Performance { Performance {} }
 
@@ -119,6 +121,12 @@ pub fn Performance.advance(edit self, fjord: Fjord) {
     if is_first_or_third_beat(step) { @walks.has(voice) or has_no_walk(@prices(fjord), goat) }
   }
 
+  // The departures have each new phrase once, and nothing else.
+  claim every phrase: Phrase {
+    is_new = @walks.get(phrase.voice) == phrase and (old @walks).get(phrase.voice) != phrase
+    @departures().count(it => it == phrase) == Int(is_new)
+  }
+
   // Every troll answers to all the goats on its bridge, and to no others.
   spec walking = (old @walks).values().filter(phrase => has_way_ahead(phrase, fjord, step))
   claim every span, _ in fjord.bridges {
@@ -145,8 +153,8 @@ pub fn Performance.advance(edit self, fjord: Fjord) {
   prove @walks.values() == walking
   @trolls = trolls_after(@trolls, fjord, @walks.values(), now)
   @walks.retain((_, phrase) => now < phrase.end() + grazing_steps)
-  if now % steps_between_departures == 0 { @send_goats_out(fjord, @prices(fjord)) }
   @next_step += 1
+  if now % steps_between_departures == 0 { @send_goats_out(fjord, @prices(fjord), now) }
 }
 
 // Forgets the trolls of bridges that have gone, and sends home any goat that can't finish its walk.
@@ -209,11 +217,12 @@ fn traffic_on(span: Span, walks: [Phrase], step: Int) -> Traffic {
   traffic
 }
 
-fn Performance.send_goats_out(edit self, fjord: Fjord, prices: Prices) {
+fn Performance.send_goats_out(edit self, fjord: Fjord, prices: Prices, step: Count) {
+  proved require step < @next_step
   claim @next_step == old @next_step and identical(@trolls, old @trolls)
   claim every voice, phrase in old @walks { @walks.get(voice) == phrase }
   claim every voice, phrase in @walks {
-    (old @walks).get(voice) == phrase or is_fair_departure(phrase, fjord, prices, @next_step)
+    (old @walks).get(voice) == phrase or is_fair_departure(phrase, fjord, prices, step)
   }
 
   claim every voice, goat in fjord.goats { @walks.has(voice) or has_no_walk(prices, goat) }
@@ -224,16 +233,14 @@ fn Performance.send_goats_out(edit self, fjord: Fjord, prices: Prices) {
   for voice, goat in fjord.goats {
     if @walks.has(voice) or goat.home == goat.pasture { continue }
     stops = best_route(prices, goat.home, goat.pasture) else continue
-    var phrase = compose(fjord, prices, voice, goat, stops, @next_step)
-    if not is_theme(fjord, goat, stops) {
-      phrase.variation = number_of(edit @variations, voice, stops)
+    variation = if is_theme(fjord, goat, stops) {
+      0
+    } else {
+      number_of(edit @variations, voice, stops)
     }
 
-    prove phrase.stops() == stops
-    prove is_best_route(prices, phrase.stops(), goat.home, goat.pasture)
-    prove (phrase.variation == 0)
-      == is_best_route(starting_prices(fjord), stops, goat.home, goat.pasture)
-    prove is_fair_departure(phrase, fjord, prices, @next_step)
+    phrase = compose(fjord, prices, voice, goat, stops, step, variation)
+    prove is_fair_departure(phrase, fjord, prices, step)
     @walks[voice] = phrase
   }
 }
@@ -259,5 +266,10 @@ fn number_of(edit variations: Variations, voice: Voice, stops: List<Island>) -> 
 
 // The phrases that began in the latest step.
 pub fn Performance.departures(self) -> List<Phrase> {
+  claim every phrase: Phrase {
+    has_just_left = @walks.get(phrase.voice) == phrase and phrase.start() == @next_step - 1
+    result.count(it => it == phrase) == Int(has_just_left)
+  }
+
   @walks.values().filter(phrase => phrase.start() == @next_step - 1)
 }

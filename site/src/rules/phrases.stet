@@ -104,9 +104,11 @@ pub fn compose(
   goat: Goat,
   stops: [Island],
   start: Count,
+  variation: Count,
 ) -> Phrase {
   require stops.size > 1
   claim result.voice == voice and result.start() == start and result.stops() == stops
+  claim result.variation == variation
   claim every crossing in result.crossings {
     plays_its_bridge(crossing, fjord, prices, voice, goat)
   }
@@ -134,5 +136,5 @@ pub fn compose(
     step += steps
   }
 
-  Phrase { voice, variation: 0, crossings }
+  Phrase { voice, variation, crossings }
 }
