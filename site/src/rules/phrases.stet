@@ -47,6 +47,11 @@ pub fn Phrase.crossing_at(self, step: Int) -> Crossing? {
 
 pub fn Phrase.until(self, step: Int) -> Phrase {
   require step > @start()
+  claim result.voice == @voice and result.variation == @variation
+  claim result.start() == @start() and result.end() <= step
+  claim if every crossing in @crossings { crossing.start + crossing.steps <= step } {
+    result == self
+  }
 
   begun = @crossings.filter(crossing => crossing.start < step)
   Phrase {

@@ -13,11 +13,39 @@ pub fn Entry.key(self) -> Text {
   "{@sitting.zero_pad(15)}-{@phrase.start().zero_pad(10)}-{Int(@phrase.voice)}"
 }
 
+spec fn begins_alike(a: Entry, b: Entry) -> Bool {
+  a.tempo == b.tempo and a.phrase.voice == b.phrase.voice and a.phrase.start() == b.phrase.start()
+}
+
 // A goat that was sent home early left again before its phrase was over. This ends each such phrase
 // where the next begins. The entries have to be from one sitting, and in order.
 pub fn without_overlaps(take entries: List<Entry>) -> List<Entry> {
+  claim result.size == (old entries).size
+  claim every i, entry in old entries { begins_alike(result[i], entry) }
+
+  // No goat sings two phrases at once.
+  claim every later in 0..result.size {
+    every earlier in 0..later {
+      (a, b) = (result[earlier].phrase, result[later].phrase)
+      if a.voice == b.voice { a.end() <= b.start() }
+    }
+  }
+
   var next_starts = Map<Voice, Int>()
   for i in reverse 0..entries.size {
+    invariant entries.size == (old entries).size
+    invariant every k, entry in old entries { begins_alike(entries[k], entry) }
+    invariant every k in i..entries.size {
+      next_starts.get(entries[k].phrase.voice) is some(next) and next <= entries[k].phrase.start()
+    }
+
+    invariant every later in i..entries.size {
+      every earlier in i..later {
+        (a, b) = (entries[earlier].phrase, entries[later].phrase)
+        if a.voice == b.voice { a.end() <= b.start() }
+      }
+    }
+
     edit phrase = entries[i].phrase
     if next_starts.get(phrase.voice) is some(step) { phrase = phrase.until(step) }
     next_starts[phrase.voice] = phrase.start()
