@@ -3,6 +3,20 @@ test "a scale carries on into the octaves above and below" {
     == ["A3", "C4", "A4", "C5", "A5"]
 }
 
+test "each scale has the notes that its label promises" {
+  expect Scale.all.map(
+    scale => List.filled_by(8, degree => pitch_name(scale.pitch(degree))).join(" ")
+  )
+    == [
+      "C4 D4 E4 G4 A4 C5 D5 E5",
+      "D4 F4 G4 A4 C5 D5 F5 G5",
+      "A3 B3 C4 E4 F4 A4 B4 C5",
+      "C4 D4 E4 F4 G4 A4 B4 C5",
+      "D4 E4 F4 G4 A4 B4 C5 D5",
+      "A3 B3 C4 D4 E4 F4 G4 A4",
+    ]
+}
+
 test "each goat sings the same bridge in its own way" {
   expect Voice.all.map(voice => pitch_name(voice.sings(:midsummer, 4))) == ["G4", "G2", "E4", "G5"]
 }

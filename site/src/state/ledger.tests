@@ -1,6 +1,6 @@
 import json
 import test_tabs { BrowserTab, css, open_tab, wait }
-import ../helpers { Listener, open_tune }
+import ../helpers { Listener, heard, open_tune, sign_of }
 import ../rules/phrases { Crossing }
 import ../sound/speaker { Speaker }
 
@@ -47,7 +47,7 @@ test "a phrase that was cut short long before isn't in a later replay or MIDI fi
   tab = open_tune(:two_ways_round)
   tab.click("Pip at half speed")
   for bridge in ["Alder–Birch", "Birch–Dell"] {
-    tab.click(helpers.sign_of(bridge))
+    tab.click(sign_of(bridge))
     tab.click("4 beats")
   }
 
@@ -57,12 +57,63 @@ test "a phrase that was cut short long before isn't in a later replay or MIDI fi
   tab.click("Pip at half speed")
   wait(7s)
   tab.click("Pause")
-  before = helpers.heard(:melody)
+  before = heard(:melody)
   tab.click("Replay all goats from phrase 3")
   wait(10s)
-  expect helpers.heard(:melody) == "{before} A4 E4 A4 E4"
+  expect heard(:melody) == "{before} A4 E4 A4 E4"
 
   // A note's pitch follows the byte that starts it.
   tab.click("Save as MIDI from phrase 3")
   expect tab.downloads()[0].body.split(0x90).list()[1..].map(rest => rest[0]) == [69, 64, 69, 64]
+}
+
+// Presses a button, and lists the notes that begin in each step of "Round in the mist".
+fn chords_after(tab: BrowserTab, button: Str, steps: Int) -> List<List<Text>> {
+  half_a_step = 1m / (84 * 4)
+  var chords = List<List<Text>>(), sent = Speaker.play.calls.size
+  tab.click(button)
+  for step in 0..steps {
+    wait(if step == 0 { half_a_step } else { half_a_step * 2 })
+    calls = Speaker.play.calls
+    chords.push(
+      calls[sent..].map(it => "{it.args.voice.name} {it.args.pitch} {it.args.length}").sorted()
+    )
+    sent = calls.size
+  }
+
+  chords
+}
+
+test "after a reload, a sitting of four goats replays note for note" {
+  tab = open_tune(:round_in_the_mist)
+  performed = chords_after(tab, "Play", 80)
+  expect performed.sum(chord => chord.size) > 80
+  tab.reload()
+  tab.type("Rows per page", "50")
+  expect chords_after(tab, "Replay all goats from phrase 1", 80) == performed
+}
+
+test "a muted goat's phrase is written down" {
+  tab = open_tune(:two_ways_round)
+  tab.click("Mute Pip")
+  tab.click("Play")
+  tab.click("Replay phrase 1")
+  wait(3s)
+  expect heard(:melody) == "G4 C5"
+}
+
+test "the ledger carries on from the next phrase after it's cleared" {
+  tab = open_tune(:two_ways_round)
+  for button in ["Play", "Pause", "Clear", "Clear it", "Play"] { tab.click(button) }
+  wait(5s)
+  expect fares(tab) == "9 6"
+}
+
+test "the ledger goes on when the browser can't save" {
+  tab = open_tune(:two_ways_round)
+  tab.set_storage_full(true)
+  tab.click("Play")
+  wait(3s)
+  tab.click("Rewind")
+  expect fares(tab) == "2 6 2"
 }
