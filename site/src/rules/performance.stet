@@ -174,11 +174,16 @@ pub fn Performance.fit_to(edit self, fjord: Fjord) {
 
   @trolls.retain((span, _) => fjord.bridges.has(span))
   now = @next_step
-  @walks.retain((voice, phrase) => fjord.goats.has(voice) and can_finish(phrase, fjord, now))
+  @walks.retain((_, phrase) => can_finish(phrase, fjord, now))
 }
 
 fn can_finish(phrase: Phrase, fjord: Fjord, step: Int) -> Bool {
-  phrase.crossings.all(crossing => crossing.end() < step or fjord.bridges.has(crossing.span()))
+  claim result == has_way_ahead(phrase, fjord, step)
+
+  fjord.goats.has(phrase.voice)
+    and phrase.crossings.all(
+      crossing => crossing.end() < step or fjord.bridges.has(crossing.span())
+    )
 }
 
 fn trolls_after(trolls: Trolls, fjord: Fjord, walks: [Phrase], step: Int) -> Trolls {
@@ -222,7 +227,8 @@ fn Performance.send_goats_out(edit self, fjord: Fjord, prices: Prices, step: Cou
   claim @next_step == old @next_step and identical(@trolls, old @trolls)
   claim every voice, phrase in old @walks { @walks.get(voice) == phrase }
   claim every voice, phrase in @walks {
-    (old @walks).get(voice) == phrase or is_fair_departure(phrase, fjord, prices, step)
+    (old @walks).get(voice) == phrase
+      or (is_fair_departure(phrase, fjord, prices, step) and has_way_ahead(phrase, fjord, step))
   }
 
   claim every voice, goat in fjord.goats { @walks.has(voice) or has_no_walk(prices, goat) }

@@ -123,14 +123,14 @@ pub fn compose(
   var crossings = List<Crossing>(), step = start
   for i in 1..stops.size {
     invariant crossings.size == i - 1
+
+    // The crossings so far spell out the route as far as the last stop.
     invariant every k, crossing in crossings {
       crossing.from == stops[k] and crossing.to == stops[k + 1]
     }
 
     invariant if i == 1 { step == start } else { crossings[0].start == start }
     invariant if crossings.last() is some(last) { step == last.start + last.steps }
-    invariant is_unbroken(crossings)
-    invariant every crossing in crossings { plays_its_bridge(crossing, fjord, prices, voice, goat) }
 
     (from, to) = (stops[i - 1], stops[i])
     bridge = fjord.bridges.get(Span(from, to)) else panic("a route keeps to the bridges")

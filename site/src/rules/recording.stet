@@ -33,8 +33,6 @@ pub fn without_overlaps(take entries: List<Entry>) -> List<Entry> {
 
   var next_starts = Map<Voice, Int>()
   for i in reverse 0..entries.size {
-    invariant entries.size == (old entries).size
-    invariant every k, entry in old entries { begins_alike(entries[k], entry) }
     invariant every k in i..entries.size {
       next_starts.get(entries[k].phrase.voice) is some(next) and next <= entries[k].phrase.start()
     }
