@@ -21,13 +21,13 @@
       const [id, timer] = [...timers].sort((a, b) => a[1].due - b[1].due)[0] ?? [];
       if (!timer || timer.due > end) break;
       timers.delete(id);
-      now = timer.due;
+      now = Math.max(now, timer.due);
       timer.run();
     }
     now = end;
   }
 
-  async function record({ seconds, sample_rate, presses }) {
+  async function record({ seconds, sample_rate, presses, stall }) {
     let tape;
 
     // As on a phone, the context's time stands still until the page resumes it.
@@ -47,6 +47,9 @@
       await passTimeUntil(at * 1000);
       [...document.querySelectorAll("button")].find((it) => it.textContent.trim() === label).click();
     }
+
+    // No timer runs for this long after the last press, as when the page is busy.
+    now += stall * 1000;
     await passTimeUntil(seconds * 1000);
 
     const sound = await tape.startRendering();

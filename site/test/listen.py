@@ -15,9 +15,9 @@ SAMPLE_RATE = 16000
 SLACK = 0.08
 
 
-def record(fjord, seconds, presses=((0, "Play"),)):
-    scene = {"fjord": fjord, "seconds": seconds, "presses": presses, "sample_rate": SAMPLE_RATE}
-    answer = visit("listen.js", scene)
+def record(fjord, seconds, presses=((0, "Play"),), stall=0):
+    scene = {"fjord": fjord, "seconds": seconds, "presses": presses, "stall": stall}
+    answer = visit("listen.js", {**scene, "sample_rate": SAMPLE_RATE})
     assert "error" not in answer, answer["error"]
     return Sound(*answer["channels"])
 
@@ -99,6 +99,10 @@ class Listen(unittest.TestCase):
         self.assertLess(sound.loudness(0.6, 1), AUDIBLE)
         self.assertGreater(sound.loudness(2.5, 2.8), AUDIBLE)
         self.assertEqual(sound.pitch(2.5, 2.8), 67)
+
+    def test_after_a_stall_the_tune_carries_on_without_rushing(self):
+        sound = record(causeway(["melody"], TUNE), 4, stall=2)
+        self.assertEqual([sound.pitch(at, at + 0.3) for at in [0, 2.5, 3]], [67, 72, 69])
 
     def test_a_goat_with_no_route_makes_no_sound(self):
         self.assertEqual(record(causeway(["melody"], TUNE[:2]), 3).peak, 0)

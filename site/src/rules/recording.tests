@@ -46,3 +46,13 @@ test "a phrase that was cut short isn't heard after the cut" {
   expect heard_from(sitting, 4) == sitting[1..]
   expect heard_from(sitting, 8) == sitting[2..]
 }
+
+test "a replay lasts until every goat has grazed, though a shorter phrase began later" {
+  var replay = Replay([sung(:bass, 0, 5), sung(:melody, 4, 1)], 0), goats_out = List<Int>()
+  while not replay.is_over() {
+    replay.advance()
+    goats_out.push(replay.walks().size)
+  }
+
+  expect goats_out == [1, 1, 1, 1, 2, 2, 2, 2, 1, 1, 1, 1, 0]
+}

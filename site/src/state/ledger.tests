@@ -43,6 +43,19 @@ test "two tabs that play at once each keep their own sitting" {
   expect [fares(first), fares(second)] == ["6 2 9 6 2", "6 2 9 6 2"]
 }
 
+test "a tab doesn't write over a sitting that it hadn't heard of" {
+  first = open_tune(:two_ways_round)
+  second = open_tab("/")
+  first.set_storage_full(true)
+  first.click("Play")
+  wait(100ms)
+  second.click("Play")
+  first.set_storage_full(false)
+  wait(3s)
+  first.reload()
+  expect fares(first) == "6 2 6 2"
+}
+
 test "a phrase that was cut short long before isn't in a later replay or MIDI file" {
   tab = open_tune(:two_ways_round)
   tab.click("Pip at half speed")
