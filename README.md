@@ -4,10 +4,11 @@ A music toy for the browser. Goats walk from home to pasture by the cheapest rou
 
 It's written in Stet, whose pages are experimental. It has been tried only in Chromium.
 
-    stet run --watch    # serves it at http://127.0.0.1:8080, with Node 22.15 or later
-    stet test           # runs the tests
-    stet prove          # proves the claims
-    stet release        # writes the site to site/dist
+    stet run --watch     # serves it at http://127.0.0.1:8080, with Node 22.15 or later
+    stet test            # runs the tests
+    stet test --scripts  # also tries the built page and its sound, with Python 3.10 or later
+    stet prove           # proves the claims
+    stet release         # writes the site to site/dist
 
 ## How to play
 
@@ -23,22 +24,44 @@ The fjord and the ledger are saved in the browser. Tolls start over at a reload 
 
 ### Proved
 
-These are proved for every fjord, in site/src/rules.
+These are proved in site/src/rules, for every fjord, however it's changed from one step to the next.
+
+**Routes**
 
 - A goat leaves by a route that no other beats, at the prices posted as it leaves.
-- Of equally cheap routes, it takes the one whose islands come first in a fixed order. That this is the alphabet's order is tested.
-- A goat with no route stays at home. One that has bridges to its pasture leaves on the next first or third beat of a bar.
-- Every toll is a whole number of coins, and is never below its bridge's starting toll.
-- A troll adds its greed to the toll for each crossing. Each time that its patience runs out, it takes off a quarter of what it has added, rounded up, so a neglected bridge gets all the way back to its starting toll. Telling each troll of its traffic is only tested.
+- Of equally cheap routes, it takes the one whose islands come first in a fixed order, so there's only ever one best. That this is the alphabet's order is tested.
+- It keeps to that route, however the prices change, until it has grazed for a beat. Its walk ends sooner just if it's sent away, or a bridge that it has yet to get across is removed.
+- A goat with no route stays at home. One that's at home, with a way to a pasture elsewhere, leaves on the next first or third beat of a bar.
 - Every bridge joins two islands, and every goat's home and pasture are on the map.
 
-The search for a route is also proved to end. The proofs don't cover a sum that overflows 64 bits.
+**Tolls**
+
+- Every toll is a whole number of coins, and is never below its bridge's starting toll.
+- A toll grows by the trolls' greed for each goat that gets across that bridge, and its troll adds nothing otherwise.
+- Each time that a bridge has been empty for as long as the trolls' patience, its troll takes off a quarter of what it has added, rounded up. So a neglected bridge gets all the way back to its starting toll.
+- The troll of a bridge that has gone is forgotten. That the page sees to this during a pause too is tested.
+
+**Phrases**
+
+- Each crossing of a phrase has its bridge's note, duration and posted toll, and begins where and when the last one ended. A plodding goat takes twice as long. Which pitch a note has in each scale and voice is only tested.
+- A phrase is called Theme just if its route is the best at the starting tolls, as its goat leaves. Which number a variation gets is only tested.
+- Each step's list of departures has every new phrase once, and no others. Writing that list in the ledger is only tested.
+- A replay's tempo is that of the last of its phrases to have begun. Playing at that tempo is only tested.
+- Once a sitting's phrases have been cut for a replay or a MIDI file, no goat has two at once. That no more is cut than has to be is only tested.
+
+The proofs stop where the page takes over, so none covers the timer, storage, sound or drawing. The search for a route is proved to end. Otherwise they say nothing of a call that panics, as one would if a sum overflowed 64 bits.
+
+### Checked as the page runs
+
+- A fjord from a save or a link is refused if it breaks a rule above.
+- A route is set to music only over bridges that are there, and a phrase is cut only after its start. Anything else is a bug, and panics.
 
 ### Only tested
 
-- A goat keeps to its route until it reaches the pasture, however the prices change.
-- The notes sent to the synthesizer are those of each goat's route, so a goat with no route is silent. The tests run the synthesizer, but don't listen to it.
-- The ledger keeps every phrase until you clear it. A replay has the phrase's own notes and tempo, and leaves the tolls alone.
+- A whole performance agrees with a plain model that has its own routes, tolls and notes, while the fjord is changed at random.
+- Each goat is heard in tune and in time, Pause cuts its note short, a goat with no route is silent, and four goats don't clip. A script records the built page playing a short tune, and measures that. Nothing checks the instruments' tone.
+- The ledger keeps every phrase until you clear it. It keeps them in order through a rewind, a reload, a second tab and a clock that goes back.
+- A replay has the notes and tempos of its phrases, and leaves the tolls alone.
 - In each of the four ready-made pieces, the melody's theme wanders off and keeps returning.
 - All that the page draws, and its gestures, undo, saving, links and MIDI files.
 
@@ -48,10 +71,11 @@ The search for a route is also proved to end. The proofs don't cover a sum that 
 - Tolls have no ceiling, and rise when a goat reaches the far end. Bridges go both ways, with at most one between two islands. There's room for 20 islands and four goats.
 - A phrase is fixed, and written in the ledger, as its goat leaves. So a retuned bridge or a new pasture is heard from the next phrase.
 - If a bridge ahead is removed, the goat starts over from home. The ledger keeps the whole phrase that it set out to play, as it does after a rewind.
+- The ledger keeps the tempo at which each phrase began. So in a replay, a change of tempo is heard from the next phrase of any goat.
 - A muted goat still raises tolls, and is heard in a replay. A goat whose home is its pasture plays nothing.
 
 ## The code
 
-In site/src, rules/ has plain functions and their claims, state/ has the vars and what changes them, sound/ has the synthesizer, and views/ draws the page. Tests are beside what they test.
+In site/src, rules/ has plain functions and their claims, state/ has the vars and what changes them, sound/ has the synthesizer, and views/ draws the page. Tests are beside what they test, and site/test has the scripts that open the built page in Chromium.
 
 The page uses Stet's look, icons, data table, undo, dialogs, toasts, menus, tooltips and shortcuts. It leaves out extra/zoomable, which pans by the drags and arrow keys that the map needs for building. It also leaves out tabs and extra/panes, since the map has a fixed shape and the panels are best seen together.
