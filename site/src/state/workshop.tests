@@ -1,4 +1,4 @@
-import test_tabs { css, open_blank_tab, open_tab, wait }
+import test_tabs { BrowserTab, css, open_blank_tab, open_tab, wait }
 import ../helpers { Listener, drag_to, open_tune, sign_of, tolls_shown }
 
 with test_tabs, Speaker = Listener {}
@@ -65,4 +65,24 @@ test "building goes on when the browser can't save" {
   tab.set_storage_full(true)
   for _ in 0..2 { tab.click("Add an island") }
   expect tab.count(css(".island")) == 14
+}
+
+// Another tab opens a tune and builds on it, while this one is frozen and hears nothing.
+fn build_unheard(tab: BrowserTab) {
+  other = open_tab("/", browser: "other")
+  for button in ["Tunes", "Two ways round", "Add an island"] { other.click(button) }
+  tab.store(
+    :local,
+    "fjord",
+    other.stored(:local, "fjord") else panic("it's saved"),
+    is_heard: false,
+  )
+}
+
+test "a tab that was frozen doesn't save its old fjord over newer work" {
+  tab = open_tab("/")
+  build_unheard(tab)
+  tab.click("Mute Pip")
+  tab.reload()
+  expect tab.count(css(".island")) == 5
 }
