@@ -86,3 +86,22 @@ test "a tab that was frozen doesn't save its old fjord over newer work" {
   tab.reload()
   expect tab.count(css(".island")) == 5
 }
+
+test "no control saves anything from a fjord that's out of date" {
+  tab = open_tab("/")
+  for button in ["Add an island", "Add bells", "Undo"] { tab.click(button) }
+  build_unheard(tab)
+  newest = tab.stored(:local, "fjord")
+  match each("Undo", "Redo", "Add an island", "Sink island", "Send Pip away", "Tempo", "Tunes") {
+    "Tempo" => tab.type("Tempo", "60")
+    "Tunes" => for button in ["Tunes", "Open water", "Replace it"] { tab.click(button) }
+    button => tab.click(button)
+  }
+
+  expect tab.stored(:local, "fjord") == newest
+
+  // The tab has caught up, and can build on that work.
+  expect tab.is_disabled("Undo") and tab.is_disabled("Redo")
+  tab.click("Add an island")
+  expect tab.count(css(".island")) == 6
+}
