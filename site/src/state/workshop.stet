@@ -35,20 +35,30 @@ fn with_carried(take map: Fjord, held: (Island, Place)?) -> Fjord {
   map
 }
 
+// A frozen tab can miss another's saves. A change that was meant for its old fjord is then refused,
+// or it would erase that work.
+fn copy_to_change() -> Fjord? {
+  shown = copy @saved.value
+  @saved.read_again()
+  if @saved.value == shown { return shown }
+  toasts.show("The fjord was changed in another tab. Here it is as it stands now.")
+  none
+}
+
 // Makes the whole of a change, or else none of it and says why.
 fn change(make_change: fn(edit Fjord) fails Refusal) {
-  var changed = copy @saved.value
+  var changed = copy_to_change() else return
   @history.change(edit changed, make_change) catch refusal { return toasts.show(explain(refusal)) }
   @saved.set(changed)
 }
 
 pub fn undo_change() {
-  var earlier = copy @saved.value
+  var earlier = copy_to_change() else return
   if @history.undo(edit earlier) { @saved.set(earlier) }
 }
 
 pub fn redo_change() {
-  var later = copy @saved.value
+  var later = copy_to_change() else return
   if @history.redo(edit later) { @saved.set(later) }
 }
 

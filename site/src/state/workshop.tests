@@ -62,9 +62,15 @@ test "a damaged save gives way to the opening tune" {
 
 test "building goes on when the browser can't save" {
   tab = open_tab("/")
+  if each(false, true) { tab.click("Add bells") }
   tab.set_storage_full(true)
   for _ in 0..2 { tab.click("Add an island") }
   expect tab.count(css(".island")) == 14
+
+  tab.set_storage_full(false)
+  tab.click("Add an island")
+  tab.reload()
+  expect tab.count(css(".island")) == 15
 }
 
 // Another tab opens a tune and builds on it, while this one is frozen and hears nothing.
