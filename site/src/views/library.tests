@@ -1,4 +1,4 @@
-import test_tabs { BrowserTab, css, open_tab }
+import test_tabs { BrowserTab, css, open_tab, wait }
 import ../helpers { open_tune, sign_of, tolls_shown }
 
 with test_tabs
@@ -44,4 +44,13 @@ test "a link that's been cut short is refused" {
   tab = open_tab(shared_link(own_work()).first_bytes(200), browser: "friend")
   expect tab.is_visible("That link is damaged, so its fjord can't be opened.")
   expect tab.count(css(".island")) == 12
+}
+
+test "undoing the opening of a tune doesn't bring that tune's tolls along" {
+  tab = open_tune(:two_ways_round)
+  tab.click("Play")
+  wait(4s)
+  tab.click("Pause")
+  tab.click("Undo")
+  expect tolls_shown(tab) == "1 1 1 1 1 1 2 4 3 3 2 3 6 4 6 3 3 2"
 }
