@@ -81,6 +81,12 @@ fn switch_to(next: Mode) {
   keep_time()
 }
 
+task start_each_fjord_afresh {
+  restart on workshop.fjord_number
+
+  rewind()
+}
+
 task follow_the_workshop {
   restart on workshop.fjord
 

@@ -1,4 +1,5 @@
 // The fjord that the player is working on, and the changes that they can make to it.
+import json { Json }
 import storage
 import extra/undo { History }
 import widgets/toasts
@@ -10,17 +11,24 @@ import ../sound/speaker { Speaker }
 
 pub type Piece = island(Island) | bridge(Span)
 
+// Each fjord that's opened gets the next number, which tells it from a change to the one before.
+data Work is Json { fjord: Fjord, number: Int = 0 }
+
+// The page's first version saved a bare fjord here.
+live first_save = storage.slot("fjord", Tune.morning_crossing.fjord())
+
 // When another tab changes the fjord the history goes, or Undo would erase that tab's work.
 live saved =
-  storage.slot("fjord", Tune.morning_crossing.fjord(), on.outside_change: @history.clear())
+  storage.slot("work", Work { fjord: @first_save.value }, on.outside_change: @history.clear())
 
-var history = History<Fjord>.new()
+var history = History<Work>.new()
 var chosen: Piece? = none
 
 // An island that's being dragged shows at its new place, but hasn't moved until it's put down.
 var carried: (Island, Place)? = none
 
-pub live fjord = with_carried(@saved.value, @carried)
+pub live fjord = with_carried(@saved.value.fjord, @carried)
+pub live fjord_number = @saved.value.number
 pub live can_undo = @history.can_undo()
 pub live can_redo = @history.can_redo()
 
@@ -37,7 +45,7 @@ fn with_carried(take map: Fjord, held: (Island, Place)?) -> Fjord {
 
 // A frozen tab can miss another's saves. A change that was meant for its old fjord is then refused,
 // or it would erase that work.
-fn copy_to_change() -> Fjord? {
+fn copy_to_change() -> Work? {
   shown = copy @saved.value
   @saved.read_again()
   if @saved.value == shown { return shown }
@@ -48,7 +56,10 @@ fn copy_to_change() -> Fjord? {
 // Makes the whole of a change, or else none of it and says why.
 fn change(make_change: fn(edit Fjord) fails Refusal) {
   var changed = copy_to_change() else return
-  @history.change(edit changed, make_change) catch refusal { return toasts.show(explain(refusal)) }
+  @history.change(edit changed, (edit work) => make_change(edit work.fjord)) catch refusal {
+    return toasts.show(explain(refusal))
+  }
+
   @saved.set(changed)
 }
 
@@ -90,7 +101,9 @@ pub fn select_by_key(piece: Piece) {
 
 pub fn replace_with(other: Fjord) {
   (@chosen, @carried) = (none, none)
-  change((edit map) => map = other)
+  before = copy_to_change() else return
+  @saved.set(Work { fjord: other, number: before.number + 1 })
+  @history.record(before)
 }
 
 pub fn raise_island(place: Place) {

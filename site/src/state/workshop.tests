@@ -77,12 +77,7 @@ test "building goes on when the browser can't save" {
 fn build_unheard(tab: BrowserTab) {
   other = open_tab("/", browser: "other")
   for button in ["Tunes", "Two ways round", "Add an island"] { other.click(button) }
-  tab.store(
-    :local,
-    "fjord",
-    other.stored(:local, "fjord") else panic("it's saved"),
-    is_heard: false,
-  )
+  tab.store(:local, "work", other.stored(:local, "work") else panic("it's saved"), is_heard: false)
 }
 
 test "a tab that was frozen doesn't save its old fjord over newer work" {
@@ -97,17 +92,27 @@ test "no control saves anything from a fjord that's out of date" {
   tab = open_tab("/")
   for button in ["Add an island", "Add bells", "Undo"] { tab.click(button) }
   build_unheard(tab)
-  newest = tab.stored(:local, "fjord")
+  newest = tab.stored(:local, "work")
   match each("Undo", "Redo", "Add an island", "Sink island", "Send Pip away", "Tempo", "Tunes") {
     "Tempo" => tab.type("Tempo", "60")
     "Tunes" => for button in ["Tunes", "Open water", "Replace it"] { tab.click(button) }
     button => tab.click(button)
   }
 
-  expect tab.stored(:local, "fjord") == newest
+  expect tab.stored(:local, "work") == newest
 
   // The tab has caught up, and can build on that work.
   expect tab.is_disabled("Undo") and tab.is_disabled("Redo")
   tab.click("Add an island")
   expect tab.count(css(".island")) == 6
+}
+
+test "a fjord that the page's first version saved is still there, and can be built on" {
+  tab = open_blank_tab()
+  tab.store(:local, "fjord", json.encode(Tune.two_ways_round.fjord()))
+  tab.visit("/")
+  expect tolls_shown(tab) == "1 1 5 4"
+  tab.click("Add an island")
+  tab.reload()
+  expect tolls_shown(tab) == "1 1 5 4" and tab.count(css(".island")) == 5
 }

@@ -16,7 +16,8 @@ import ../state/workshop
 action open(other: Fjord, title: Text) {
   restart if running
 
-  if workshop.fjord != other and Tune.all.all(tune => tune.fjord() != workshop.fjord) {
+  if workshop.fjord == other { return player.rewind() }
+  if Tune.all.all(tune => tune.fjord() != workshop.fjord) {
     detail = "Undo brings yours back until you leave this page. To keep it for good, use Share and save the link."
     if not await dialog.confirm(
       "Replace your fjord with {title}?",
@@ -28,7 +29,6 @@ action open(other: Fjord, title: Text) {
   }
 
   workshop.replace_with(other)
-  player.rewind()
 }
 
 pub view TunesMenu() {
