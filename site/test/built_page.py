@@ -63,13 +63,25 @@ def open_chromium(address, profile):
 
 def visit(script, scene=None):
     """Runs a script of this folder before the page's own, and returns the JSON that it posts."""
+    return visits(1, script, scene)[0]
+
+
+def visits(count, script, scene=None):
+    """Does that several times with one profile. The browser is killed after each, as in a crash."""
     answers = queue.Queue()
+
+    def one_visit(address, profile):
+        browser = open_chromium(address, profile)
+        try:
+            return answers.get(timeout=60)
+        finally:
+            os.killpg(browser.pid, signal.SIGKILL)
+            browser.wait()
+
     with serve(script, scene, answers) as server:
         with tempfile.TemporaryDirectory(ignore_cleanup_errors=True) as profile:
-            browser = open_chromium(f"http://127.0.0.1:{server.server_port}/", profile)
+            address = f"http://127.0.0.1:{server.server_port}/"
             try:
-                return answers.get(timeout=60)
+                return [one_visit(address, profile) for _ in range(count)]
             finally:
-                os.killpg(browser.pid, signal.SIGTERM)
-                browser.wait()
                 server.shutdown()
