@@ -17,9 +17,14 @@ data Work is Json { fjord: Fjord, number: Int = 0 }
 // The page's first version saved a bare fjord here.
 live first_save = storage.slot("fjord", Tune.morning_crossing.fjord())
 
-// When another tab changes the fjord the history goes, or Undo would erase that tab's work.
-live saved =
-  storage.slot("work", Work { fjord: @first_save.value }, on.outside_change: @history.clear())
+// Only the area :unsent outlasts a crash. When another tab changes the fjord the history goes, or
+// Undo would erase that tab's work.
+live saved = storage.slot(
+  "work",
+  Work { fjord: @first_save.value },
+  area: :unsent,
+  on.outside_change: @history.clear(),
+)
 
 var history = History<Work>.new()
 var chosen: Piece? = none

@@ -77,7 +77,12 @@ test "building goes on when the browser can't save" {
 fn build_unheard(tab: BrowserTab) {
   other = open_tab("/", browser: "other")
   for button in ["Tunes", "Two ways round", "Add an island"] { other.click(button) }
-  tab.store(:local, "work", other.stored(:local, "work") else panic("it's saved"), is_heard: false)
+  tab.store(
+    :unsent,
+    "work",
+    other.stored(:unsent, "work") else panic("it's saved"),
+    is_heard: false,
+  )
 }
 
 test "a tab that was frozen doesn't save its old fjord over newer work" {
@@ -92,14 +97,14 @@ test "no control saves anything from a fjord that's out of date" {
   tab = open_tab("/")
   for button in ["Add an island", "Add bells", "Undo"] { tab.click(button) }
   build_unheard(tab)
-  newest = tab.stored(:local, "work")
+  newest = tab.stored(:unsent, "work")
   match each("Undo", "Redo", "Add an island", "Sink island", "Send Pip away", "Tempo", "Tunes") {
     "Tempo" => tab.type("Tempo", "60")
     "Tunes" => for button in ["Tunes", "Open water", "Replace it"] { tab.click(button) }
     button => tab.click(button)
   }
 
-  expect tab.stored(:local, "work") == newest
+  expect tab.stored(:unsent, "work") == newest
 
   // The tab has caught up, and can build on that work.
   expect tab.is_disabled("Undo") and tab.is_disabled("Redo")
