@@ -54,3 +54,13 @@ test "undoing the opening of a tune doesn't bring that tune's tolls along" {
   tab.click("Undo")
   expect tolls_shown(tab) == "1 1 1 1 1 1 2 4 3 3 2 3 6 4 6 3 3 2"
 }
+
+test "replaced work can be brought back, though another tab has opened a link since" {
+  link = shared_link(open_tab("/", browser: "friend"))
+  tab = own_work()
+  for button in ["Tunes", "Open water", "Replace it"] { tab.click(button) }
+  _ = open_tab(link)
+  expect tab.is_disabled("Undo")
+  for button in ["Tunes", "Your fjord 1"] { tab.click(button) }
+  expect tolls_shown(tab) == "7 1 5 4"
+}
