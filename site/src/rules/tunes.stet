@@ -23,6 +23,8 @@ pub fn Tune.fjord(self) -> Fjord {
   sketch.build() catch _ { panic("a ready-made tune keeps the rules") }
 }
 
+pub fn is_ready_made(map: Fjord) -> Bool { Tune.all.any(tune => tune.fjord() == map) }
+
 // Bridges and goats name an island by its position in `places`.
 data Sketch {
   settings: Settings,

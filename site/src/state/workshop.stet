@@ -6,7 +6,7 @@ import widgets/toasts
 import ../rules/fjord { Bridge, Fjord, Goat, Place, Refusal, Settings }
 import ../rules/islands { Island, Span, most_islands }
 import ../rules/music { Voice, time_per_step }
-import ../rules/tunes { Tune }
+import ../rules/tunes { Tune, is_ready_made }
 import ../sound/speaker { Speaker }
 
 pub type Piece = island(Island) | bridge(Span)
@@ -28,6 +28,9 @@ live saved = storage.slot(
 
 var history = History<Work>.new()
 var chosen: Piece? = none
+
+// The player's own fjords that were replaced in this visit. Undo may forget them, but this doesn't.
+pub var set_aside: List<Fjord> = []
 
 // An island that's being dragged shows at its new place, but hasn't moved until it's put down.
 var carried: (Island, Place)? = none
@@ -107,6 +110,10 @@ pub fn select_by_key(piece: Piece) {
 pub fn replace_with(other: Fjord) {
   (@chosen, @carried) = (none, none)
   before = copy_to_change() else return
+  if not is_ready_made(before.fjord) and not @set_aside.has(before.fjord) {
+    @set_aside.push(before.fjord)
+  }
+
   @saved.set(Work { fjord: other, number: before.number + 1 })
   @history.record(before)
 }

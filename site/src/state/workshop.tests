@@ -1,3 +1,4 @@
+import random
 import test_tabs { BrowserTab, css, open_blank_tab, open_tab, wait }
 import ../helpers { Listener, drag_to, open_tune, sign_of, tolls_shown }
 
@@ -120,4 +121,37 @@ test "a fjord that the page's first version saved is still there, and can be bui
   tab.click("Add an island")
   tab.reload()
   expect tolls_shown(tab) == "1 1 5 4" and tab.count(css(".island")) == 5
+}
+
+fn map_drawn(tab: BrowserTab) -> Text { tab.texts(css(".island, .sign")).join(" ") }
+
+type Step = build | open_a_tune | undo | redo | build_in_another_tab
+
+test "every fjord that the player agreed to replace can be had again" {
+  var dice = random.new(u64(each(0..12)))
+  (tab, other) = (open_tune(:two_ways_round), open_tab("/"))
+  tab.click("Add an island")
+  var replaced = List<Text>()
+  for step in [Step.open_a_tune] + List.filled_by(8, _ => Step.all[dice.below(Step.all.size)]) {
+    match step {
+      :build => tab.click("Add an island")
+      :undo => tab.press("ctrl+z")
+      :redo => tab.press("ctrl+shift+z")
+      :build_in_another_tab => other.click("Add an island")
+      :open_a_tune => {
+        drawn = map_drawn(tab)
+        for button in ["Tunes", "Open water"] { tab.click(button) }
+        if not tab.is_visible("Replace it") { continue }
+        tab.click("Replace it")
+        if not replaced.has(drawn) { replaced.push(drawn) }
+      }
+    }
+  }
+
+  expect replaced.size > 0
+  for i, drawn in replaced {
+    for button in ["Tunes", "Your fjord {i + 1}"] { tab.click(button) }
+    if tab.is_visible("Replace it") { tab.click("Replace it") }
+    expect map_drawn(tab) == drawn
+  }
 }

@@ -8,7 +8,7 @@ import widgets/dialog
 import widgets/menus
 import widgets/toasts
 import ../rules/fjord { Fjord }
-import ../rules/tunes { Tune }
+import ../rules/tunes { Tune, is_ready_made }
 import ../state/player
 import ../state/workshop
 
@@ -17,8 +17,8 @@ action open(other: Fjord, title: Text) {
   restart if running
 
   if workshop.fjord == other { return player.rewind() }
-  if Tune.all.all(tune => tune.fjord() != workshop.fjord) {
-    detail = "Undo brings yours back until you leave this page. To keep it for good, use Share and save the link."
+  if not is_ready_made(workshop.fjord) {
+    detail = "Yours stays under Tunes until you leave this page. To keep it for good, use Share and save the link."
     if not await dialog.confirm(
       "Replace your fjord with {title}?",
       detail: detail,
@@ -35,11 +35,24 @@ pub view TunesMenu() {
   <menus.Menu class="ghost">
     view label() { <Icon name={icons.music}/> "Tunes" }
     for tune in Tune.all {
-      <menus.MenuItem aria-label={tune.title} on.click={open(tune.fjord(), "“{tune.title}”")}>
-        <span class="tune">{tune.title} <small class="muted">{tune.blurb}</small></span>
-      </menus.MenuItem>
+      <Choice title={tune.title} blurb={tune.blurb} map={tune.fjord()}/>
+    }
+    for i, own in workshop.set_aside key i {
+      islands = own.islands.size.with_noun("island", "islands")
+      bridges = own.bridges.size.with_noun("bridge", "bridges")
+      <Choice
+        title="Your fjord {i + 1}"
+        blurb="{islands} and {bridges}, kept until you leave"
+        map={own}
+      />
     }
   </menus.Menu>
+}
+
+view Choice(title: Str, blurb: Str, map: Fjord) {
+  <menus.MenuItem aria-label={title} on.click={open(map, "“{title}”")}>
+    <span class="tune">{title} <small class="muted">{blurb}</small></span>
+  </menus.MenuItem>
 }
 
 // A link has the whole fjord in its fragment, so it needs no server.

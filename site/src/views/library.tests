@@ -64,33 +64,3 @@ test "replaced work can be brought back, though another tab has opened a link si
   for button in ["Tunes", "Your fjord 1"] { tab.click(button) }
   expect tolls_shown(tab) == "7 1 5 4"
 }
-
-type Step = build | open_a_tune | undo | redo | build_in_another_tab
-
-test "every fjord that the player agreed to replace can be had again" (steps: [Step; 8]) {
-  set_time_limit(120s)
-  (tab, other) = (own_work(), open_tab("/"))
-  var replaced = List<Text>()
-  for step in [Step.open_a_tune] + steps[..] {
-    match step {
-      :build => tab.click("Add an island")
-      :undo => tab.press("ctrl+z")
-      :redo => tab.press("ctrl+shift+z")
-      :build_in_another_tab => other.click("Add an island")
-      :open_a_tune => {
-        link = shared_link(tab)
-        for button in ["Tunes", "Open water"] { tab.click(button) }
-        if not tab.is_visible("Replace it") { continue }
-        tab.click("Replace it")
-        if not replaced.has(link) { replaced.push(link) }
-      }
-    }
-  }
-
-  expect replaced.size > 0
-  for i, link in replaced {
-    for button in ["Tunes", "Your fjord {i + 1}"] { tab.click(button) }
-    if tab.is_visible("Replace it") { tab.click("Replace it") }
-    expect shared_link(tab) == link
-  }
-}
