@@ -130,3 +130,17 @@ test "the ledger goes on when the browser can't save" {
   tab.click("Rewind")
   expect fares(tab) == "2 6 2"
 }
+
+test "a tab keeps clear of a sitting that it hadn't heard of, though the clock has gone back" {
+  first = open_tune(:two_ways_round)
+  save_from_the_future(first, 1h, 77)
+  second = open_tab("/")
+  first.set_storage_full(true)
+  first.click("Play")
+  wait(100ms)
+  second.click("Play")
+  first.set_storage_full(false)
+  wait(3s)
+  first.reload()
+  expect fares(first) == "6 2 6 2 77"
+}
