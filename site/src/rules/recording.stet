@@ -8,6 +8,22 @@ import ./tolls { Count }
 // A sitting is the music from one rewind to the next. A later sitting has a higher number.
 pub data Entry is Json { sitting: Count, tempo: Tempo, phrase: Phrase }
 
+const ms_per_day = 24 * 60 * 60 * 1000
+
+// Numbers a sitting that begins now, from the latest that this tab has heard of.
+pub fn sitting_after(latest: Count, now_ms: Int) -> Count {
+  claim result > latest
+
+  max(now_ms, latest + 1)
+}
+
+// Two tabs that begin at different times of day never share a sitting, whatever each has heard of.
+pub proof fn sittings_keep_apart(latest: Count, now_ms: Int, other_latest: Count, other_ms: Int) {
+  claim if now_ms.floor_mod(ms_per_day) != other_ms.floor_mod(ms_per_day) {
+    sitting_after(latest, now_ms) != sitting_after(other_latest, other_ms)
+  }
+}
+
 // Keys sort in the order that their phrases began.
 pub fn Entry.key(self) -> Text {
   "{@sitting.zero_pad(15)}-{@phrase.start().zero_pad(10)}-{Int(@phrase.voice)}"

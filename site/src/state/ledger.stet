@@ -2,7 +2,7 @@
 import storage
 import ../rules/music { Tempo, Voice }
 import ../rules/phrases { Phrase }
-import ../rules/recording { Entry, heard_from }
+import ../rules/recording { Entry, heard_from, sitting_after }
 
 live book = storage.records<Entry>("ledger")
 
@@ -32,11 +32,9 @@ action write(phrase: Phrase, tempo: Tempo, opens_sitting: Bool) {
   @book.set(entry.key(), entry)
 }
 
-// The time keeps two tabs' sittings apart, and the ledger keeps them in order if the clock goes
-// back.
 fn next_sitting() -> Int {
   latest = if @keys.last() is some(key) { entry_at(key)?.sitting else 0 } else { 0 }
-  max(Clock.now().ms(), latest + 1)
+  sitting_after(latest, Clock.now().ms())
 }
 
 pub fn end_sitting() { @has_sitting_begun = false }
