@@ -14,7 +14,10 @@ const ms_per_day = 24 * 60 * 60 * 1000
 pub fn sitting_after(latest: Count, now_ms: Int) -> Count {
   claim result > latest
 
-  max(now_ms, latest + 1)
+  if now_ms > latest { return now_ms }
+
+  // The clock has gone back, so it's put forward by whole days.
+  now_ms + (latest + 1 - now_ms).ceil_div(ms_per_day) * ms_per_day
 }
 
 // Two tabs that begin at different times of day never share a sitting, whatever each has heard of.
