@@ -45,7 +45,9 @@
     while (!document.querySelector(".goat")) await passTimeUntil(0);
     for (const [at, label] of presses) {
       await passTimeUntil(at * 1000);
-      [...document.querySelectorAll("button")].find((it) => it.textContent.trim() === label).click();
+      [...document.querySelectorAll("button, .sign")]
+        .find((it) => [it.textContent.trim(), it.ariaLabel, it.dataset.span].includes(label))
+        .dispatchEvent(new PointerEvent("click", { bubbles: true }));
     }
 
     // No timer runs for this long after the last press, as when the page is busy.

@@ -107,6 +107,13 @@ class Listen(unittest.TestCase):
     def test_a_goat_with_no_route_makes_no_sound(self):
         self.assertEqual(record(causeway(["melody"], TUNE[:2]), 3).peak, 0)
 
+    # A bridge plays as it's selected, so that's done well before the tune begins.
+    def test_a_goat_that_loses_its_route_in_mid_note_falls_silent(self):
+        presses = [(0, "Birch–Cairn"), (2, "Play"), (2.25, "Remove bridge")]
+        sound = record(causeway(["harmony"], TUNE), 4, presses)
+        self.assertGreater(sound.loudness(2, 2.15), AUDIBLE)
+        self.assertLess(sound.loudness(2.6, 3), AUDIBLE)
+
     def test_four_goats_at_once_do_not_clip(self):
         sound = record(causeway(["melody", "bass", "harmony", "bells"], TUNE), 4)
         self.assertTrue(0.2 < sound.peak < 1, sound.peak)
