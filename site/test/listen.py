@@ -114,6 +114,21 @@ class Listen(unittest.TestCase):
         self.assertGreater(sound.loudness(2, 2.15), AUDIBLE)
         self.assertLess(sound.loudness(2.6, 3), AUDIBLE)
 
+    # The bass is the louder, so the harmony's pitch is the strongest only once the bass has stopped.
+    def test_however_a_goat_is_stopped_its_note_ends_and_the_others_play_on(self):
+        fjord = causeway(["bass", "harmony"], [(3, "whole"), *TUNE[1:]])
+        fjord["goats"][1][1]["pasture"] = 1
+        for button in ["Remove bridge", "Send Gruff away", "Mute Gruff"]:
+            with self.subTest(button):
+                presses = [(0, "Birch–Cairn"), (2, "Play"), (2.25, button), (3.25, "Undo")]
+                sound = record(fjord, 7, presses)
+                self.assertEqual([sound.pitch(2, 2.15), sound.pitch(2.4, 2.7)], [43, 62])
+                self.assertGreater(sound.loudness(2.7, 3), AUDIBLE)
+
+                # After Undo, a muted goat is heard at its next bridge. The others start over.
+                at, pitch = (6, 48) if button == "Mute Gruff" else (4, 43)
+                self.assertEqual(sound.pitch(at, at + 0.3), pitch)
+
     def test_four_goats_at_once_do_not_clip(self):
         sound = record(causeway(["melody", "bass", "harmony", "bells"], TUNE), 4)
         self.assertTrue(0.2 < sound.peak < 1, sound.peak)
