@@ -23,7 +23,7 @@ pub data Listener {}
 pub Listener is Speaker {
   fn switch_on(self) {}
   fn play(self, _voice: Voice, _pitch: Pitch, _length: Duration, _delay: Duration) {}
-  fn hush(self) {}
+  fn hush(self, _voices: [Voice]) {}
 }
 
 // Every note that a voice has played so far.

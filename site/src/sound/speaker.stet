@@ -8,6 +8,6 @@ pub port Speaker {
   // Plays a note that begins after `delay`.
   play(voice: Voice, pitch: Pitch, length: Duration, delay: Duration)
 
-  // Cuts short every note that's sounding or about to.
-  hush()
+  // Cuts short every note of these voices that's sounding or about to.
+  hush(voices: [Voice])
 }

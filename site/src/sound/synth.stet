@@ -43,8 +43,8 @@ table instrument_of(voice: Voice) -> Instrument {
   :bells   => goat_bell
 }
 
-// Notes go into `bus`, which feeds `hall`.
-data Rig { context: AudioContext, hall: GainNode, bus: GainNode }
+// Each voice's notes go into a bus of its own, which feeds `hall`.
+data Rig { context: AudioContext, hall: GainNode, buses: List<GainNode> }
 
 // A browser allows sound only after a click or a key press, so this isn't made until then.
 var rig: Rig? = none
@@ -60,14 +60,17 @@ pub Synth is Speaker {
     ready = synth.rig else return
     if ready.context.state != :running { wake(ready.context) }
     start = ready.context.current_time + in_seconds(delay)
-    strike(ready.bus, instrument_of(voice), hertz(pitch), start, start + in_seconds(length))
+    bus = ready.buses[Int(voice)]
+    strike(bus, instrument_of(voice), hertz(pitch), start, start + in_seconds(length))
   }
 
   // The old bus fades out with its notes, and later ones go into a new bus.
-  fn hush(self) {
-    ready = synth.rig else return
-    ready.bus.gain.set_target_at_time(0, ready.context.current_time, 0.03)
-    synth.rig = Rig { ..ready, bus: gain_into(ready.hall, 1.0) }
+  fn hush(self, voices: [Voice]) {
+    edit ready = synth.rig else return
+    for voice in voices {
+      ready.buses[Int(voice)].gain.set_target_at_time(0, ready.context.current_time, 0.03)
+      ready.buses[Int(voice)] = gain_into(ready.hall, 1.0)
+    }
   }
 }
 
@@ -95,7 +98,7 @@ fn build_rig() -> Rig {
   echo.connect(gain_into(limiter, 0.4))
   hall = gain_into(limiter, 1.0)
   hall.connect(echo)
-  Rig { context, hall, bus: gain_into(hall, 1.0) }
+  Rig { context, hall, buses: Voice.all.map(_ => gain_into(hall, 1.0)) }
 }
 
 // Two seconds of fading noise are much like what a clap sounds like between cliffs.

@@ -16,6 +16,9 @@ var concert = Performance()
 const steps_remembered = 96
 var played: List<Note> = []
 
+// The goats that were heard in the latest step, and may still be holding a note.
+var singing: List<Voice> = []
+
 pub live is_paused = @mode is :paused
 pub live is_playing = @mode is :playing
 pub live is_replaying = @mode is :replaying(_)
@@ -42,6 +45,7 @@ pub live notes = if @mode is :replaying(replay) {
   @played + @walk_notes.filter(note => note.crossing.start > @step)
 }
 
+live audible = @walks.map(phrase => phrase.voice).filter(voice => not is_muted(voice))
 live walk_notes = @walks.flat_map(phrase => phrase.notes())
 live new_notes = @walk_notes.filter(note => note.crossing.start == @step)
 
@@ -76,7 +80,8 @@ pub fn rewind() {
 }
 
 fn switch_to(next: Mode) {
-  Speaker.hush()
+  Speaker.hush(Voice.all)
+  @singing.clear()
   @mode = next
   keep_time()
 }
@@ -91,6 +96,8 @@ task follow_the_workshop {
   restart on workshop.fjord
 
   @concert.fit_to(workshop.fjord)
+  Speaker.hush(@singing.filter(voice => not @audible.has(voice)))
+  @singing = @singing.filter(voice => @audible.has(voice))
 }
 
 // Notes sound this long after their step is due, so they keep time even if a timer is a little
@@ -113,7 +120,9 @@ action keep_time() {
 fn take_a_step(heard_at: MonotonicTime) {
   if edit @mode is :replaying(replay) {
     replay.advance()
-    if replay.is_over() { @mode = :paused } else { sound_the_step(heard_at) }
+    is_over = replay.is_over()
+    sound_the_step(heard_at)
+    if is_over { @mode = :paused }
   } else {
     @concert.advance(workshop.fjord)
     sound_the_step(heard_at)
@@ -128,6 +137,7 @@ pub fn is_muted(voice: Voice) -> Bool {
 }
 
 fn sound_the_step(heard_at: MonotonicTime) {
+  @singing = @audible
   for note in @new_notes {
     if is_muted(note.voice) { continue }
     delay = max(heard_at - Clock.monotonic(), 0s)
