@@ -155,3 +155,14 @@ test "each note in the ledger is as wide as it's long" {
       == true
   }
 }
+
+test "a MIDI file leaves out what another goat had sung before the chosen phrase" {
+  tab = open_tune(:two_ways_round)
+  tab.click("Add bass")
+  tab.click("Play")
+  wait(6s)
+
+  // The bass has sung its C3 by then, and has G2, E2 and A2 to come.
+  tab.click("Save as MIDI from phrase 3")
+  expect tab.downloads()[0].body.split(0x91).list()[1..].map(rest => rest[0]) == [43, 40, 45]
+}
