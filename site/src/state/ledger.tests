@@ -1,7 +1,9 @@
 import json
 import test_tabs { BrowserTab, css, open_tab, wait }
 import ../helpers { Listener, heard, open_tune, sign_of }
+import ../rules/performance { Performance }
 import ../rules/phrases { Crossing }
+import ../rules/tunes { Tune }
 import ../sound/speaker { Speaker }
 
 with test_tabs, Speaker = Listener {}
@@ -143,4 +145,87 @@ test "a tab keeps clear of a sitting that it hadn't heard of, though the clock h
   wait(3s)
   first.reload()
   expect fares(first) == "6 2 6 2 77"
+}
+
+// A note's first step, voice, pitch and number of steps.
+type Sung = (Int, Int, Int, Int)
+
+// Presses a button, and lists the notes that begin in so many steps of a quarter of a second.
+fn notes_after(tab: BrowserTab, button: Str, steps: Int) -> List<Sung> {
+  var notes = List<Sung>(), sent = Speaker.play.calls.size
+  tab.click(button)
+  for step in 0..steps {
+    wait(if step == 0 { 125ms } else { 250ms })
+    calls = Speaker.play.calls
+    for call in calls[sent..] {
+      notes.push((step, Int(call.args.voice), call.args.pitch, call.args.length.ms() / 250))
+    }
+
+    sent = calls.size
+  }
+
+  notes.sorted()
+}
+
+fn notes_in_midi(file: [u8]) -> List<Sung> {
+  var notes = List<Sung>(), began = [0; 4], ticks = 0, at = 22
+  while at < file.size {
+    var delay = 0
+    loop {
+      delay = delay * 128 + Int(file[at]) % 128
+      at += 1
+      if file[at - 1] < 128 { break }
+    }
+
+    ticks += delay
+    (step, kind, voice) = (ticks / 48, file[at] / 16, Int(file[at] % 16))
+    if kind == 9 { began[voice] = step }
+    if kind == 8 {
+      notes.push((began[voice], voice, Int(file[at + 1]), step - began[voice]))
+    }
+
+    at += match kind {
+      0xc => 2
+      0xf => 3 + Int(file[at + 2])
+      else => 3
+    }
+  }
+
+  notes.sorted()
+}
+
+test "from any phrase, a replay and a MIDI file both have just what was heard from then on" {
+  set_time_limit(120s)
+  steps = 36
+  tab = open_tune(:round_in_the_mist)
+  tab.type("Tempo", "120")
+  performed = notes_after(tab, "Play", steps)
+  tab.click("Pause")
+  tab.type("Rows per page", "50")
+
+  var concert = Performance(), number = 0
+  for from in 0..steps {
+    concert.advance(Tune.round_in_the_mist.fjord())
+    for _ in concert.departures() {
+      number += 1
+      expected = performed
+        .map(
+          ((start, voice, pitch, length)) => (
+            max(start - from, 0),
+            voice,
+            pitch,
+            min(length, start + length - from),
+          )
+        )
+        .filter(note => note.3 > 0)
+        .sorted()
+      tab.click("Save as MIDI from phrase {number}")
+      saved = notes_in_midi(tab.downloads()[number - 1].body).filter(note => note.0 < steps - from)
+      replayed = notes_after(tab, "Replay all goats from phrase {number}", steps - from)
+      expect replayed == expected
+      expect saved == expected
+    }
+  }
+
+  expect tab.texts(css(".tally")) == ["{number} phrases"]
 }
