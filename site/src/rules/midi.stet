@@ -16,13 +16,13 @@ table program_of(voice: Voice) -> u8 {
 data Event { step: Int, message: List<u8> }
 
 // The entries have to be in order.
-pub fn midi_file(entries: [Entry]) -> List<u8> {
+pub fn midi_file(entries: [Entry], first_step: Int) -> List<u8> {
   var track = List<u8>()
   for voice in Voice.all { track.extend([0, 0xc0 + u8(Int(voice)), program_of(voice)]) }
 
   // The sort is stable, so a goat's note ends before its next one begins in the same step.
-  var step = entries.first()?.phrase.start() else 0
-  for event in events_of(entries).sorted_by(it => it.step) {
+  var step = first_step
+  for event in events_of(entries, first_step).sorted_by(it => it.step) {
     track.append(variable_length((event.step - step) * ticks_per_step) + event.message)
     step = event.step
   }
@@ -36,12 +36,12 @@ pub fn midi_file(entries: [Entry]) -> List<u8> {
   file + track
 }
 
-fn events_of(entries: [Entry]) -> List<Event> {
+fn events_of(entries: [Entry], first_step: Int) -> List<Event> {
   var events = List<Event>()
   for entry in without_overlaps(entries) {
-    voice = entry.phrase.voice
-    events.push(Event { step: entry.phrase.start(), message: set_tempo(entry.tempo) })
-    for crossing in entry.phrase.crossings {
+    (voice, start) = (entry.phrase.voice, max(entry.phrase.start(), first_step))
+    events.push(Event { step: start, message: set_tempo(entry.tempo) })
+    for crossing in entry.phrase.crossings.filter_map(it => it.heard_from(first_step)) {
       (channel, pitch) = (u8(Int(voice)), u8(crossing.pitch))
       events.push(Event { step: crossing.start, message: [0x90 + channel, pitch, loudness] })
       events.push(Event { step: crossing.end(), message: [0x80 + channel, pitch, 0] })

@@ -24,11 +24,11 @@ test "a file has its header, instruments, tempo and notes, and begins at its fir
     "00913c5a 8140813c00 00913c5a 8140813c00",
     "00ff2f00",
   ]
-  expect codec.hex(midi_file([two_notes(40)])) == expected.join("").replace(" ", "")
+  expect codec.hex(midi_file([two_notes(40)], 40)) == expected.join("").replace(" ", "")
 }
 
 test "a phrase that was cut short ends where the next begins" {
-  notes = events_of([two_notes(0), two_notes(2)]).filter(event => event.message[0] != 0xff)
+  notes = events_of([two_notes(0), two_notes(2)], 0).filter(event => event.message[0] != 0xff)
   expect notes.map(event => event.step) == [0, 2, 2, 6, 6, 10]
 }
 

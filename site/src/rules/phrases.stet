@@ -24,6 +24,19 @@ pub fn Crossing.end(self) -> Int { @start + @steps }
 
 pub fn Crossing.is_under_way(self, step: Int) -> Bool { @start <= step and step - @start < @steps }
 
+// What's left of the crossing for someone who starts listening at `step`.
+pub fn Crossing.heard_from(self, step: Int) -> Crossing? {
+  claim every other: Int {
+    (result is some(rest) and rest.is_under_way(other)) == (@is_under_way(other) and other >= step)
+  }
+
+  claim if result is some(rest) { rest.pitch == @pitch }
+
+  if @end() <= step { return none }
+  start = max(@start, step)
+  Crossing { ..self, start, steps: @end() - start }
+}
+
 // Variation 0 is the theme.
 pub data Phrase { voice: Voice, variation: Count, crossings: List<Crossing> }
   where crossings.size > 0

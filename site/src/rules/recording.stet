@@ -77,11 +77,12 @@ pub fn heard_from(take entries: List<Entry>, step: Int) -> List<Entry> {
   without_overlaps(entries).filter(entry => entry.phrase.end() > step)
 }
 
-// Some entries of one sitting, in order, and the step that they've been played to.
-pub type Replay { pub readonly entries: List<Entry>, pub readonly step: Int } where entries.size > 0
+// Some entries of one sitting, in order, and the steps that they've been played from and to.
+pub type Replay { pub readonly entries: List<Entry>, first_step: Int, pub readonly step: Int }
+  where entries.size > 0
 
 pub fn Replay.new(take entries: List<Entry>, first_step: Int) -> Replay {
-  Replay { entries: without_overlaps(entries), step: first_step - 1 }
+  Replay { entries: without_overlaps(entries), first_step, step: first_step - 1 }
 }
 
 pub fn Replay.advance(edit self) { @step += 1 }
@@ -94,6 +95,14 @@ pub fn Replay.walks(self) -> List<Phrase> {
     )
     if @step < latest.phrase.end() + grazing_steps { some(copy latest.phrase) } else { none }
   })
+}
+
+// The notes to sound in this step. In the first, that includes the rest of any that's being held.
+pub fn Replay.new_notes(self) -> List<Note> {
+  @walks()
+    .flat_map(phrase => phrase.notes())
+    .filter_map(note => some(Note { ..note, crossing: try note.crossing.heard_from(@first_step) }))
+    .filter(note => note.crossing.start == @step)
 }
 
 // The notes of the phrases that have begun, and hadn't ended by the step `earliest`.

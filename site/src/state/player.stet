@@ -47,7 +47,12 @@ pub live notes = if @mode is :replaying(replay) {
 
 live audible = @walks.map(phrase => phrase.voice).filter(voice => not is_muted(voice))
 live walk_notes = @walks.flat_map(phrase => phrase.notes())
-live new_notes = @walk_notes.filter(note => note.crossing.start == @step)
+
+live new_notes = if @mode is :replaying(replay) {
+  replay.new_notes()
+} else {
+  @walk_notes.filter(note => note.crossing.start == @step)
+}
 
 pub fn play_or_pause() {
   switch_to(if @is_playing { :paused } else { :playing })

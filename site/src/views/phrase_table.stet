@@ -74,7 +74,7 @@ action ask_to_clear() {
 }
 
 fn download_from(entry: Entry) {
-  bytes = midi_file(ledger.onward_from(entry))
+  bytes = midi_file(ledger.onward_from(entry), entry.phrase.start())
   Files.download(File([Uint8Array(bytes)], "troll-bridge-melody.mid"))
 }
 
