@@ -51,3 +51,10 @@ test "the help opens and closes" {
   tab.press("escape")
   expect not tab.is_visible("The law of the fjord")
 }
+
+test "Space ticks a box in the ledger's filter" {
+  tab = open_tab("/")
+  for button in ["Play", "Pause", "Filter by Goat"] { tab.press_in(button, "enter") }
+  tab.press_in(role(:checkbox, "Gruff"), "space")
+  expect tab.is_checked(role(:checkbox, "Gruff")) and tab.is_visible("Play")
+}
