@@ -58,3 +58,20 @@ test "Space ticks a box in the ledger's filter" {
   tab.press_in(role(:checkbox, "Gruff"), "space")
   expect tab.is_checked(role(:checkbox, "Gruff")) and tab.is_visible("Play")
 }
+
+test "a key that's pressed in a menu or the filter is no shortcut, and Escape just closes that" {
+  set_time_limit(120s)
+  opener = each("Tunes", "Bridge to…", "Filter by Goat")
+  tab = open_tab("/")
+  for button in ["Play", "Pause", role(:button, "Cairn"), opener] { tab.press_in(button, "enter") }
+  if opener == "Filter by Goat" { tab.focus(role(:checkbox, "Gruff")) }
+  before = tab.screen()
+  for command in (all + aliases).filter(it => it.id is not :play | :let_go) {
+    tab.press(command.keys.replace("mod", "ctrl"))
+    expect (command.keys, tab.screen()) == (command.keys, before)
+  }
+
+  expect tab.count(css(":popover-open :focus")) == 1
+  tab.press("escape")
+  expect tab.is_focused(opener) and tab.is_visible("Cairn Island")
+}
