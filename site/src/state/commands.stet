@@ -28,8 +28,10 @@ pub var is_help_open = false
 pub fn show_help(is_open: Bool) { @is_help_open = is_open }
 
 pub fn press(event: KeyEvent) {
-  // Space belongs to a button that has the focus.
-  if event.key == " " and (event.repeat or document.active_element?.tag_name == "BUTTON") { return }
+  // An open menu or filter keeps all its keys, and a button keeps Space.
+  focused = document.active_element
+  if focused?.closest("[popover]") is not none { return }
+  if event.key == " " and (event.repeat or focused?.tag_name == "BUTTON") { return }
   chosen = @listener.press(event, all + aliases) else return
   match chosen {
     :play => player.play_or_pause()
