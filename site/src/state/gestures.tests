@@ -91,3 +91,11 @@ test "where two bridges cross, neither troll hides the other" {
   expect not tab.bounding_box(sign_of("Alder–Dell"))
     .overlaps(tab.bounding_box(sign_of("Birch–Cairn")))
 }
+
+test "once Add an island finds no water, a click finds none either" {
+  tab = helpers.open_tune(:round_in_the_mist)
+  while not tab.is_visible("There's no open water left.") { tab.click("Add an island") }
+  islands = tab.count(css(".island"))
+  click_at(tab, 501.0, 210.0)
+  expect tab.count(css(".island")) == islands
+}
