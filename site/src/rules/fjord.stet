@@ -68,6 +68,11 @@ pub fn Fjord.has_room_at(self, place: Place, moving: Island? = none) -> Bool {
 
 // Finds open water, for someone who adds an island without pointing at the map.
 pub fn Fjord.open_water(self) -> Place? {
+  claim if result is some(place) { @has_room_at(place) }
+  claim if result is none {
+    every place: Place { not @has_room_at(place) }
+  }
+
   for y in margin..=map_height - margin by 20 {
     for x in margin..=map_width - margin by 20 {
       if @has_room_at(Place { x, y }) { return Place { x, y } }
