@@ -73,8 +73,16 @@ pub fn Fjord.open_water(self) -> Place? {
     every place: Place { not @has_room_at(place) }
   }
 
-  for y in margin..=map_height - margin by 20 {
-    for x in margin..=map_width - margin by 20 {
+  for y in margin..=map_height - margin {
+    invariant every place: Place {
+      if place.y < y { not @has_room_at(place) }
+    }
+
+    for x in margin..=map_width - margin {
+      invariant every place: Place {
+        if place.y == y and place.x < x { not @has_room_at(place) }
+      }
+
       if @has_room_at(Place { x, y }) { return Place { x, y } }
     }
   }

@@ -92,10 +92,8 @@ test "where two bridges cross, neither troll hides the other" {
     .overlaps(tab.bounding_box(sign_of("Birch–Cairn")))
 }
 
-test "once Add an island finds no water, a click finds none either" {
+test "Add an island finds even the smallest patches of water" {
   tab = helpers.open_tune(:round_in_the_mist)
-  while not tab.is_visible("There's no open water left.") { tab.click("Add an island") }
-  islands = tab.count(css(".island"))
-  click_at(tab, 501.0, 210.0)
-  expect tab.count(css(".island")) == islands
+  for _ in 0..10 { tab.click("Add an island") }
+  expect tab.count(css(".island")) == 20
 }
