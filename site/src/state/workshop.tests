@@ -155,3 +155,15 @@ test "every fjord that the player agreed to replace can be had again" {
     expect map_drawn(tab) == drawn
   }
 }
+
+test "the player is told if the saved fjord can't be read, and only then" {
+  notice = "Your saved fjord couldn't be read, so this is another."
+  tab = open_tab("/")
+  expect not tab.is_visible(notice)
+  if each(true, false) { tab.store(:unsent, "work", "?") } else { tab.store(:local, "fjord", "?") }
+  tab.reload()
+  expect tab.is_visible(notice)
+  tab.click("Add an island")
+  tab.reload()
+  expect not tab.is_visible(notice)
+}
