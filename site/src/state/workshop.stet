@@ -46,6 +46,12 @@ pub live selected: Piece? = match @chosen {
   else => none
 }
 
+task warn_of_a_damaged_save {
+  run while @saved.is_unreadable or (@saved.found is none and @first_save.is_unreadable)
+
+  toasts.show("Your saved fjord couldn't be read, so this is another.", kind: :error, duration: 0s)
+}
+
 fn with_carried(take map: Fjord, held: (Island, Place)?) -> Fjord {
   if held is some((island, place)) { map.move_island(island, place) }
   map

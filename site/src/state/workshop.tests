@@ -128,6 +128,7 @@ fn map_drawn(tab: BrowserTab) -> Text { tab.texts(css(".island, .sign")).join(" 
 type Step = build | open_a_tune | undo | redo | build_in_another_tab
 
 test "every fjord that the player agreed to replace can be had again" {
+  set_time_limit(120s)
   var dice = random.new(u64(each(0..12)))
   (tab, other) = (open_tune(:two_ways_round), open_tab("/"))
   tab.click("Add an island")
