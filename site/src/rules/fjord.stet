@@ -92,6 +92,15 @@ pub fn Fjord.open_water(self) -> Place? {
 
 // The new island gets the first name that's free.
 pub fn Fjord.raise_island(edit self, place: Place) -> Island {
+  claim if fails {
+    identical(self, old self)
+  } else {
+    not (old @islands).has(result) and @islands.get(result) == place
+  }
+
+  claim identical(self, Fjord { ..old self, islands: @islands })
+  claim every island, kept in old @islands { @islands.get(island) == kept }
+
   if not @has_room_at(place) { fail Refusal.no_room }
   for island in 0..most_islands {
     if not @islands.has(island) {
@@ -114,6 +123,14 @@ pub fn Fjord.is_lived_on(self, island: Island) -> Bool {
 
 // The island's bridges go down with it.
 pub fn Fjord.sink_island(edit self, island: Island) {
+  claim fails == old @is_lived_on(island)
+  claim if fails { identical(self, old self) } else { not @islands.has(island) }
+  claim identical(self, Fjord { ..old self, islands: @islands, bridges: @bridges })
+  claim every other, kept in old @islands { other == island or @islands.get(other) == kept }
+  claim every span, kept in old @bridges {
+    span.first == island or span.second == island or @bridges.get(span) == kept
+  }
+
   if @is_lived_on(island) { fail Refusal.goat_lives_there }
   @bridges.retain((span, _) => not span.touches(island))
   @islands.retain((other, _) => other != island)
@@ -121,6 +138,12 @@ pub fn Fjord.sink_island(edit self, island: Island) {
 
 // Builds a bridge, or replaces the one that's there.
 pub fn Fjord.set_bridge(edit self, span: Span, bridge: Bridge) {
+  claim succeeds
+    == (span.first != span.second and @islands.has(span.first) and @islands.has(span.second))
+  claim if fails { identical(self, old self) } else { @bridges.get(span) == bridge }
+  claim identical(self, Fjord { ..old self, bridges: @bridges })
+  claim every other, kept in old @bridges { other == span or @bridges.get(other) == kept }
+
   if span.first == span.second { fail Refusal.same_island }
   if not @islands.has(span.first) or not @islands.has(span.second) { fail Refusal.no_such_island }
   @bridges[span] = bridge
@@ -142,7 +165,13 @@ table length_across(distance: Int) -> Length {
   else      => :half
 }
 
-pub fn Fjord.remove_bridge(edit self, span: Span) { @bridges.retain((other, _) => other != span) }
+pub fn Fjord.remove_bridge(edit self, span: Span) {
+  claim not @bridges.has(span)
+  claim identical(self, Fjord { ..old self, bridges: @bridges })
+  claim every other, kept in old @bridges { other == span or @bridges.get(other) == kept }
+
+  @bridges.retain((other, _) => other != span)
+}
 
 // Adds a goat, or replaces the one that has this voice.
 pub fn Fjord.set_goat(edit self, voice: Voice, goat: Goat) {

@@ -26,7 +26,12 @@ pub type Performance {
   // Every walk began in a step that's been played, so none can be taken for a departure again.
   claim every _, phrase in @walks { phrase.start() < @next_step }
 
-pub fn Performance.new() -> Performance { Performance {} }
+pub fn Performance.new() -> Performance {
+  // Every goat is at home, and no troll has added anything.
+  claim result.next_step == 0 and result.walks.is_empty() and result.trolls.is_empty()
+
+  Performance {}
+}
 
 pub fn Performance.prices(self, fjord: Fjord) -> Prices {
   // Every bridge is for hire, at no less than its starting toll, and nothing else is.

@@ -17,7 +17,11 @@ pub data Crossing {
   steps: Steps,
 }
 
-pub fn Crossing.span(self) -> Span { Span(@from, @to) }
+pub fn Crossing.span(self) -> Span {
+  claim result.first == min(@from, @to) and result.second == max(@from, @to)
+
+  Span(@from, @to)
+}
 
 // The first step after the crossing.
 pub fn Crossing.end(self) -> Int { @start + @steps }
