@@ -5,6 +5,7 @@ import widgets/tooltips
 import ./sound/speaker { Speaker }
 import ./sound/synth { Synth }
 import ./state/commands
+import ./state/ledger
 import ./state/player
 import ./views/chart { Chart }
 import ./views/goats { GoatsPanel }
@@ -18,6 +19,9 @@ import ./views/toolbar { Toolbar }
 import ./views/transport { Transport }
 
 with Speaker = Synth {}
+
+// The ledger is cleared only after a yes.
+claim before ledger.clear() { dialog.confirm returned true }
 
 view Page() {
   <div class="app dark" on.keydown={commands.press(event)}>

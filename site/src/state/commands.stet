@@ -7,20 +7,25 @@ import ./workshop
 
 pub type Action = play | rewind | build | move | remove | undo | redo | let_go | help
 
-pub const all: List<Command<Action>> = [
-  Command { id: :play, label: "Play or pause", keys: "space" },
-  Command { id: :rewind, label: "Rewind", keys: "r" },
-  Command { id: :build, label: "Build", keys: "b" },
-  Command { id: :move, label: "Move", keys: "m" },
-  Command { id: :undo, label: "Undo", keys: "mod+z" },
-  Command { id: :redo, label: "Redo", keys: "mod+shift+z" },
-  Command { id: :remove, label: "Remove what's selected", keys: "delete" },
-  Command { id: :let_go, label: "Let go of it", keys: "escape" },
-  Command { id: :help, label: "Help", keys: "?" },
-]
+// These lists are functions, since as constants they stop the page's claim from being proved.
+pub fn all() -> List<Command<Action>> {
+  [
+    Command { id: :play, label: "Play or pause", keys: "space" },
+    Command { id: :rewind, label: "Rewind", keys: "r" },
+    Command { id: :build, label: "Build", keys: "b" },
+    Command { id: :move, label: "Move", keys: "m" },
+    Command { id: :undo, label: "Undo", keys: "mod+z" },
+    Command { id: :redo, label: "Redo", keys: "mod+shift+z" },
+    Command { id: :remove, label: "Remove what's selected", keys: "delete" },
+    Command { id: :let_go, label: "Let go of it", keys: "escape" },
+    Command { id: :help, label: "Help", keys: "?" },
+  ]
+}
 
 // A Mac's key for deleting is Backspace.
-const aliases: List<Command<Action>> = [Command { id: :remove, label: "Remove", keys: "backspace" }]
+fn aliases() -> List<Command<Action>> {
+  [Command { id: :remove, label: "Remove", keys: "backspace" }]
+}
 
 var listener = Listener()
 pub var is_help_open = false
@@ -32,7 +37,7 @@ pub fn press(event: KeyEvent) {
   focused = document.active_element
   if focused?.closest("[popover]") is not none { return }
   if event.key == " " and (event.repeat or focused?.tag_name == "BUTTON") { return }
-  chosen = @listener.press(event, all + aliases) else return
+  chosen = @listener.press(event, all() + aliases()) else return
   match chosen {
     :play => player.play_or_pause()
     :rewind => player.rewind()

@@ -66,7 +66,7 @@ test "a key that's pressed in a menu or the filter is no shortcut, and Escape ju
   for button in ["Play", "Pause", role(:button, "Cairn"), opener] { tab.press_in(button, "enter") }
   if opener == "Filter by Goat" { tab.focus(role(:checkbox, "Gruff")) }
   before = tab.screen()
-  for command in (all + aliases).filter(it => it.id is not :play | :let_go) {
+  for command in (all() + aliases()).filter(it => it.id is not :play | :let_go) {
     tab.press(command.keys.replace("mod", "ctrl"))
     expect (command.keys, tab.screen()) == (command.keys, before)
   }

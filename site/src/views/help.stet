@@ -15,7 +15,7 @@ pub view HelpButton() {
         </header>
         <div class="columns">
           <div class="stack"><Laws/></div>
-          <shortcuts.Sheet commands={commands.all}/>
+          <shortcuts.Sheet commands={commands.all()}/>
         </div>
         <p class="muted">
           "On the map, Tab goes to each island and troll, Enter selects it, and the arrows move an island."
