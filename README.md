@@ -10,6 +10,13 @@ It's written in Stet, whose pages are experimental. It has been tried only in Ch
     stet prove           # proves the claims
     stet release         # writes the site to site/dist
 
+## Questions for the owner
+
+1. **Should the theme be made to return?** The brief says that it eventually does, but its tolls alone don't ensure that, since variations that share the theme's bridges can keep it too dear for good. The opening tune loses its theme for good at 40 or more of the 135 settings of Greed and Patience. One is Patience 3, a notch from where it starts. Today only a rewind or a change brings it back. The goats could rest until it's cheapest again, which adds silences. Or the trolls could drop their tolls all at once after a long absence, which isn't "slowly".
+2. **Should the ledger keep what a goat set out to play, or what was heard?** Today it's the first. Send Pip away after one note of six, and a replay or a MIDI file has all six. Likewise, a change of tempo in mid-phrase is replayed only from the next phrase, and a muted goat is heard. Keeping what was heard would make a replay faithful, but leave fragments in the ledger.
+3. **Should tolls have a ceiling?** Today they don't. With patient trolls they can climb for as long as the music plays, and reach thousands of coins in an hour. A ceiling would end the variations once every route had reached it.
+4. **Should the page save more than one fjord?** Today a fjord that's replaced by a tune or a link is kept only until the page is left, and the player is told so first.
+
 ## How to play
 
 - **Press Play.** The score under the map shows the theme leaving and coming back. Tunes has three more pieces, and open water for your own.
@@ -18,13 +25,13 @@ It's written in Stet, whose pages are experimental. It has been tried only in Ch
 - **Replay** any phrase from the ledger, or all the goats from there to the next rewind. That stretch can be saved as MIDI too.
 - **Share** copies a link with your whole fjord in it. Help lists the keys.
 
-The fjord and the ledger are saved in the browser. Tolls start over at a reload or a rewind.
+The fjord and the ledger are saved in the browser. Tolls start over at a reload or a rewind, and whenever another fjord takes this one's place. If you replace a fjord of your own, it stays under Tunes until you leave the page.
 
 ## The rules
 
 ### Proved
 
-These are proved in site/src/rules, for every fjord, however it's changed from one step to the next.
+These are proved for every fjord, however it's changed from one step to the next.
 
 **Routes**
 
@@ -32,7 +39,12 @@ These are proved in site/src/rules, for every fjord, however it's changed from o
 - Of equally cheap routes, it takes the one whose islands come first in a fixed order, so there's only ever one best. That this is the alphabet's order is tested.
 - It keeps to that route, however the prices change, until it has grazed for a beat. Its walk ends sooner just if it's sent away, or a bridge that it has yet to get across is removed.
 - A goat with no route stays at home. One that's at home, with a way to a pasture elsewhere, leaves on the next first or third beat of a bar.
+
+**Building**
+
 - Every bridge joins two islands, and every goat's home and pasture are on the map.
+- Raising an island, or setting or removing a bridge, loses nothing else. Sinking an island loses only that and its own bridges. Other edits, and the gestures that lead to these, are only tested.
+- The search for open water finds room for an island whenever there is some.
 
 **Tolls**
 
@@ -47,9 +59,14 @@ These are proved in site/src/rules, for every fjord, however it's changed from o
 - A phrase is called Theme just if its route is the best at the starting tolls, as its goat leaves. Which number a variation gets is only tested.
 - Each step's list of departures has every new phrase once, and no others. Writing that list in the ledger is only tested.
 - A replay's tempo is that of the last of its phrases to have begun. Playing at that tempo is only tested.
-- Once a sitting's phrases have been cut for a replay or a MIDI file, no goat has two at once. That no more is cut than has to be is only tested.
+- Once a sitting's phrases have been cut for a replay or a MIDI file, no goat has two at once. That no more is cut than has to be, and that the notes left are unchanged, is only tested.
 
-The proofs stop where the page takes over, so none covers the timer, storage, sound or drawing. The search for a route is proved to end. Otherwise they say nothing of a call that panics, as one would if a sum overflowed 64 bits.
+**The ledger**
+
+- A new sitting's number is above the latest that its tab knows of, and two that begin at different times of day never share one. Finding the latest is only tested.
+- The page calls for the ledger to be cleared only after a yes.
+
+Apart from that last, the proofs stop where the page takes over, so none covers the timer, storage, sound or drawing. The search for a route is proved to end. Otherwise they say nothing of a call that panics, as one would if a sum overflowed 64 bits.
 
 ### Checked as the page runs
 
@@ -59,19 +76,21 @@ The proofs stop where the page takes over, so none covers the timer, storage, so
 ### Only tested
 
 - A whole performance agrees with a plain model that has its own routes, tolls and notes, while the fjord is changed at random.
-- Each goat is heard in tune and in time, Pause cuts its note short, a goat with no route is silent, and four goats don't clip. A script records the built page playing a short tune, and measures that. Nothing checks the instruments' tone.
+- Each goat is heard in tune and in time, Pause cuts its note short, so does stopping or muting that goat, a goat with no route is silent, and four goats don't clip. A script records the built page playing a short tune, and measures that. Nothing checks the instruments' tone.
 - The ledger keeps every phrase until you clear it. It keeps them in order through a rewind, a reload, a second tab and a clock that goes back.
-- A replay has the notes and tempos of its phrases, and leaves the tolls alone.
-- In each of the four ready-made pieces, the melody's theme wanders off and keeps returning.
+- A replay has the notes and tempos of its phrases, and leaves the tolls alone. A MIDI file has the same notes.
+- The fjord outlasts a browser that's killed, and a tab that missed another's save doesn't write over it. The player is told if a saved fjord can't be read.
+- In each of the four ready-made pieces, as it comes, the melody's theme wanders off and keeps returning.
 - All that the page draws, and its gestures, undo, saving, links and MIDI files.
 
 ### Where the brief is silent
 
-- **The theme isn't forced to return.** A goat's theme is its route at the starting tolls. In a fjord of your own, variations or other goats that share its bridges can keep it too dear for good.
-- Tolls have no ceiling, and rise when a goat reaches the far end. Bridges go both ways, with at most one between two islands. There's room for 20 islands and four goats.
+- A goat's theme is its route at the starting tolls.
+- Tolls rise when a goat reaches the far end. Bridges go both ways, with at most one between two islands. There's room for 20 islands and four goats.
 - A phrase is fixed, and written in the ledger, as its goat leaves. So a retuned bridge or a new pasture is heard from the next phrase.
 - If a bridge ahead is removed, the goat starts over from home. The ledger keeps the whole phrase that it set out to play, as it does after a rewind.
 - The ledger keeps the tempo at which each phrase began. So in a replay, a change of tempo is heard from the next phrase of any goat.
+- A note that has begun keeps its length through a change of tempo, and isn't taken up again after a pause. A replay of all the goats begins with the rest of any note that was being held.
 - A muted goat still raises tolls, and is heard in a replay. A goat whose home is its pasture plays nothing.
 
 ## The code

@@ -39,7 +39,7 @@ view Laws() {
   </p>
   <p>
     <b>"So the tune wanders. "</b>
-    "Write your theme on cheap bridges, and build dearer ways round for its variations. If the theme "
-    "stays away too long, make the trolls less greedy or less patient."
+    "Write your theme on cheap bridges, and build dearer ways round for its variations. The theme can "
+    "stay away for good. If it does, try another greed or patience, or press Rewind."
   </p>
 }
