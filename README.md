@@ -13,9 +13,6 @@ It's written in Stet, whose pages are experimental. It has been tried only in Ch
 ## Questions for the owner
 
 1. **Should the theme be made to return?** The brief says that it eventually does, but its tolls alone don't ensure that, since variations that share the theme's bridges can keep it too dear for good. The opening tune loses its theme for good at 40 or more of the 135 settings of Greed and Patience. One is Patience 3, a notch from where it starts. Today only a rewind or a change brings it back. The goats could rest until it's cheapest again, which adds silences. Or the trolls could drop their tolls all at once after a long absence, which isn't "slowly".
-2. **Should the ledger keep what a goat set out to play, or what was heard?** Today it's the first. Send Pip away after one note of six, and a replay or a MIDI file has all six. Likewise, a change of tempo in mid-phrase is replayed only from the next phrase, and a muted goat is heard. Keeping what was heard would make a replay faithful, but leave fragments in the ledger.
-3. **Should tolls have a ceiling?** Today they don't. With patient trolls they can climb for as long as the music plays, and reach thousands of coins in an hour. A ceiling would end the variations once every route had reached it.
-4. **Should the page save more than one fjord?** Today a fjord that's replaced by a tune or a link is kept only until the page is left, and the player is told so first.
 
 ## How to play
 
@@ -25,7 +22,7 @@ It's written in Stet, whose pages are experimental. It has been tried only in Ch
 - **Replay** any phrase from the ledger, or all the goats from there to the next rewind. That stretch can be saved as MIDI too.
 - **Share** copies a link with your whole fjord in it. Help lists the keys.
 
-The fjord and the ledger are saved in the browser. Tolls start over at a reload or a rewind, and whenever another fjord takes this one's place. If you replace a fjord of your own, it stays under Tunes until you leave the page.
+The page saves one fjord, and the ledger, in the browser. Tolls start over at a reload or a rewind, and whenever another fjord takes this one's place. If you replace a fjord of your own, it stays under Tunes until you leave the page.
 
 ## The rules
 
@@ -86,9 +83,10 @@ Apart from that last, the proofs stop where the page takes over, so none covers 
 ### Where the brief is silent
 
 - A goat's theme is its route at the starting tolls.
-- Tolls rise when a goat reaches the far end. Bridges go both ways, with at most one between two islands. There's room for 20 islands and four goats.
+- Tolls rise when a goat reaches the far end, and have no ceiling. Bridges go both ways, with at most one between two islands. There's room for 20 islands and four goats.
 - A phrase is fixed, and written in the ledger, as its goat leaves. So a retuned bridge or a new pasture is heard from the next phrase.
-- If a bridge ahead is removed, the goat starts over from home. The ledger keeps the whole phrase that it set out to play, as it does after a rewind.
+- If a bridge ahead is removed, the goat starts over from home.
+- The ledger keeps the whole phrase that a goat set out to play, even if it was muted or sent away, lost a bridge, or was cut short by a rewind.
 - The ledger keeps the tempo at which each phrase began. So in a replay, a change of tempo is heard from the next phrase of any goat.
 - A note that has begun keeps its length through a change of tempo, and isn't taken up again after a pause. A replay of all the goats begins with the rest of any note that was being held.
 - A muted goat still raises tolls, and is heard in a replay. A goat whose home is its pasture plays nothing.
