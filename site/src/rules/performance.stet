@@ -15,13 +15,21 @@ const steps_between_departures = 2 * steps_per_beat
 // The routes other than its theme that each goat has taken, in the order that it found them.
 type Variations = Map<Voice, List<List<Island>>>
 
+// How many variations each voice has set out on since its last theme. A count outlasts its goat.
+type Streaks = Map<Voice, Count>
+
+fn streak_of(streaks: Streaks, voice: Voice) -> Count { streaks.get(voice) else 0 }
+
 pub type Performance {
   pub readonly next_step: Count = 0,
   pub readonly trolls: Trolls = Map(),
   // The phrase of each goat that's away from home. Only these make a sound.
   pub readonly walks: Map<Voice, Phrase> = Map(),
   variations: Variations = Map(),
+  streaks: Streaks = Map(),
 }
+  // The theme comes back, since no goat ever plays thirteen variations in a row.
+  claim every voice: Voice { streak_of(@streaks, voice) < 13 }
   claim every voice, phrase in @walks { phrase.voice == voice }
   // Every walk began in a step that's been played, so none can be taken for a departure again.
   claim every _, phrase in @walks { phrase.start() < @next_step }
@@ -29,6 +37,7 @@ pub type Performance {
 pub fn Performance.new() -> Performance {
   // Every goat is at home, and no troll has added anything.
   claim result.next_step == 0 and result.walks.is_empty() and result.trolls.is_empty()
+  claim every voice: Voice { streak_of(result.streaks, voice) == 0 }
 
   Performance {}
 }
@@ -95,6 +104,14 @@ spec fn is_walked_on(walks: [Phrase], span: Span, step: Int) -> Bool {
   }
 }
 
+// A variation adds one to its voice's streak as it begins, and a theme ends the streak.
+spec fn streak_after(streak: Int, walk: Phrase?, step: Int) -> Int {
+  match walk {
+    some(phrase) if phrase.start() == step => if phrase.variation == 0 { 0 } else { streak + 1 }
+    else => streak
+  }
+}
+
 // The trolls post their prices first, so all the goats that leave in this step see the same ones.
 pub fn Performance.advance(edit self, fjord: Fjord) {
   spec step = old @next_step
@@ -132,6 +149,11 @@ pub fn Performance.advance(edit self, fjord: Fjord) {
     @departures().count(it => it == phrase) == Int(is_new)
   }
 
+  // Every phrase counts toward a streak, and nothing else does.
+  claim every voice: Voice {
+    streak_of(@streaks, voice) == streak_after(streak_of(old @streaks, voice), @walks.get(voice), step)
+  }
+
   // Every troll answers to all the goats on its bridge, and to no others.
   spec walking = (old @walks).values().filter(phrase => has_way_ahead(phrase, fjord, step))
   claim every span, _ in fjord.bridges {
@@ -165,6 +187,7 @@ pub fn Performance.advance(edit self, fjord: Fjord) {
 // Forgets the trolls of bridges that have gone, and sends home any goat that can't finish its walk.
 pub fn Performance.fit_to(edit self, fjord: Fjord) {
   claim @next_step == old @next_step and identical(@variations, old @variations)
+  claim identical(@streaks, old @streaks)
   claim every span: Span {
     @trolls.get(span) == if fjord.bridges.has(span) { (old @trolls).get(span) } else { none }
   }
@@ -241,6 +264,11 @@ fn Performance.send_goats_out(edit self, fjord: Fjord, prices: Prices, step: Cou
     if is_cut_off(prices, goat.home, goat.pasture) { @walks.has(voice) == (old @walks).has(voice) }
   }
 
+  claim every voice: Voice {
+    new_walk = if (old @walks).has(voice) { none } else { @walks.get(voice) }
+    streak_of(@streaks, voice) == streak_after(streak_of(old @streaks, voice), new_walk, step)
+  }
+
   for voice, goat in fjord.goats {
     if @walks.has(voice) or goat.home == goat.pasture { continue }
     stops = best_route(prices, goat.home, goat.pasture) else continue
@@ -253,6 +281,7 @@ fn Performance.send_goats_out(edit self, fjord: Fjord, prices: Prices, step: Cou
     phrase = compose(fjord, prices, voice, goat, stops, step, variation)
     prove is_fair_departure(phrase, fjord, prices, step)
     @walks[voice] = phrase
+    @streaks[voice] = if variation == 0 { 0 } else { streak_of(@streaks, voice) + 1 }
   }
 }
 

@@ -1,6 +1,7 @@
 import codec
 import json
 import sha256
+import ./fjord { Greed, Patience }
 import ./performance { Performance }
 import ./phrases { Phrase }
 
@@ -34,6 +35,22 @@ test "each tune opens with its theme, wanders off, and is still coming back much
 }
 
 expect form_of(:open_water, 16).is_empty()
+
+test "wherever the sliders are, no goat of any tune plays thirteen variations in a row" (
+  tune: Tune,
+  greed: Greed,
+  patience: Patience,
+) {
+  var map = tune.fjord()
+  map.settings = Settings { greed, patience }
+  played = perform(map, 800)
+  for voice in Voice.all {
+    part = part_of(played, voice)
+    for end in 13..=part.size {
+      expect part[end - 13..end].any(phrase => phrase.title() == "Theme")
+    }
+  }
+}
 
 // The numbers of the phrases that are the theme, counting from 1.
 fn themes_in(part: [Phrase]) -> List<Int> {
