@@ -1,5 +1,7 @@
-// What the page tests share.
+// What the tests share.
 import test_tabs { BrowserTab, css, open_tab }
+import ./rules/fjord { Bridge, Fjord, Goat, Place, Settings }
+import ./rules/islands { Span }
 import ./rules/music { Pitch, Voice, pitch_name }
 import ./rules/tunes { Tune }
 import ./sound/speaker { Speaker }
@@ -9,6 +11,24 @@ pub fn open_tune(tune: Tune) -> BrowserTab {
   tab.click("Tunes")
   tab.click(tune.title)
   tab
+}
+
+// Pip has fourteen ways from Alder to Birch, by each island from Cairn to Puffin, so its theme
+// stays away until the trolls relent. Quartz has no bridge. A phrase begins every second.
+pub fn fourteen_ways() -> Fjord {
+  var built = Fjord(settings: Settings { tempo: 120, greed: 9, patience: 16 })
+  for i in 0..17 {
+    _ = built.raise_island(Place { x: 100 + 160 * (i % 6), y: 100 + 180 * (i / 6) })
+  }
+
+  for way in 2..=15 {
+    for end in 0..=1 {
+      built.set_bridge(Span(end, way), Bridge { degree: way % 10, length: :eighth })
+    }
+  }
+
+  built.set_goat(:melody, Goat { home: 0, pasture: 1 })
+  built
 }
 
 // A bridge is named by its ends, as in "Alder–Birch".

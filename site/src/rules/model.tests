@@ -1,13 +1,12 @@
 // Plays a fjord by the README's rules, in the plainest way, and compares a Performance with that.
 // It uses none of the rules' own functions, so it also checks those that the claims rely on.
 import random
+import ../helpers { fourteen_ways }
 import ./fjord { Bridge, Fjord, Goat, Place }
 import ./islands { Island, Span }
 import ./music { Length, Voice }
 import ./performance { Performance }
 import ./phrases { Crossing, Phrase }
-
-const island_count = 5
 
 // A goat's plan has what it will do in each step to come.
 type Stride = along(Span) | finishing(Span) | grazing
@@ -18,6 +17,7 @@ type Model {
   idle_steps: Map<Span, Int> = Map(),
   plans: Map<Voice, List<Stride>> = Map(),
   variations: Map<Voice, List<List<Island>>> = Map(),
+  played: List<Phrase> = [],
 }
 
 fn bridge_at(map: Fjord, span: Span) -> Bridge { map.bridges.get(span) else panic("it has gone") }
@@ -36,7 +36,7 @@ fn cheapest(
   here = stops[stops.size - 1]
   if here == to { return (0, stops) }
   var found = List<(Int, List<Island>)>()
-  for next in 0..island_count {
+  for next in 0..map.islands.size {
     if stops.has(next) or not map.bridges.has(Span(here, next)) { continue }
     (rest, route) = cheapest(map, markups, stops + [next], to) else continue
     found.push((toll_at(map, markups, Span(here, next)) + rest, route))
@@ -79,8 +79,20 @@ fn Model.move_goats_and_tolls(edit self, map: Fjord) {
   }
 }
 
+fn Model.is_ready(self, voice: Voice, goat: Goat) -> Bool {
+  @step % 4 == 0 and not @plans.has(voice) and goat.home != goat.pasture
+}
+
+fn Model.relent(edit self, map: Fjord, voice: Voice, goat: Goat) {
+  if not @is_ready(voice, goat) { return }
+  own = @played.filter(phrase => phrase.voice == voice)
+  if own.size < 12 or own[own.size - 12..].any(phrase => phrase.variation == 0) { return }
+  (_, theme) = cheapest(map, Map(), [goat.home], goat.pasture) else return
+  for i in 1..theme.size { @markups[Span(theme[i - 1], theme[i])] = 0 }
+}
+
 fn Model.leave(edit self, map: Fjord, voice: Voice, goat: Goat) -> Phrase? {
-  if @step % 4 != 0 or @plans.has(voice) or goat.home == goat.pasture { return none }
+  if not @is_ready(voice, goat) { return none }
   (_, stops) = try cheapest(map, @markups, [goat.home], goat.pasture)
   var plan = List<Stride>(), crossings = List<Crossing>()
   for i in 1..stops.size {
@@ -106,18 +118,20 @@ fn Model.leave(edit self, map: Fjord, voice: Voice, goat: Goat) -> Phrase? {
 fn Model.advance(edit self, map: Fjord) -> List<Phrase> {
   @forget_what_has_gone(map)
   @move_goats_and_tolls(map)
+  for voice, goat in map.goats { @relent(map, voice, goat) }
   var begun = List<Phrase>()
   for voice, goat in map.goats {
     if @leave(map, voice, goat) is some(phrase) { begun.push(phrase) }
   }
 
+  @played.extend(begun)
   @step += 1
   begun
 }
 
 // Makes one change that a player could.
 fn meddle(edit map: Fjord, edit dice: random.Rng) {
-  (a, b) = (dice.below(island_count), dice.below(island_count))
+  (a, b) = (dice.below(map.islands.size), dice.below(map.islands.size))
   voice = Voice.all[dice.below(4)]
   bridge = Bridge {
     degree: dice.below(10),
@@ -134,16 +148,37 @@ fn meddle(edit map: Fjord, edit dice: random.Rng) {
   }
 }
 
+fn advance_both(edit real: Performance, edit model: Model, map: Fjord) {
+  real.advance(map)
+  begun = model.advance(map)
+  expect real.departures() == begun
+  expect Set.of(real.walks.keys()) == Set.of(model.plans.keys())
+  for span, toll in real.prices(map) { expect toll == toll_at(map, model.markups, span) }
+}
+
 test "a performance agrees with a plain model, whatever is changed in mid-tune" (seed: u16) {
   var dice = random.new(seed), map = Fjord(), real = Performance(), model = Model {}
-  for i in 0..island_count { _ = map.raise_island(Place { x: 100 + 200 * i, y: 100 }) }
+  for i in 0..5 { _ = map.raise_island(Place { x: 100 + 200 * i, y: 100 }) }
   for _ in 0..20 { meddle(edit map, edit dice) }
   for _ in 0..120 {
     if dice.below(4) == 0 { meddle(edit map, edit dice) }
-    real.advance(map)
-    begun = model.advance(map)
-    expect real.departures() == begun
-    expect Set.of(real.walks.keys()) == Set.of(model.plans.keys())
-    for span, toll in real.prices(map) { expect toll == toll_at(map, model.markups, span) }
+    advance_both(edit real, edit model, map)
+  }
+}
+
+// In a small fjord, a theme is seldom away for twelve phrases.
+test "it agrees too where there are so many ways round that the trolls have to relent" (seed: u16) {
+  var dice = random.new(seed), map = fourteen_ways(), real = Performance(), model = Model {}
+  for voice in [Voice.bass, :harmony] {
+    map.set_goat(voice, Goat {
+      home: dice.below(4),
+      pasture: dice.below(4),
+      is_muted: voice == :bass,
+    })
+  }
+
+  for _ in 0..200 {
+    if dice.below(10) == 0 { meddle(edit map, edit dice) }
+    advance_both(edit real, edit model, map)
   }
 }

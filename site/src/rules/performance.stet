@@ -3,7 +3,7 @@ import ./fjord { Fjord, Goat }
 import ./islands { Island, Span }
 import ./music { Voice, steps_per_bar, steps_per_beat }
 import ./phrases { Phrase, compose, is_unbroken, plays_its_bridge }
-import ./routes { Prices, best_route, is_best_route, is_cut_off, only_one_route_is_best }
+import ./routes { Prices, best_route, crosses, is_best_route, is_cut_off, only_one_route_is_best }
 import ./tolls { Count, Traffic, Trolls, follows_traffic, posted_prices, starting_prices, troll_at }
 
 // A goat grazes for a beat, which lets its phrase breathe.
@@ -11,6 +11,9 @@ pub const grazing_steps = steps_per_beat
 
 // Goats leave only on the first and third beats of a bar, which keeps them in time with each other.
 const steps_between_departures = 2 * steps_per_beat
+
+// After this many variations in a row, a goat is due its theme.
+const longest_streak = 12
 
 // The routes other than its theme that each goat has taken, in the order that it found them.
 type Variations = Map<Voice, List<List<Island>>>
@@ -151,7 +154,8 @@ pub fn Performance.advance(edit self, fjord: Fjord) {
 
   // Every phrase counts toward a streak, and nothing else does.
   claim every voice: Voice {
-    streak_of(@streaks, voice) == streak_after(streak_of(old @streaks, voice), @walks.get(voice), step)
+    streak_of(@streaks, voice)
+      == streak_after(streak_of(old @streaks, voice), @walks.get(voice), step)
   }
 
   // Every troll answers to all the goats on its bridge, and to no others.
@@ -181,7 +185,10 @@ pub fn Performance.advance(edit self, fjord: Fjord) {
   @trolls = trolls_after(@trolls, fjord, @walks.values(), now)
   @walks.retain((_, phrase) => now < phrase.end() + grazing_steps)
   @next_step += 1
-  if now % steps_between_departures == 0 { @send_goats_out(fjord, @prices(fjord), now) }
+  if now % steps_between_departures == 0 {
+    @relent(fjord)
+    @send_goats_out(fjord, @prices(fjord), now)
+  }
 }
 
 // Forgets the trolls of bridges that have gone, and sends home any goat that can't finish its walk.
@@ -248,6 +255,15 @@ fn traffic_on(span: Span, walks: [Phrase], step: Int) -> Traffic {
   }
 
   traffic
+}
+
+// For each goat that's due and at home, the trolls on its theme go back to their starting tolls.
+fn Performance.relent(edit self, fjord: Fjord) {
+  for voice, goat in fjord.goats {
+    if @walks.has(voice) or streak_of(@streaks, voice) < longest_streak { continue }
+    theme = best_route(starting_prices(fjord), goat.home, goat.pasture) else continue
+    @trolls.retain((span, _) => not crosses(theme, span))
+  }
 }
 
 fn Performance.send_goats_out(edit self, fjord: Fjord, prices: Prices, step: Count) {

@@ -13,6 +13,14 @@ pub spec fn is_route(prices: Prices, stops: [Island], from: Island, to: Island) 
   prices.has(Span(from, stops[1])) and is_route(prices, stops[1..], stops[1], to)
 }
 
+pub fn crosses(stops: [Island], span: Span) -> Bool {
+  for i in 1..stops.size {
+    if Span(stops[i - 1], stops[i]) == span { return true }
+  }
+
+  false
+}
+
 pub spec fn cost(prices: Prices, stops: [Island]) -> Int {
   claim result >= 0
 
