@@ -1,4 +1,6 @@
+import ../helpers { fourteen_ways }
 import ./fjord { Bridge, Place, Settings }
+import ./music { Length }
 
 // From Alder (0) to Dell (3), it's 2 coins by Birch (1), and 4 by Cairn (2). Each way takes 3
 // beats.
@@ -127,4 +129,81 @@ test "whatever is changed in mid-tune, goats keep to bridges and pay what's post
       if phrase.crossing_at(step) is some(crossing) { expect map.bridges.has(crossing.span()) }
     }
   }
+}
+
+// Pip's next phrase is its fourteenth, and it has played only variations since its first.
+fn about_to_relent(map: Fjord) -> Performance {
+  var performance = Performance()
+  melody = play(edit performance, map, 52).filter(phrase => phrase.voice == :melody)
+  expect melody.size == 13 and melody[1..].all(phrase => phrase.variation > 0)
+  performance
+}
+
+fn next_departures(edit performance: Performance, map: Fjord) -> List<Text> {
+  play(edit performance, map, 1).map(it => "{it.title()}, {it.route_text()}, {it.fare()}")
+}
+
+test "the trolls relent before any goat leaves, even one that came before the goat that's due" {
+  var map = fourteen_ways(), performance = about_to_relent(fourteen_ways())
+  map.remove_goat(:melody)
+  map.set_goat(:bass, Goat { home: 2, pasture: 15 })
+  map.set_goat(:melody, Goat { home: 0, pasture: 1 })
+  expect next_departures(edit performance, map)
+    == ["Theme, Cairn → Alder → Puffin, 2", "Theme, Alder → Cairn → Birch, 2"]
+}
+
+test "the trolls relent for every goat that's due, muted or not" {
+  var map = fourteen_ways()
+  map.set_goat(:bass, Goat { home: 0, pasture: 1, is_muted: true })
+  var performance = about_to_relent(map)
+  map.set_goat(:bass, Goat { home: 3, pasture: 4, is_muted: true })
+  expect next_departures(edit performance, map)
+    == ["Theme, Alder → Cairn → Birch, 2", "Theme, Dell → Alder → Eider, 2"]
+}
+
+test "the trolls relent even if the theme is the only way left" {
+  var map = fourteen_ways(), performance = about_to_relent(fourteen_ways())
+  for way in 3..=15 { map.sink_island(way) }
+  expect next_departures(edit performance, map) == ["Theme, Alder → Cairn → Birch, 2"]
+}
+
+test "a goat on the bridge keeps its phrase, and raises the toll if it gets across after the drop" {
+  (length, toll_afterwards) = each((Length.half, 1), (Length.dotted_half, 10))
+  var map = fourteen_ways(), performance = Performance()
+  _ = play(edit performance, map, 48)
+
+  // The bass gets across in the very step that Pip leaves, or a beat later.
+  map.set_bridge(Span(1, 2), Bridge { degree: 0, length })
+  map.set_goat(:bass, Goat { home: 1, pasture: 2 })
+  bass = play(edit performance, map, 4)[1]
+  expect next_departures(edit performance, map) == ["Theme, Alder → Cairn → Birch, 2"]
+  expect performance.walks.get(:bass) == bass and bass.fare() == 7
+  _ = play(edit performance, map, 2)
+  expect performance.prices(map).get(Span(1, 2)) == toll_afterwards
+}
+
+test "a phrase that's cut short counts, and so do those from before a goat was sent away" {
+  map = fourteen_ways()
+  var deserted = fourteen_ways(), performance = Performance(), titles = List<Text>()
+  deserted.remove_goat(:melody)
+  _ = play(edit performance, map, 4)
+  for _ in 0..13 {
+    titles.append(play(edit performance, map, 1).map(phrase => phrase.title()))
+    _ = play(edit performance, deserted, 3)
+  }
+
+  expect titles[..12].all(title => title == "Variation 1") and titles[12] == "Theme"
+}
+
+test "the trolls don't relent for a goat that can't leave, and it stays due" {
+  var stuck = fourteen_ways(), performance = about_to_relent(fourteen_ways())
+  match each("no route", "lives at its pasture", "sent away") {
+    "no route" => stuck.set_goat(:melody, Goat { home: 0, pasture: 16 })
+    "lives at its pasture" => stuck.set_goat(:melody, Goat { home: 0, pasture: 0 })
+    else => stuck.remove_goat(:melody)
+  }
+
+  expect play(edit performance, stuck, 8).is_empty()
+  expect performance.prices(stuck).values()[..2] == [7, 7]
+  expect next_departures(edit performance, fourteen_ways()) == ["Theme, Alder → Cairn → Birch, 2"]
 }
