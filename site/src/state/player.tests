@@ -1,5 +1,7 @@
-import test_tabs { css, open_tab, wait }
-import ../helpers { Listener, heard, open_tune, sign_of, tolls_shown }
+import codec
+import json
+import test_tabs { BrowserTab, css, open_tab, wait }
+import ../helpers { Listener, fourteen_ways, heard, open_tune, sign_of, tolls_shown }
 
 with test_tabs, Speaker = Listener {}
 
@@ -50,4 +52,93 @@ test "tuning a bridge hushes nothing, whatever the melody was doing" {
   tab.click(sign_of("Alder–Birch"))
   tab.click("3 beats")
   expect Speaker.hush.calls[before..].all(call => call.args.voices.is_empty())
+}
+
+// Pip is on its second bridge, and is due to leave again in 700 ms.
+fn play_into_phrase_13() -> BrowserTab {
+  tab = open_tab("/#fjord={codec.base64(json.encode(fourteen_ways()))}")
+  tab.click("Play")
+  wait(12300ms)
+  tab
+}
+
+fn signs_by(tab: BrowserTab, island: Str) -> List<Text> {
+  ["Alder", "Birch"].flat_map(end => tab.texts(css(".sign[data-span='{end}–{island}'] .toll")))
+}
+
+fn latest_row(tab: BrowserTab) -> Text { tab.texts(css(".ledger tbody tr"))[0] }
+
+const theme_as_phrase_14 = "14 Pip Theme E4 E4 Alder → Cairn → Birch 2"
+
+test "after twelve variations the theme's signs drop, and the ledger has the lower price" {
+  tab = play_into_phrase_13()
+  routes = css(".ledger tbody small")
+  later = tab.texts(routes)
+  tab.click("Page 2")
+  ways = "Cairn Dell Eider Fern Gorse Heather Ivy Juniper Kelp Lichen Moss Nettle Otter"
+  expect (later + tab.texts(routes)).reversed()
+    == ways.split(' ').list().map(way => "Alder → {way} → Birch")
+  tab.click("Page 1")
+
+  wait(650ms)
+  expect signs_by(tab, "Cairn") == ["7", "7"] and signs_by(tab, "Dell") == ["7", "7"]
+  wait(100ms)
+  expect signs_by(tab, "Cairn") == ["1", "1"] and signs_by(tab, "Dell") == ["7", "7"]
+  expect latest_row(tab) == theme_as_phrase_14 and tab.is_visible("Theme, for 2 coins")
+  wait(1s)
+  expect signs_by(tab, "Cairn") == ["10", "10"]
+  expect latest_row(tab) == "15 Pip Variation 13 C5 C5 Alder → Puffin → Birch 2"
+}
+
+test "the trolls relent on the theme as it is when the goat leaves" {
+  tab = play_into_phrase_13()
+  tab.type("Pasture of Pip", "Otter")
+  wait(750ms)
+  expect latest_row(tab) == "14 Pip Theme A4 Alder → Otter 1"
+  expect signs_by(tab, "Otter") == ["1", "10"] and signs_by(tab, "Cairn") == ["7", "7"]
+}
+
+test "a goat with no route stays due, and the trolls hold out until it has one" {
+  tab = play_into_phrase_13()
+  tab.type("Pasture of Pip", "Quartz")
+  so_far = heard(:melody)
+  wait(2750ms)
+  expect heard(:melody) == so_far and tab.is_visible("Waiting for a route")
+  expect signs_by(tab, "Otter") == ["10", "10"] and signs_by(tab, "Cairn") == ["7", "7"]
+  tab.type("Pasture of Pip", "Birch")
+  wait(1s)
+  expect latest_row(tab) == theme_as_phrase_14
+}
+
+test "a pause and a replay of the theme leave a goat due" {
+  tab = play_into_phrase_13()
+  tab.click("Pause")
+  before = tolls_shown(tab)
+  for button in ["Page 2", "Replay phrase 1", "Page 1"] { tab.click(button) }
+  wait(5s)
+  expect heard(:melody).ends_with("A4 A4 E4 E4") and tolls_shown(tab) == before
+  tab.click("Play")
+  wait(750ms)
+  expect latest_row(tab) == theme_as_phrase_14
+}
+
+test "building, moving a slider, muting and sending it away leave a goat due" {
+  tab = play_into_phrase_13()
+  tab.type("Greed", "8")
+  for button in ["Add an island", "Send Pip away", "Add melody", "Mute Pip"] { tab.click(button) }
+  tab.type("Pasture of Pip", "Birch")
+  wait(750ms)
+  expect latest_row(tab) == theme_as_phrase_14
+}
+
+test "a rewind starts the count over, even for a goat that has been sent away" {
+  tab = play_into_phrase_13()
+  for button in ["Send Pip away", "Add harmony"] { tab.click(button) }
+  tab.type("Pasture of Clover", "Birch")
+  for button in ["Rewind", "Add melody"] { tab.click(button) }
+  tab.type("Pasture of Pip", "Birch")
+
+  // Clover has made the theme dear by the time that Pip first leaves.
+  wait(1050ms)
+  expect tab.texts(css(".goat-card.voice-melody p")) == ["Variation 1, for 2 coins"]
 }
