@@ -3,7 +3,10 @@ import ./fjord { Fjord, Goat }
 import ./islands { Island, Span }
 import ./music { Voice, steps_per_bar, steps_per_beat }
 import ./phrases { Phrase, compose, is_unbroken, plays_its_bridge }
-import ./routes { Prices, best_route, crosses, is_best_route, is_cut_off, only_one_route_is_best }
+import ./routes {
+  Prices, are_no_lower, best_route, best_route_stays_best, crosses, is_best_route, is_cut_off,
+  no_route_is_cheaper, only_one_route_is_best,
+}
 import ./tolls { Count, Traffic, Trolls, follows_traffic, posted_prices, starting_prices, troll_at }
 
 // A goat grazes for a beat, which lets its phrase breathe.
@@ -115,6 +118,13 @@ spec fn streak_after(streak: Int, walk: Phrase?, step: Int) -> Int {
   }
 }
 
+// The goat's last twelve phrases have all been variations.
+spec fn is_due(streaks: Streaks, voice: Voice) -> Bool { streak_of(streaks, voice) >= 12 }
+
+spec fn sets_out_over(walk: Phrase?, span: Span, step: Int) -> Bool {
+  walk is some(phrase) and phrase.start() == step and phrase.goes_over(span)
+}
+
 // The trolls post their prices first, so all the goats that leave in this step see the same ones.
 pub fn Performance.advance(edit self, fjord: Fjord) {
   spec step = old @next_step
@@ -158,16 +168,25 @@ pub fn Performance.advance(edit self, fjord: Fjord) {
       == streak_after(streak_of(old @streaks, voice), @walks.get(voice), step)
   }
 
-  // Every troll answers to all the goats on its bridge, and to no others.
+  // Every troll answers to all the goats on its bridge, and to no others, unless it relents. Then
+  // it's back at its starting toll.
   spec walking = (old @walks).values().filter(phrase => has_way_ahead(phrase, fjord, step))
   claim every span, _ in fjord.bridges {
-    follows_traffic(
-      troll_at(old @trolls, span),
-      troll_at(@trolls, span),
-      arrivals(walking, span, step),
-      is_walked_on(walking, span, step),
-      fjord.settings,
-    )
+    relents = any voice: Voice {
+      is_due(old @streaks, voice) and sets_out_over(@walks.get(voice), span, step)
+    }
+
+    if relents {
+      troll_at(@trolls, span).markup == 0
+    } else {
+      follows_traffic(
+        troll_at(old @trolls, span),
+        troll_at(@trolls, span),
+        arrivals(walking, span, step),
+        is_walked_on(walking, span, step),
+        fjord.settings,
+      )
+    }
   }
 
   // No toll rises unless a goat has just crossed that very bridge.
@@ -187,6 +206,7 @@ pub fn Performance.advance(edit self, fjord: Fjord) {
   @next_step += 1
   if now % steps_between_departures == 0 {
     @relent(fjord)
+    prove every _, phrase in @walks { has_way_ahead(phrase, fjord, step) and phrase.start() < step }
     @send_goats_out(fjord, @prices(fjord), now)
   }
 }
@@ -257,17 +277,105 @@ fn traffic_on(span: Span, walks: [Phrase], step: Int) -> Traffic {
   traffic
 }
 
-// For each goat that's due and at home, the trolls on its theme go back to their starting tolls.
+spec fn is_on_theme(span: Span, fjord: Fjord, goat: Goat) -> Bool {
+  opaque
+
+  any theme: List<Island> {
+    is_best_route(starting_prices(fjord), theme, goat.home, goat.pasture) and crosses(theme, span)
+  }
+}
+
+spec fn Performance.awaits_theme(self, voice: Voice, goat: Goat) -> Bool {
+  is_due(@streaks, voice) and not @walks.has(voice) and goat.home != goat.pasture
+}
+
+spec fn Performance.is_owed(self, fjord: Fjord, voice: Voice, span: Span) -> Bool {
+  fjord.goats.get(voice) is some(goat)
+    and @awaits_theme(voice, goat)
+    and is_on_theme(span, fjord, goat)
+}
+
+// A troll that relents is forgotten, which puts it back at its starting toll.
 fn Performance.relent(edit self, fjord: Fjord) {
+  claim @next_step == old @next_step
+  claim identical(@walks, old @walks) and identical(@streaks, old @streaks)
+  claim every span: Span {
+    relents = any voice: Voice { @is_owed(fjord, voice, span) }
+    @trolls.get(span) == if relents { none } else { (old @trolls).get(span) }
+  }
+
+  claim every voice, goat in fjord.goats {
+    if @awaits_theme(voice, goat) { offers_theme(@prices(fjord), fjord, goat) }
+  }
+
   for voice, goat in fjord.goats {
-    if @walks.has(voice) or streak_of(@streaks, voice) < longest_streak { continue }
-    theme = best_route(starting_prices(fjord), goat.home, goat.pasture) else continue
+    invariant every span: Span {
+      relents = any done: Voice { not _rest.has(done) and @is_owed(fjord, done, span) }
+      @trolls.get(span) == if relents { none } else { (old @trolls).get(span) }
+    }
+
+    if @walks.has(voice) or goat.home == goat.pasture { continue }
+    if streak_of(@streaks, voice) < longest_streak { continue }
+    theme = theme_of(fjord, goat) else continue
+    prove every span: Span { @is_owed(fjord, voice, span) == crosses(theme, span) }
     @trolls.retain((span, _) => not crosses(theme, span))
+  }
+}
+
+spec fn gets_what_it_was_owed(
+  before: Performance,
+  walk: Phrase?,
+  fjord: Fjord,
+  voice: Voice,
+  step: Int,
+) -> Bool {
+  opaque
+
+  if is_due(before.streaks, voice) and not before.walks.has(voice) {
+    every span: Span {
+      before.is_owed(fjord, voice, span) == sets_out_over(walk, span, step)
+    }
+  }
+}
+
+// The bridges of the goat's theme are at their starting tolls, and no other is below its own.
+spec fn offers_theme(prices: Prices, fjord: Fjord, goat: Goat) -> Bool {
+  opaque
+
+  (every span: Span { prices.has(span) == fjord.bridges.has(span) })
+    and every span, bridge in fjord.bridges {
+      prices.get(span) is some(toll)
+        and toll >= bridge.starting_toll
+        and if is_on_theme(span, fjord, goat) { toll == bridge.starting_toll }
+    }
+}
+
+proof fn an_offered_theme_is_taken(prices: Prices, fjord: Fjord, goat: Goat) {
+  claim if offers_theme(prices, fjord, goat) {
+    best_route(prices, goat.home, goat.pasture) == theme_of(fjord, goat)
+  }
+
+  if offers_theme(prices, fjord, goat) {
+    starting = starting_prices(fjord)
+    if theme_of(fjord, goat) is some(theme) {
+      best_route_stays_best(prices, starting, theme, goat.home, goat.pasture)
+    }
+
+    if best_route(prices, goat.home, goat.pasture) is some(stops) {
+      no_route_is_cheaper(prices, starting, stops, goat.home, goat.pasture)
+      if theme_of(fjord, goat) is some(theme) {
+        only_one_route_is_best(prices, theme, stops, goat.home, goat.pasture)
+      }
+    }
   }
 }
 
 fn Performance.send_goats_out(edit self, fjord: Fjord, prices: Prices, step: Count) {
   proved require step < @next_step
+  proved require every voice, goat in fjord.goats {
+    if @awaits_theme(voice, goat) { offers_theme(prices, fjord, goat) }
+  }
+
   claim @next_step == old @next_step and identical(@trolls, old @trolls)
   claim every voice, phrase in old @walks { @walks.get(voice) == phrase }
   claim every voice, phrase in @walks {
@@ -285,30 +393,56 @@ fn Performance.send_goats_out(edit self, fjord: Fjord, prices: Prices, step: Cou
     streak_of(@streaks, voice) == streak_after(streak_of(old @streaks, voice), new_walk, step)
   }
 
+  // A goat that's due sets out over just the bridges that it was owed.
+  claim every voice: Voice {
+    gets_what_it_was_owed(old self, @walks.get(voice), fjord, voice, step)
+  }
+
   for voice, goat in fjord.goats {
-    if @walks.has(voice) or goat.home == goat.pasture { continue }
-    stops = best_route(prices, goat.home, goat.pasture) else continue
-    variation = if is_theme(fjord, goat, stops) {
-      0
-    } else {
-      number_of(edit @variations, voice, stops)
+    invariant every other: Voice {
+      if _rest.has(other) { @walks.get(other) == (old @walks).get(other) }
     }
 
+    invariant every done: Voice {
+      _rest.has(done) or gets_what_it_was_owed(old self, @walks.get(done), fjord, done, step)
+    }
+
+    if @walks.has(voice) or goat.home == goat.pasture { continue }
+    route = best_route(prices, goat.home, goat.pasture)
+    theme = theme_of(fjord, goat)
+    proof an_offered_theme_is_taken(prices, fjord, goat)
+    prove if is_due(old @streaks, voice) { route == theme }
+    prove if route is none { gets_what_it_was_owed(old self, none, fjord, voice, step) }
+    stops = route else continue
+    variation = if theme == stops { 0 } else { number_of(edit @variations, voice, stops) }
     phrase = compose(fjord, prices, voice, goat, stops, step, variation)
     prove is_fair_departure(phrase, fjord, prices, step)
+    prove gets_what_it_was_owed(old self, phrase, fjord, voice, step)
     @walks[voice] = phrase
     @streaks[voice] = if variation == 0 { 0 } else { streak_of(@streaks, voice) + 1 }
   }
 }
 
 // A goat's theme is the route that it takes while every toll is at its starting price.
-fn is_theme(fjord: Fjord, goat: Goat, stops: List<Island>) -> Bool {
-  claim result == is_best_route(starting_prices(fjord), stops, goat.home, goat.pasture)
+fn theme_of(fjord: Fjord, goat: Goat) -> List<Island>? {
+  claim every stops: List<Island> {
+    (result == stops) == is_best_route(starting_prices(fjord), stops, goat.home, goat.pasture)
+  }
+
+  claim if result is none { is_cut_off(starting_prices(fjord), goat.home, goat.pasture) }
+  claim every span: Span {
+    is_on_theme(span, fjord, goat) == (result is some(stops) and crosses(stops, span))
+  }
 
   prices = starting_prices(fjord)
-  theme = best_route(prices, goat.home, goat.pasture) else return false
-  proof only_one_route_is_best(prices, theme, stops, goat.home, goat.pasture)
-  theme == stops
+  theme = try best_route(prices, goat.home, goat.pasture)
+  prove every stops: List<Island> {
+    if is_best_route(prices, stops, goat.home, goat.pasture) { theme == stops }
+  } by {
+    only_one_route_is_best(prices, theme, stops, goat.home, goat.pasture)
+  }
+
+  theme
 }
 
 fn number_of(edit variations: Variations, voice: Voice, stops: List<Island>) -> Count {

@@ -4,7 +4,7 @@ import json { Json }
 import ./fjord { Fjord, Goat }
 import ./islands { Island, Span, name_of }
 import ./music { Pitch, Steps, Voice }
-import ./routes { Coins, Prices }
+import ./routes { Coins, Prices, crosses }
 import ./tolls { Count }
 
 // One bridge of a walk, and the note that it plays from the step `start`.
@@ -118,6 +118,12 @@ pub spec fn is_unbroken(crossings: [Crossing]) -> Bool {
   }
 }
 
+pub spec fn Phrase.goes_over(self, span: Span) -> Bool {
+  opaque
+
+  any crossing in @crossings { crossing.span() == span }
+}
+
 // Sets a route to music, for a goat that leaves at the step `start`.
 pub fn compose(
   fjord: Fjord,
@@ -136,6 +142,7 @@ pub fn compose(
   }
 
   claim is_unbroken(result.crossings)
+  claim every span: Span { result.goes_over(span) == crosses(stops, span) }
 
   var crossings = List<Crossing>(), step = start
   for i in 1..stops.size {

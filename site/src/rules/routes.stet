@@ -14,6 +14,8 @@ pub spec fn is_route(prices: Prices, stops: [Island], from: Island, to: Island) 
 }
 
 pub fn crosses(stops: [Island], span: Span) -> Bool {
+  claim result == any i in 1..stops.size { Span(stops[i - 1], stops[i]) == span }
+
   for i in 1..stops.size {
     if Span(stops[i - 1], stops[i]) == span { return true }
   }
@@ -99,6 +101,64 @@ proof fn only_equals_sort_both_ways(a: [Island], b: [Island]) {
   claim if sorts_first(a, b) and sorts_first(b, a) { a == b }
 
   if a.size > 0 and b.size > 0 { only_equals_sort_both_ways(a[1..], b[1..]) }
+}
+
+// The same bridges are for hire, and none is cheaper than it was.
+pub spec fn are_no_lower(later: Prices, earlier: Prices) -> Bool {
+  every span: Span {
+    later.has(span) == earlier.has(span) and (later.get(span) else 0) >= (earlier.get(span) else 0)
+  }
+}
+
+pub proof fn no_route_is_cheaper(
+  later: Prices,
+  earlier: Prices,
+  stops: [Island],
+  from: Island,
+  to: Island,
+) {
+  require are_no_lower(later, earlier)
+  claim is_route(later, stops, from, to) == is_route(earlier, stops, from, to)
+  claim cost(later, stops) >= cost(earlier, stops)
+
+  if stops.size > 1 {
+    no_route_is_cheaper(later, earlier, stops[1..], stops[1], to)
+  }
+}
+
+proof fn same_tolls_cost_the_same(later: Prices, earlier: Prices, stops: [Island]) {
+  require every i in 1..stops.size {
+    later.get(Span(stops[i - 1], stops[i])) == earlier.get(Span(stops[i - 1], stops[i]))
+  }
+
+  claim cost(later, stops) == cost(earlier, stops)
+
+  if stops.size > 1 { same_tolls_cost_the_same(later, earlier, stops[1..]) }
+}
+
+// If only other bridges have grown dearer, the best route is still the best, and still wins its
+// ties.
+pub proof fn best_route_stays_best(
+  later: Prices,
+  earlier: Prices,
+  best: [Island],
+  from: Island,
+  to: Island,
+) {
+  require are_no_lower(later, earlier) and is_best_route(earlier, best, from, to)
+  require every span: Span {
+    if crosses(best, span) { later.get(span) == earlier.get(span) }
+  }
+
+  claim is_best_route(later, best, from, to)
+
+  same_tolls_cost_the_same(later, earlier, best)
+  no_route_is_cheaper(later, earlier, best, from, to)
+  prove every other: List<Island> {
+    if is_route(later, other, from, to) { is_preferred(later, best, other) }
+  } by {
+    no_route_is_cheaper(later, earlier, other, from, to)
+  }
 }
 
 // For each island, the least that's known to get a goat from there to its goal.
