@@ -280,22 +280,25 @@ fn traffic_on(span: Span, walks: [Phrase], step: Int) -> Traffic {
 spec fn is_on_theme(span: Span, fjord: Fjord, goat: Goat) -> Bool {
   opaque
 
-  any theme: List<Island> {
+  starting_prices(fjord) returns _ and any theme: List<Island> {
     is_best_route(starting_prices(fjord), theme, goat.home, goat.pasture) and crosses(theme, span)
   }
 }
 
+// The goat is due, and is at home with a pasture elsewhere.
 spec fn Performance.awaits_theme(self, voice: Voice, goat: Goat) -> Bool {
   is_due(@streaks, voice) and not @walks.has(voice) and goat.home != goat.pasture
 }
 
+// This bridge's troll has to relent for this voice's goat.
 spec fn Performance.is_owed(self, fjord: Fjord, voice: Voice, span: Span) -> Bool {
   fjord.goats.get(voice) is some(goat)
     and @awaits_theme(voice, goat)
     and is_on_theme(span, fjord, goat)
 }
 
-// A troll that relents is forgotten, which puts it back at its starting toll.
+// The trolls relent on the theme of every goat that's due and about to leave. A troll that's
+// forgotten is back at its starting toll.
 fn Performance.relent(edit self, fjord: Fjord) {
   claim @next_step == old @next_step
   claim identical(@walks, old @walks) and identical(@streaks, old @streaks)
@@ -362,10 +365,28 @@ proof fn an_offered_theme_is_taken(prices: Prices, fjord: Fjord, goat: Goat) {
     }
 
     if best_route(prices, goat.home, goat.pasture) is some(stops) {
+      // Tolls make no difference to where a goat can get, so one with a route has a theme.
       no_route_is_cheaper(prices, starting, stops, goat.home, goat.pasture)
       if theme_of(fjord, goat) is some(theme) {
         only_one_route_is_best(prices, theme, stops, goat.home, goat.pasture)
       }
+    }
+  }
+}
+
+proof fn a_stranded_goat_has_no_theme(prices: Prices, fjord: Fjord, goat: Goat) {
+  claim if offers_theme(prices, fjord, goat) and is_cut_off(prices, goat.home, goat.pasture) {
+    every span: Span { not is_on_theme(span, fjord, goat) }
+  }
+
+  if offers_theme(prices, fjord, goat)
+      and is_cut_off(prices, goat.home, goat.pasture)
+      and starting_prices(fjord) returns _ {
+    starting = starting_prices(fjord)
+    prove every theme: List<Island> {
+      not is_best_route(starting, theme, goat.home, goat.pasture)
+    } by {
+      no_route_is_cheaper(prices, starting, theme, goat.home, goat.pasture)
     }
   }
 }
@@ -408,12 +429,11 @@ fn Performance.send_goats_out(edit self, fjord: Fjord, prices: Prices, step: Cou
     }
 
     if @walks.has(voice) or goat.home == goat.pasture { continue }
-    route = best_route(prices, goat.home, goat.pasture)
+    proof a_stranded_goat_has_no_theme(prices, fjord, goat)
+    stops = best_route(prices, goat.home, goat.pasture) else continue
     theme = theme_of(fjord, goat)
     proof an_offered_theme_is_taken(prices, fjord, goat)
-    prove if is_due(old @streaks, voice) { route == theme }
-    prove if route is none { gets_what_it_was_owed(old self, none, fjord, voice, step) }
-    stops = route else continue
+    prove if is_due(old @streaks, voice) { theme == stops }
     variation = if theme == stops { 0 } else { number_of(edit @variations, voice, stops) }
     phrase = compose(fjord, prices, voice, goat, stops, step, variation)
     prove is_fair_departure(phrase, fjord, prices, step)

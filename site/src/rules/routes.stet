@@ -152,8 +152,8 @@ pub proof fn best_route_stays_best(
 
   claim is_best_route(later, best, from, to)
 
+  // It costs what it did, and no rival costs less than it did.
   same_tolls_cost_the_same(later, earlier, best)
-  no_route_is_cheaper(later, earlier, best, from, to)
   prove every other: List<Island> {
     if is_route(later, other, from, to) { is_preferred(later, best, other) }
   } by {
