@@ -1,6 +1,6 @@
 # Troll Bridge Melodies
 
-A music toy for the browser. Goats walk from home to pasture by the cheapest route, and sing the bridges that they cross. Trolls raise the toll behind them, so the tune has to keep finding variations. The page synthesizes its own sound, and has no server.
+A music toy for the browser. Goats walk from home to pasture by the cheapest route, and sing the bridges that they cross. Trolls raise the toll behind them, so the tune has to keep finding variations, until they relent and the theme comes back. The page synthesizes its own sound, and has no server.
 
 It's written in Stet, whose pages are experimental. It has been tried only in Chromium.
 
@@ -9,10 +9,6 @@ It's written in Stet, whose pages are experimental. It has been tried only in Ch
     stet test --scripts  # also tries the built page and its sound, with Python 3.10 or later
     stet prove           # proves the claims
     stet release         # writes the site to site/dist
-
-## Questions for the owner
-
-1. **Should the theme be made to return?** The brief says that it eventually does, but its tolls alone don't ensure that, since variations that share the theme's bridges can keep it too dear for good. The opening tune loses its theme for good at 40 or more of the 135 settings of Greed and Patience. One is Patience 3, a notch from where it starts. Today only a rewind or a change brings it back. The goats could rest until it's cheapest again, which adds silences. Or the trolls could drop their tolls all at once after a long absence, which isn't "slowly".
 
 ## How to play
 
@@ -23,6 +19,15 @@ It's written in Stet, whose pages are experimental. It has been tried only in Ch
 - **Share** copies a link with your whole fjord in it. Help lists the keys.
 
 The page saves one fjord, and the ledger, in the browser. Tolls start over at a reload or a rewind, and whenever another fjord takes this one's place. If you replace a fjord of your own, it stays under Tunes until you leave the page.
+
+## When the trolls relent
+
+A goat whose last twelve phrases have all been variations is *due*. As it's about to leave, the trolls on its theme's bridges drop their tolls at once to the starting tolls. It then chooses as it always does, and so takes its theme. The signs show the drop, and the ledger has the lower price.
+
+- The theme is the goat's at that moment, with the bridges, home and pasture as they then are. The trolls relent even if it would have been cheapest anyway.
+- Tolls first rise and fall as usual. Then the trolls relent for every goat that's due and about to leave, and then the goats leave, all at the same prices. A goat that's still on such a bridge keeps its phrase, and raises the toll when it gets across.
+- Each voice has its own count, muted or not, and a phrase counts even if it's cut short. The count starts over at its theme, and whenever the tolls start over. Pausing, replaying, building, moving a slider, or sending the goat away and adding it again leaves it alone.
+- The trolls don't relent for a goat that can't leave. It stays due until it can.
 
 ## The rules
 
@@ -46,9 +51,16 @@ These are proved for every fjord, however it's changed from one step to the next
 **Tolls**
 
 - Every toll is a whole number of coins, and is never below its bridge's starting toll.
-- A toll grows by the trolls' greed for each goat that gets across that bridge, and its troll adds nothing otherwise.
+- Unless its troll relents in that same step, a toll grows by the trolls' greed for each goat that gets across that bridge. Its troll adds nothing otherwise.
 - Each time that a bridge has been empty for as long as the trolls' patience, its troll takes off a quarter of what it has added, rounded up. So a neglected bridge gets all the way back to its starting toll.
+- A toll falls by itself only through that neglect, or because its troll relents.
 - The troll of a bridge that has gone is forgotten. That the page sees to this during a pause too is tested.
+
+**The theme's return**
+
+- Between one start of the tolls and the next, no goat plays thirteen variations in a row.
+- A voice's count starts at nothing, grows by one with each variation that it sets out on, and starts over with each theme. No other step, and no change to the fjord, touches it. That the page keeps it through a pause or a replay, and starts it over at a rewind, is only tested.
+- A troll relents just when a goat that's due sets out on a route over its bridge, and its toll is then the starting toll.
 
 **Phrases**
 
@@ -72,7 +84,7 @@ Apart from that last, the proofs stop where the page takes over, so none covers 
 
 ### Only tested
 
-- A whole performance agrees with a plain model that has its own routes, tolls and notes, while the fjord is changed at random.
+- A whole performance agrees with a plain model that has its own routes, tolls, relenting and notes, while the fjord is changed at random.
 - Each goat is heard in tune and in time, Pause cuts its note short, so does stopping or muting that goat, a goat with no route is silent, and four goats don't clip. A script records the built page playing a short tune, and measures that. Nothing checks the instruments' tone.
 - The ledger keeps every phrase until you clear it. It keeps them in order through a rewind, a reload, a second tab and a clock that goes back.
 - A replay has the notes and tempos of its phrases, and leaves the tolls alone. A MIDI file has the same notes.
@@ -83,6 +95,7 @@ Apart from that last, the proofs stop where the page takes over, so none covers 
 ### Where the brief is silent
 
 - A goat's theme is its route at the starting tolls.
+- In a pause, a dotted trail shows the way that's cheapest by the signs as they stand. It doesn't foresee the tolls rising, falling or being dropped before the goat leaves.
 - Tolls rise when a goat reaches the far end, and have no ceiling. Bridges go both ways, with at most one between two islands. There's room for 20 islands and four goats.
 - A phrase is fixed, and written in the ledger, as its goat leaves. So a retuned bridge or a new pasture is heard from the next phrase.
 - If a bridge ahead is removed, the goat starts over from home.

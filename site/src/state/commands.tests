@@ -48,6 +48,7 @@ test "the help opens and closes" {
   tab = open_tab("/")
   tab.press("?")
   expect tab.is_visible("The law of the fjord")
+  expect tab.screen().contains("twelve variations in a row")
   tab.press("escape")
   expect not tab.is_visible("The law of the fjord")
 }

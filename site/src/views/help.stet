@@ -39,7 +39,11 @@ view Laws() {
   </p>
   <p>
     <b>"So the tune wanders. "</b>
-    "Write your theme on cheap bridges, and build dearer ways round for its variations. The theme can "
-    "stay away for good. If it does, try another greed or patience, or press Rewind."
+    "Write your theme on cheap bridges, and build dearer ways round for its variations."
+  </p>
+  <p>
+    <b>"But the theme comes back. "</b>
+    "When a goat has played twelve variations in a row and is about to leave again, the trolls on its "
+    "theme relent. They drop straight to their starting tolls, so the goat takes its theme."
   </p>
 }
