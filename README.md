@@ -52,7 +52,7 @@ These are proved for every fjord, however it's changed from one step to the next
 
 - Every toll is a whole number of coins, and is never below its bridge's starting toll.
 - Unless its troll relents in that same step, a toll grows by the trolls' greed for each goat that gets across that bridge. Its troll adds nothing otherwise.
-- Each time that a bridge has been empty for as long as the trolls' patience, its troll takes off a quarter of what it has added, rounded up. So a neglected bridge gets all the way back to its starting toll.
+- Each time that a bridge has been empty for as long as the trolls' patience, its troll takes off a quarter of what it has added, rounded up, or all of it if it relents just then. So a neglected bridge gets all the way back to its starting toll.
 - A toll falls by itself only through that neglect, or because its troll relents.
 - The troll of a bridge that has gone is forgotten. That the page sees to this during a pause too is tested.
 
@@ -90,6 +90,7 @@ Apart from that last, the proofs stop where the page takes over, so none covers 
 - A replay has the notes and tempos of its phrases, and leaves the tolls alone. A MIDI file has the same notes.
 - The fjord outlasts a browser that's killed, and a tab that missed another's save doesn't write over it. The player is told if a saved fjord can't be read.
 - In each of the four ready-made pieces, as it comes, the melody's theme wanders off and keeps returning.
+- In the built page, with all 190 bridges, the trolls relent for four goats at once.
 - All that the page draws, and its gestures, undo, saving, links and MIDI files.
 
 ### Where the brief is silent
