@@ -16,9 +16,10 @@ It's written in Stet, whose pages are experimental. It has been tried only in Ch
 - **Build.** Click the water for an island, and drag from an island for a bridge. Click a troll to set its bridge's note, duration and starting toll.
 - **Add goats** for bass, harmony and bells, each with its own home and pasture. Two sliders set the trolls' greed and patience.
 - **Replay** any phrase from the ledger, or all the goats from there to the next rewind. That stretch can be saved as MIDI too.
+- **Make a song** of the good parts, by picking rows of the ledger.
 - **Share** copies a link with your whole fjord in it. Help lists the keys.
 
-The page saves one fjord, and the ledger, in the browser. Tolls start over at a reload or a rewind, and whenever another fjord takes this one's place. If you replace a fjord of your own, it stays under Tunes until you leave the page.
+The page saves one fjord, the ledger and one song in the browser. Tolls start over at a reload or a rewind, and whenever another fjord takes this one's place. If you replace a fjord of your own, it stays under Tunes until you leave the page.
 
 ## When the trolls relent
 
@@ -28,6 +29,21 @@ A goat whose last twelve phrases have all been variations is *due*. As it's abou
 - Tolls first rise and fall as usual. Then the trolls relent for every goat that's due and about to leave, and then the goats leave, all at the same prices. A goat that's still on such a bridge keeps its phrase, and raises the toll when it gets across.
 - Each voice has its own count, muted or not, and a phrase counts even if it's cut short. The count starts over at its theme, and whenever the tolls start over. Pausing, replaying, building, moving a slider, or sending the goat away and adding it again leaves it alone.
 - The trolls don't relent for a goat that can't leave. It stays due until it can.
+
+## The song
+
+**Picking.** Pick two rows of the ledger, in either order and on any pages, or one row twice, and their *passage* joins the end of the song. Cancel, or Escape, drops a first pick. The rows have to be from one *sitting*, a run from one start of the tolls to the next, and the ledger marks where each begins.
+
+- A passage starts as the earlier row begins. It ends on the earliest first or third beat of a bar that's at least a beat after both rows' phrases, as listed, are over.
+- It holds what replaying all the goats would play in that time, at the same tempos, from the ledger as it then stands, whatever the filter. A note that's held over its start is taken up there, and one that's held over its end is cut there.
+
+**Arranging.** Move a passage earlier or later, have it play 1 to 8 times, leave goats out and bring them back, or remove it. With every goat left out, it's a rest. Passages and repeats follow one another with no gap. Undo belongs to the fjord alone, so removing asks first. A change that would take the song past five minutes is refused whole.
+
+**Playing.** The song plays from its start or from any passage, as a replay does: the goats pause, muting is ignored, and the tolls, the counts of variations and the ledger are left alone. It stops at its end, when it's changed, or as a replay would.
+
+**Saving.** Save it as MIDI, or as a WAV file of 44,100 Hz, 16 bits and two channels, with the page's instruments and echo, and three more seconds to ring out. The music plays on while the WAV is made. A file has the song as it was when you asked.
+
+**Keeping.** The browser keeps the song as safely as the fjord, and Share's links don't carry it. Only your changes to the song alter it. Clearing the ledger, rewinding, and changing or replacing the fjord never do.
 
 ## The rules
 
@@ -96,7 +112,7 @@ Apart from that last, the proofs stop where the page takes over, so none covers 
 ### Where the brief is silent
 
 - A goat's theme is its route at the starting tolls.
-- In a pause, a dotted trail shows the way that's cheapest by the signs as they stand. It doesn't foresee the tolls rising, falling or being dropped before the goat leaves.
+- In a pause, a dotted trail shows the way that's cheapest by the signs as they stand. It doesn't foresee the tolls rising, falling or being dropped before the goat leaves, except that a due goat's trail shows its theme.
 - Tolls rise when a goat reaches the far end, and have no ceiling. Bridges go both ways, with at most one between two islands. There's room for 20 islands and four goats.
 - A phrase is fixed, and written in the ledger, as its goat leaves. So a retuned bridge or a new pasture is heard from the next phrase.
 - If a bridge ahead is removed, the goat starts over from home.
