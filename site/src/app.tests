@@ -1,5 +1,5 @@
 import test_tabs { css, open_tab, wait }
-import ./helpers { Listener, heard, sign_of, tolls_shown }
+import ./helpers { Listener, click_at, heard, sign_of, tolls_shown }
 import ./sound/speaker { Speaker }
 
 with test_tabs, Speaker = Listener {}
@@ -28,7 +28,19 @@ test "goats walk their routes, and the tolls rise behind them" {
   wait(700ms)
   expect tab.attribute(css(".goat.voice-melody"), "transform") == "translate(595.0 395.0)"
   expect tolls_shown(tab) == "4 4 1 1 1 1 2 4 3 3 2 3 6 4 6 3 3 2"
-  expect tab.count(css(".sign .troll.awake")) == 2
+  expect tab.count(css(".troll.awake")) == 2
+}
+
+// In an <svg>, what comes later is drawn on top.
+test "a goat on a bridge passes behind its toll, and a click on the troll still selects it" {
+  tab = open_tab("/")
+  for button in ["Play", "Pause"] { tab.click(button) }
+  expect tab.count(css("#map > .stride")) == 2
+  expect tab.count(css("#map > .stride ~ .sign .toll")) == 18
+  expect tab.count(css("#map > .sign ~ * .goat-figure")) == 0
+
+  click_at(tab, 152.0, 200.0)
+  expect tab.attribute(css(".sign.selected"), "data-span") == "Alder–Birch"
 }
 
 test "Pause holds everything where it is, and Rewind starts over" {

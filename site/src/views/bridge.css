@@ -3,6 +3,7 @@
 .planks { stroke: #8d6c4b; stroke-width: 17; stroke-dasharray: 6 2 }
 
 .sign { color: var(--ink) }
+.reach { fill: transparent }
 .board { stroke: var(--ink); stroke-width: 1.2 }
 text { fill: var(--ink); font: 700 14px var(--font-sans); text-anchor: middle }
 

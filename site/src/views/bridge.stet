@@ -1,4 +1,5 @@
-// A bridge on the map. Its deck goes under the islands, and its troll's sign goes over them.
+// A bridge on the map. Its deck goes under the islands, and its troll over them. The goats pass in
+// front of the troll and behind its sign, so they never hide a toll.
 import ../rules/fjord { Bridge }
 import ../rules/geometry { Point, ends_of }
 import ../rules/islands { Span }
@@ -25,6 +26,10 @@ pub view Deck(span: Span) {
   </g>
 }
 
+pub view Troll(markup: Int, at: Point) {
+  <g transform="translate({at.text()}) translate(0 -6)"><TrollFigure markup={markup}/></g>
+}
+
 pub view TollSign(span: Span, bridge: Bridge, toll: Int, at: Point) {
   pitch = workshop.fjord.settings.scale.pitch(bridge.degree)
   coin_width = max(26, 8 + 9 * "{toll}".size)
@@ -40,7 +45,8 @@ pub view TollSign(span: Span, bridge: Bridge, toll: Int, at: Point) {
     data-span={span.label()}
     transform="translate({at.text()})"
   >
-    <g transform="translate(0 -6)"><TrollFigure markup={toll - bridge.starting_toll}/></g>
+    // This lies over the troll, so that a click there is one on its sign.
+    <ellipse class="reach" cy="-20" rx="20" ry="19"/>
     <rect
       class="board"
       x="-36"

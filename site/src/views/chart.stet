@@ -5,7 +5,7 @@ import ../rules/geometry { Point, sign_posts }
 import ../state/gestures { Draft }
 import ../state/player
 import ../state/workshop
-import ./bridge { Deck, TollSign }
+import ./bridge { Deck, TollSign, Troll }
 import ./herd { Goats, Trails }
 import ./island { IslandPiece }
 
@@ -40,9 +40,14 @@ pub view Chart() {
       for span, built in workshop.fjord.bridges key span.label() {
         toll = player.prices.get(span) else continue
         post = @posts.get(span) else continue
-        <TollSign span={span} bridge={built} toll={toll} at={post}/>
+        <Troll markup={toll - built.starting_toll} at={post}/>
       }
       <Goats/>
+      for span, built in workshop.fjord.bridges key span.label() {
+        toll = player.prices.get(span) else continue
+        post = @posts.get(span) else continue
+        <TollSign span={span} bridge={built} toll={toll} at={post}/>
+      }
       if gestures.draft is some(draft) { <DraftBridge draft={draft}/> }
     </svg>
   </div>
