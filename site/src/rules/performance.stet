@@ -465,6 +465,20 @@ fn theme_of(fjord: Fjord, goat: Goat) -> List<Island>? {
   theme
 }
 
+// The route that a goat at home looks set to take. One that's due will take its theme, whatever
+// the signs say until it leaves.
+pub fn Performance.planned_route(self, fjord: Fjord, voice: Voice, goat: Goat) -> List<Island>? {
+  spec prices = if is_due(@streaks, voice) { starting_prices(fjord) } else { @prices(fjord) }
+  claim if result is some(stops) {
+    is_best_route(prices, stops, goat.home, goat.pasture)
+  } else {
+    is_cut_off(prices, goat.home, goat.pasture)
+  }
+
+  if streak_of(@streaks, voice) >= longest_streak { return theme_of(fjord, goat) }
+  best_route(@prices(fjord), goat.home, goat.pasture)
+}
+
 fn number_of(edit variations: Variations, voice: Voice, stops: List<Island>) -> Count {
   claim result > 0 and variations.get(voice)?.get(result - 1) == stops
 

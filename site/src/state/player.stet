@@ -1,4 +1,6 @@
 // Plays the fjord, or part of the ledger, in real time.
+import ../rules/fjord { Goat }
+import ../rules/islands { Island }
 import ../rules/music { Voice, time_per_step }
 import ../rules/performance { Performance }
 import ../rules/phrases { Note }
@@ -52,6 +54,10 @@ live new_notes = if @mode is :replaying(replay) {
   replay.new_notes()
 } else {
   @walk_notes.filter(note => note.crossing.start == @step)
+}
+
+pub fn planned_route(voice: Voice, goat: Goat) -> List<Island>? {
+  @concert.planned_route(workshop.fjord, voice, goat)
 }
 
 pub fn play_or_pause() {

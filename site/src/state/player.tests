@@ -142,3 +142,15 @@ test "a rewind starts the count over, even for a goat that has been sent away" {
   wait(1050ms)
   expect tab.texts(css(".goat-card.voice-melody p")) == ["Variation 1, for 2 coins"]
 }
+
+test "a goat's dotted trail shows its theme once it's due, and the signs stay as they are" {
+  // The trail goes by Otter during phrase 12, and by Cairn during phrase 13.
+  (time, way) = each((11700ms, "420,460"), (12700ms, "420,100"))
+  tab = open_tab("/#fjord={codec.base64(json.encode(fourteen_ways()))}")
+  tab.click("Play")
+  wait(time)
+  for button in ["Pause", "Send Pip away", "Add melody"] { tab.click(button) }
+  tab.type("Pasture of Pip", "Birch")
+  expect tab.attribute(css(".trail.planned"), "points") == "100,100 {way} 260,100"
+  expect signs_by(tab, "Cairn") == ["7", "7"]
+}

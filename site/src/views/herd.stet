@@ -27,14 +27,14 @@ fn still_stands(phrase: Phrase) -> Bool {
   phrase.crossings.all(crossing => workshop.fjord.bridges.has(crossing.span()))
 }
 
-// While the music is paused, a dotted trail shows the way that's cheapest for a goat at home.
+// While the music is paused, a dotted trail shows the way that a goat at home looks set to take.
 pub view Trails() {
   for phrase in @seen_walks key phrase.voice {
     <Trail voice={phrase.voice} stops={phrase.stops()}/>
   }
   if player.is_playing { return }
   for voice, goat in workshop.fjord.goats key voice {
-    if is_at_home(voice) and best_route(player.prices, goat.home, goat.pasture) is some(stops) {
+    if is_at_home(voice) and player.planned_route(voice, goat) is some(stops) {
       <Trail voice={voice} stops={stops} is_planned={true}/>
     }
   }
