@@ -3,6 +3,9 @@ import test_tabs { BrowserTab, css, open_tab }
 import ./rules/fjord { Bridge, Fjord, Goat, Place, Settings }
 import ./rules/islands { Span }
 import ./rules/music { Pitch, Voice, pitch_name }
+import ./rules/performance { Performance }
+import ./rules/recording { Entry }
+import ./rules/sheet { Sheet }
 import ./rules/tunes { Tune }
 import ./sound/speaker { Speaker }
 
@@ -29,6 +32,26 @@ pub fn fourteen_ways() -> Fjord {
 
   built.set_goat(:melody, Goat { home: 0, pasture: 1 })
   built
+}
+
+// The ledger's rows after a tune has played for so many steps.
+pub fn sitting_of(tune: Tune, steps: Int = 160) -> List<Entry> {
+  played = tune.fjord()
+  var concert = Performance(), entries = List<Entry>()
+  for _ in 0..steps {
+    concert.advance(played)
+    for phrase in concert.departures().sorted_by(it => Int(it.voice)) {
+      entries.push(Entry { sitting: 1, tempo: played.settings.tempo, phrase })
+    }
+  }
+
+  entries
+}
+
+// The passage between two of those rows, which are numbered from 1.
+pub fn passage_of(tune: Tune, first: Int, second: Int) -> Sheet {
+  sitting = sitting_of(tune)
+  Sheet.between(sitting, sitting[first - 1].phrase, sitting[second - 1].phrase)
 }
 
 // A bridge is named by its ends, as in "Alder–Birch".

@@ -13,7 +13,7 @@ import ./tolls { Count, Traffic, Trolls, follows_traffic, posted_prices, startin
 pub const grazing_steps = steps_per_beat
 
 // Goats leave only on the first and third beats of a bar, which keeps them in time with each other.
-const steps_between_departures = 2 * steps_per_beat
+pub const steps_between_departures = 2 * steps_per_beat
 
 // After this many variations in a row, a goat is due its theme.
 const longest_streak = 12

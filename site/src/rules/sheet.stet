@@ -1,0 +1,82 @@
+// A sheet is music that's written out from step 0, and owes nothing to the ledger or a fjord.
+import json { Json }
+import ./music { Tempo, Voice, steps_per_beat }
+import ./performance { grazing_steps, steps_between_departures }
+import ./phrases { Crossing, Phrase }
+import ./recording { Entry, heard_from }
+
+// It has a tempo for each step, so a rest keeps its time too.
+pub type Sheet { pub readonly tempos: List<Tempo> = [], parts: Map<Voice, List<Crossing>> = Map() }
+  claim every _, part in @parts { is_one_line(part, @tempos.size) }
+
+pub Sheet is Json
+
+// Each note ends before the next begins, and none is held past so many steps.
+fn is_one_line(part: [Crossing], steps: Int) -> Bool {
+  for i, note in part {
+    if note.steps > (part.get(i + 1)?.start else steps) - note.start { return false }
+  }
+
+  true
+}
+
+pub fn Sheet.steps(self) -> Size { @tempos.size }
+
+pub fn Sheet.part(self, voice: Voice) -> [Crossing] {
+  if @parts.get(voice) is some(part) { part } else { [] }
+}
+
+pub fn Sheet.goats(self) -> List<Voice> { Voice.all.filter(voice => not @part(voice).is_empty()) }
+
+spec fn can_end_at(step: Int, a: Phrase, b: Phrase) -> Bool {
+  step % 8 is 0 | 4 and step >= a.end() + steps_per_beat and step >= b.end() + steps_per_beat
+}
+
+// The first step of the passage between two phrases, and the first step after it.
+fn bounds_of(a: Phrase, b: Phrase) -> (Int, Int) {
+  claim result.0 == min(a.start(), b.start())
+
+  // It ends on the earliest first or third beat that's at least a beat after both phrases.
+  claim can_end_at(result.1, a, b)
+  claim every step in 0..result.1 { not can_end_at(step, a, b) }
+
+  grazed = max(a.end(), b.end()) + grazing_steps
+  (min(a.start(), b.start()), grazed.ceil_div(steps_between_departures) * steps_between_departures)
+}
+
+// The passage between two of a sitting's phrases, as a replay of all the goats would play it. The
+// entries have to be in order.
+pub fn Sheet.between(sitting: [Entry], a: Phrase, b: Phrase) -> Sheet {
+  (start, end) = bounds_of(a, b)
+  tempos = List.filled_by(end - start, step => tempo_at(sitting, start + step))
+  entries = heard_from(sitting, start)
+
+  var parts = Map<Voice, List<Crossing>>()
+  for voice in Voice.all {
+    part = entries
+      .filter(entry => entry.phrase.voice == voice)
+      .flat_map(entry => entry.phrase.crossings.filter_map(note => cut_out(note, start, end)))
+    if not is_one_line(part, tempos.size) { panic("a goat crosses one bridge at a time") }
+    parts[voice] = part
+  }
+
+  Sheet { tempos, parts }
+}
+
+fn tempo_at(sitting: [Entry], step: Int) -> Tempo {
+  sitting[sitting.partition_point(entry => entry.phrase.start() <= step) - 1].tempo
+}
+
+// What's heard of a note between two steps, timed from the first of them.
+fn cut_out(note: Crossing, start: Int, end: Int) -> Crossing? {
+  claim every step: Int {
+    (result is some(piece) and piece.start <= step - start < piece.start + piece.steps)
+      == (note.start <= step < note.start + note.steps and start <= step < end)
+  }
+
+  claim if result is some(piece) { piece.pitch == note.pitch }
+
+  rest = try note.heard_from(start)
+  if rest.start >= end { return none }
+  Crossing { ..rest, start: rest.start - start, steps: min(rest.steps, end - rest.start) }
+}
