@@ -20,6 +20,8 @@ fn is_one_line(part: [Crossing], steps: Int) -> Bool {
   true
 }
 
+pub fn Sheet.new() -> Sheet { Sheet {} }
+
 pub fn Sheet.steps(self) -> Size { @tempos.size }
 
 pub fn Sheet.part(self, voice: Voice) -> [Crossing] {
@@ -27,6 +29,17 @@ pub fn Sheet.part(self, voice: Voice) -> [Crossing] {
 }
 
 pub fn Sheet.goats(self) -> List<Voice> { Voice.all.filter(voice => not @part(voice).is_empty()) }
+
+// Writes another sheet straight after this one, without some of its goats.
+pub fn Sheet.append(edit self, next: Sheet, left_out: [Voice]) {
+  offset = @tempos.size
+  @tempos.extend(next.tempos)
+  for voice in Voice.all {
+    if left_out.has(voice) { continue }
+    moved = next.part(voice).map(note => Crossing { ..note, start: offset + note.start })
+    @parts.get_or_insert(voice, []).append(moved)
+  }
+}
 
 spec fn can_end_at(step: Int, a: Phrase, b: Phrase) -> Bool {
   step % 8 is 0 | 4 and step >= a.end() + steps_per_beat and step >= b.end() + steps_per_beat

@@ -1,0 +1,72 @@
+import ../helpers { passage_of }
+import ./music { Tempo }
+import ./phrases { Crossing, Phrase }
+import ./recording { Entry }
+
+fn note_count(whole: Sheet) -> Int { Voice.all.sum(voice => whole.part(voice).size) }
+
+test "passages and repeats follow one another, without the goats that are left out" {
+  var song = Song()
+  song.add(passage_of(:morning_crossing, 1, 3))
+  expect length_text(song.length()) == "0:08"
+  song.add(passage_of(:morning_crossing, 6, 6))
+  song.repeat(0, 2)
+  song.set_left_out(1, :bass, true)
+  song.move(1, -1)
+
+  whole = written_out(song.passages)
+  expect (note_count(whole), whole.steps(), length_text(song.length())) == (42, 2 * 40, "0:19")
+  expect whole.part(:bass)[0].start == 2 * 8 and whole.part(:bass)[7].start == 2 * 24
+  expect note_count(written_out(song.passages[1..])) == 36
+}
+
+test "a song may last exactly five minutes, and no longer" {
+  var song = Song()
+  song.add(passage_of(:two_ways_round, 1, 15))
+  song.repeat(0, 8)
+  expect song.length() == 5m and length_text(song.length()) == "5:00"
+  expect song.add(passage_of(:two_ways_round, 1, 1)) fails :too_long
+
+  song.remove(0)
+  song.add(passage_of(:two_ways_round, 1, 16))
+  song.repeat(1, 7)
+  expect song.repeat(1, 8) fails :too_long
+  expect song.passages[0].times == 7 and length_text(song.length()) == "4:40"
+}
+
+// A passage of an even number of beats, with one short note.
+fn lasting(beats: Int, tempo: Tempo) -> Sheet {
+  crossing = Crossing { from: 0, to: 1, toll: 1, pitch: 60, start: 2 * beats - 3, steps: 1 }
+  first = Crossing { ..crossing, start: 0 }
+  phrase = Phrase { voice: :melody, variation: 0, crossings: [first, crossing] }
+  Sheet.between([Entry { sitting: 1, tempo, phrase }], phrase, phrase)
+}
+
+test "five minutes is exact at a tempo whose steps aren't" {
+  tempo = 2 * each(25..=100)
+  var song = Song()
+  song.add(lasting(tempo, tempo))
+  song.repeat(0, 5)
+  expect song.length() == 5m
+  expect song.add(lasting(2, 200)) fails :too_long
+}
+
+test "a song that would be too long by less than a millisecond is refused" {
+  // These come to 300.00007 seconds.
+  var song = Song()
+  song.add(lasting(128, 126))
+  song.add(lasting(18, 97))
+  expect song.add(lasting(528, 139)) fails :too_long
+}
+
+expect [0s, 499ms, 500ms, 59.5s, 65s].map(length_text) == ["0:00", "0:00", "0:01", "1:00", "1:05"]
+
+test "a save is refused if it's too long, or a goat has two notes at once" {
+  var song = Song()
+  song.add(lasting(100, 100))
+  saved = json.encode(song)
+  expect json.try_decode<Song>(saved) == song
+  for (sound, damaged) in [(`"times":1`, `"times":6`), (`"start":197`, `"start":0`)] {
+    expect json.try_decode<Song>(saved.replace(sound, damaged)) is none
+  }
+}
