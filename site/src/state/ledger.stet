@@ -17,6 +17,8 @@ pub fn entry_at(key: Str) -> Entry? { @book.all.get(key) }
 
 pub fn voice_at(key: Str) -> Voice? { @book.all.get(key)?.phrase.voice }
 
+pub fn sitting_at(key: Str) -> Int? { @book.all.get(key)?.sitting }
+
 pub fn enter(phrase: Phrase, tempo: Tempo) {
   write(phrase, tempo, opens_sitting: not @has_sitting_begun)
   @has_sitting_begun = true

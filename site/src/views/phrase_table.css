@@ -17,3 +17,7 @@
 }
 
 .ledger :global(tr:has(.replaying)) { --row-background: var(--accent) }
+
+/* The newest row is first, so the line between two sittings goes under the later one's first row. */
+.opening { display: block; color: var(--cream); font-style: italic; white-space: nowrap }
+.ledger :global(tr:has(.opening)) { border-bottom: 3px double var(--muted-foreground) }

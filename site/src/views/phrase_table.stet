@@ -13,7 +13,7 @@ import ../state/player
 import ./bridge { hue_of }
 import ./icon_button { IconButton }
 
-pub data Line { number: Int, entry_key: Text }
+pub data Line { number: Int, entry_key: Text, opens_sitting: Bool }
 pub Line is fields.Fields
 
 live columns = [
@@ -55,8 +55,16 @@ live matches = {
 }
 
 // The table is handed one page at a time, as a server would, which keeps a long ledger quick.
-live lines = @query.page_of(@matches).rows
-  .map(position => Line { number: position + 1, entry_key: ledger.keys[position] })
+live lines = @query.page_of(@matches).rows.map(position => line_at(position))
+
+// A sitting is marked at the first of its rows that passes the filter.
+fn line_at(position: Int) -> Line {
+  entry_key = ledger.keys[position]
+  older = @matches.get(@matches.partition_point(other => other >= position))
+  opens_sitting =
+    older is not some(at) or ledger.sitting_at(ledger.keys[at]) != ledger.sitting_at(entry_key)
+  Line { number: position + 1, entry_key, opens_sitting }
+}
 
 action ask_to_clear() {
   skip if running
@@ -128,7 +136,10 @@ view Cell(line: Line, field: Str) {
   match field {
     "number" => <span class.replaying={player.is_being_replayed(entry)}>"{line.number}"</span>
     "goat" => <b class="singer voice-{phrase.voice.name}">{phrase.voice.goat}</b>
-    "phrase" => <span class.theme={phrase.variation == 0}>{phrase.title()}</span>
+    "phrase" => <div>
+      <span class.theme={phrase.variation == 0}>{phrase.title()}</span>
+      if line.opens_sitting { <small class="opening">"Sitting begins"</small> }
+    </div>
     "notes" => <Notes phrase={phrase}/>
     "fare" => "{phrase.fare()}"
     else => <div class="actions">

@@ -25,7 +25,7 @@ test "the ledger lists each phrase at the price that was posted when its goat le
     "4 Pip Theme G4 C5 Alder → Birch → Dell 8",
     "3 Pip Variation 1 A4 E4 Alder → Cairn → Dell 9",
     "2 Pip Theme G4 C5 Alder → Birch → Dell 6",
-    "1 Pip Theme G4 C5 Alder → Birch → Dell 2",
+    "1 Pip Theme Sitting begins G4 C5 Alder → Birch → Dell 2",
   ]
 }
 
@@ -165,4 +165,20 @@ test "a MIDI file leaves out what another goat had sung before the chosen phrase
   // The bass has sung its C3 by then, and has G2, E2 and A2 to come.
   tab.click("Save as MIDI from phrase 3")
   expect tab.downloads()[0].body.split(0x91).list()[1..].map(rest => rest[0]) == [43, 40, 45]
+}
+
+test "the ledger shows where each sitting begins, on any page and through the filter" {
+  openings = css(".ledger tbody tr:has(.opening) > :first-child")
+  tab = play_for(24s)
+  for button in ["Add bass", "Rewind", "Play"] { tab.click(button) }
+  wait(6s)
+  tab.reload()
+  for button in ["Play", "Pause"] { tab.click(button) }
+  expect tab.texts(openings) == ["16", "11"]
+  tab.click("Page 2")
+  expect tab.texts(openings) == ["1"]
+
+  tab.click("Filter by Goat")
+  tab.click(role(:checkbox, "Gruff"))
+  expect tab.texts(numbers) == ["17", "15", "12"] and tab.texts(openings) == ["17", "12"]
 }
