@@ -15,6 +15,7 @@ import ./views/library { ShareButton, TunesMenu }
 import ./views/phrase_table { LedgerPanel }
 import ./views/score { Score }
 import ./views/settings { MusicPanel, TrollsPanel }
+import ./views/song_panel { SongPanel }
 import ./views/toolbar { Toolbar }
 import ./views/transport { Transport }
 
@@ -44,6 +45,7 @@ view Page() {
         <GoatsPanel/>
         <TrollsPanel/>
         <MusicPanel/>
+        <SongPanel/>
       </aside>
       <LedgerPanel/>
     </main>

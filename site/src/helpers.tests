@@ -1,5 +1,5 @@
 // What the tests share.
-import test_tabs { BrowserTab, css, open_tab }
+import test_tabs { BrowserTab, css, open_tab, wait }
 import ./rules/fjord { Bridge, Fjord, Goat, Place, Settings }
 import ./rules/islands { Span }
 import ./rules/music { Pitch, Voice, pitch_name }
@@ -15,6 +15,21 @@ pub fn open_tune(tune: Tune) -> BrowserTab {
   tab.click(tune.title)
   tab
 }
+
+// Plays for a while, and lists the whole ledger on one page.
+pub fn fill_ledger(tab: BrowserTab, time: Duration) {
+  tab.click("Play")
+  wait(time)
+  tab.click("Pause")
+  tab.type("Rows per page", "50")
+}
+
+pub fn pick_rows(tab: BrowserTab, rows: [Int]) {
+  for row in rows { tab.click("Pick phrase {row} for the song") }
+}
+
+// The song's length and then its passages', as in "0:11, 16 beats, 8 beats".
+pub fn song_shown(tab: BrowserTab) -> Text { tab.texts(css(".song .length, .song .beats")).join(", ") }
 
 // Pip has fourteen ways from Alder to Birch, by each island from Cairn to Puffin, so its theme
 // stays away until the trolls relent. Quartz has no bridge. A phrase begins every second.

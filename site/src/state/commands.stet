@@ -3,6 +3,7 @@ import browser
 import widgets/shortcuts { Command, Listener }
 import ./gestures
 import ./player
+import ./songbook
 import ./workshop
 
 pub type Action = play | rewind | build | move | remove | undo | redo | let_go | help
@@ -17,7 +18,7 @@ pub fn all() -> List<Command<Action>> {
     Command { id: :undo, label: "Undo", keys: "mod+z" },
     Command { id: :redo, label: "Redo", keys: "mod+shift+z" },
     Command { id: :remove, label: "Remove what's selected", keys: "delete" },
-    Command { id: :let_go, label: "Let go of it", keys: "escape" },
+    Command { id: :let_go, label: "Let go of it, or of a picked row", keys: "escape" },
     Command { id: :help, label: "Help", keys: "?" },
   ]
 }
@@ -46,7 +47,12 @@ pub fn press(event: KeyEvent) {
     :remove => workshop.remove_selected()
     :undo => workshop.undo_change()
     :redo => workshop.redo_change()
-    :let_go => if gestures.is_holding { gestures.cancel() } else { workshop.select(none) }
+    :let_go => if gestures.is_holding {
+      gestures.cancel()
+    } else {
+      workshop.select(none)
+      songbook.cancel_pick()
+    }
     :help => show_help(true)
   }
 }

@@ -41,14 +41,17 @@ fn next_sitting() -> Int {
 
 pub fn end_sitting() { @has_sitting_begun = false }
 
+// All the entries of this one's sitting, in order.
+pub fn sitting_of(member: Entry) -> List<Entry> {
+  @keys.filter_map(key => {
+    entry = try @book.all.get(key)
+    if entry.sitting == member.sitting { some(copy entry) } else { none }
+  })
+}
+
 // This entry, those that were sounding as it began, and the rest of its sitting.
 pub fn onward_from(first: Entry) -> List<Entry> {
-  whole_sitting = @keys.filter_map(key => {
-    entry = try @book.all.get(key)
-    if entry.sitting == first.sitting { some(copy entry) } else { none }
-  })
-
-  heard_from(whole_sitting, first.phrase.start())
+  heard_from(sitting_of(first), first.phrase.start())
 }
 
 pub fn clear() {

@@ -10,6 +10,7 @@ import ../rules/phrases { Phrase }
 import ../rules/recording { Entry }
 import ../state/ledger
 import ../state/player
+import ../state/songbook
 import ./bridge { hue_of }
 import ./icon_button { IconButton }
 
@@ -25,7 +26,7 @@ live columns = [
   data_table.column("phrase", "Phrase", has_data: false),
   data_table.column("notes", "Notes and route", cell_class: "wrap", has_data: false),
   data_table.column("fare", "Coins", numeric: true, has_data: false),
-  data_table.actions_column("Replay", width: 116),
+  data_table.actions_column("Replay or pick", width: 148),
 ]
 
 var query = Query { page_size: 10 }
@@ -116,6 +117,7 @@ pub view LedgerPanel() {
     if ledger.keys.is_empty() {
       <p class="muted">"Press Play. Every phrase is written down here, to be heard again."</p>
     } else {
+      <PickStatus/>
       <data_table.Table
         table={@table}
         label="Phrases"
@@ -127,6 +129,25 @@ pub view LedgerPanel() {
       <data_table.Footer table={@table}/>
     }
   </section>
+}
+
+// This takes the same room with or without a pick, so that no row moves between two clicks.
+view PickStatus() {
+  live position = ledger.keys.find(try songbook.first_pick)
+
+  <div class="picking row" class.has-pick={@position is not none} tabindex="-1">
+    <Icon name={icons.scissors}/>
+    <p role="status">
+      if @position is some(at) {
+        "Picked row {at + 1}. Pick another, or the same again."
+      } else {
+        "Pick two rows to add their passage to the song."
+      }
+    </p>
+    if @position is not none {
+      <button class="small" on.click={songbook.cancel_pick()}>"Cancel pick"</button>
+    }
+  </div>
 }
 
 view Cell(line: Line, field: Str) {
@@ -154,6 +175,13 @@ view Cell(line: Line, field: Str) {
       </IconButton>
       <IconButton label="Save as MIDI from phrase {line.number}" on.click={download_from(entry)}>
         <Icon name={icons.download}/>
+      </IconButton>
+      <IconButton
+        label="Pick phrase {line.number} for the song"
+        aria-current={songbook.first_pick == line.entry_key}
+        on.click={songbook.pick(line.entry_key)}
+      >
+        <Icon name={icons.scissors}/>
       </IconButton>
     </div>
   }

@@ -1,0 +1,121 @@
+import json
+import test_tabs { BrowserTab, css, open_tab, role, wait }
+import ../helpers { Listener, fill_ledger, open_tune, pick_rows, song_shown }
+import ../sound/speaker { Speaker }
+
+with test_tabs, Speaker = Listener {}
+
+const picked_rows = css(".ledger tbody tr:has([aria-current=true]) > :first-child")
+
+// This plays "Morning crossing" as far as row 8.
+fn open_ledger() -> BrowserTab {
+  tab = open_tab("/")
+  fill_ledger(tab, 12s)
+  tab
+}
+
+fn saved_song(tab: BrowserTab) -> Text? { tab.stored(:unsent, "song") }
+
+test "two rows make the same passage in either order, whatever is filtered or muted" {
+  tab = open_tab("/")
+  way = each("in order", "backward", "filtered", "muted")
+  if way == "muted" { tab.click("Mute Gruff") }
+  fill_ledger(tab, 12s)
+  if way == "filtered" {
+    for control in ["Filter by Goat", role(:checkbox, "Pip")] { tab.click(control) }
+    tab.press("escape")
+  }
+
+  pick_rows(tab, if way == "backward" { [3, 1] } else { [1, 3] })
+  expect song_shown(tab) == "0:08, 16 beats" and tab.count(picked_rows) == 0
+  kept = json.decode<Song>(saved_song(tab) else panic("it's saved"))
+  expect kept.passages[0].sheet == helpers.passage_of(:morning_crossing, 1, 3)
+}
+
+test "a first pick shows on any page, and its passage joins the end of the song" {
+  tab = open_tune(:two_ways_round)
+  fill_ledger(tab, 36s)
+  tab.type("Rows per page", "10")
+  pick_rows(tab, [15, 15, 15])
+  expect tab.texts(picked_rows) == ["15"] and song_shown(tab) == "0:03, 4 beats"
+  tab.click("Page 2")
+  expect tab.is_visible("Picked row 15. Pick another, or the same again.")
+  pick_rows(tab, [1])
+  expect song_shown(tab) == "0:40, 4 beats, 60 beats"
+}
+
+test "a first pick can be cancelled, and goes when the ledger is cleared" {
+  tab = open_ledger()
+  pick_rows(tab, [1])
+  match each("button", "key", "clear") {
+    "button" => tab.click("Cancel pick")
+    "key" => tab.press("escape")
+    else => {
+      for button in ["Clear", "Clear it"] { tab.click(button) }
+      fill_ledger(tab, 12s)
+    }
+  }
+
+  expect tab.count(picked_rows) == 0 and not tab.is_visible("Cancel pick")
+  pick_rows(tab, [6])
+  expect tab.texts(picked_rows) == ["6"] and song_shown(tab) == "0:00"
+}
+
+test "rows from different sittings are refused, and an earlier visit's can be picked" {
+  tab = open_ledger()
+  tab.reload()
+  fill_ledger(tab, 1s)
+  pick_rows(tab, [6, 9])
+  expect tab.is_visible("Those rows are from different sittings. A passage has to keep to one.")
+  expect song_shown(tab) == "0:00" and saved_song(tab) is none
+  pick_rows(tab, [6])
+  expect song_shown(tab) == "0:04, 8 beats"
+}
+
+test "nothing that's done to the ledger or the fjord alters the song, and nor does a reload" {
+  tab = open_ledger()
+  pick_rows(tab, [1, 3])
+  before = saved_song(tab)
+  tab.type("Tempo", "60")
+  tab.type("Scale", "Saga (D Dorian)")
+  for button in ["Clear", "Clear it", "Rewind", "Send Gruff away", "Undo", "Tunes", "Open water"] {
+    tab.click(button)
+  }
+
+  tab.click("Replace it")
+  tab.reload()
+  expect saved_song(tab) == before and song_shown(tab) == "0:08, 16 beats"
+}
+
+test "a link doesn't carry the song" {
+  tab = open_ledger()
+  tab.click("Share")
+  bare = tab.copied()
+  pick_rows(tab, [1, 3])
+  tab.click("Share")
+  expect tab.copied() == bare
+}
+
+test "the player is told if the saved song can't be read, and only then" {
+  notice = "Your saved song couldn't be read, so this one is empty."
+  tab = open_ledger()
+  expect not tab.is_visible(notice)
+  tab.store(:unsent, "song", "?")
+  tab.reload()
+  expect tab.is_visible(notice) and song_shown(tab) == "0:00"
+  pick_rows(tab, [6, 6])
+  tab.reload()
+  expect not tab.is_visible(notice) and song_shown(tab) == "0:04, 8 beats"
+}
+
+test "picking goes on when the browser can't save" {
+  tab = open_ledger()
+  pick_rows(tab, [6, 6])
+  tab.set_storage_full(true)
+  pick_rows(tab, [1, 3, 6, 6])
+  expect song_shown(tab) == "0:15, 8 beats, 16 beats, 8 beats"
+  tab.set_storage_full(false)
+  pick_rows(tab, [6, 6])
+  tab.reload()
+  expect song_shown(tab) == "0:19, 8 beats, 16 beats, 8 beats, 8 beats"
+}
