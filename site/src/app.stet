@@ -7,6 +7,7 @@ import ./sound/synth { Synth }
 import ./state/commands
 import ./state/ledger
 import ./state/player
+import ./state/songbook
 import ./views/chart { Chart }
 import ./views/goats { GoatsPanel }
 import ./views/help { HelpButton }
@@ -23,6 +24,9 @@ with Speaker = Synth {}
 
 // The ledger is cleared only after a yes.
 claim before ledger.clear() { dialog.confirm returned true }
+
+// So is a passage removed.
+claim before songbook.remove(_) { dialog.confirm returned true }
 
 view Page() {
   <div class="app dark" on.keydown={commands.press(event)}>

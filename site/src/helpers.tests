@@ -28,8 +28,24 @@ pub fn pick_rows(tab: BrowserTab, rows: [Int]) {
   for row in rows { tab.click("Pick phrase {row} for the song") }
 }
 
+// The ticket's case 3: row 6 without Gruff, and then rows 1 to 3 twice.
+pub fn arrange_morning_song() -> BrowserTab {
+  tab = open_tab("/")
+  fill_ledger(tab, 8s)
+  pick_rows(tab, [1, 3, 6, 6])
+  set_times(tab, 1, 2)
+  for button in ["Gruff in passage 2", "Move passage 2 earlier"] { tab.click(button) }
+  tab
+}
+
+pub fn set_times(tab: BrowserTab, passage: Int, times: Int) {
+  tab.type("Times to play passage {passage}", "{times}×")
+}
+
 // The song's length and then its passages', as in "0:11, 16 beats, 8 beats".
-pub fn song_shown(tab: BrowserTab) -> Text { tab.texts(css(".song .length, .song .beats")).join(", ") }
+pub fn song_shown(tab: BrowserTab) -> Text {
+  tab.texts(css(".song .length, .song .beats")).join(", ")
+}
 
 // Pip has fourteen ways from Alder to Birch, by each island from Cairn to Puffin, so its theme
 // stays away until the trolls relent. Quartz has no bridge. A phrase begins every second.

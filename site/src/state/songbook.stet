@@ -1,9 +1,9 @@
 // Keeps the song in the browser, and makes the player's changes to it.
 import storage
 import widgets/toasts
-import ../rules/music { beats_text }
+import ../rules/music { Voice, beats_text }
 import ../rules/sheet { Sheet }
-import ../rules/song { Refusal, Song, most_minutes }
+import ../rules/song { Refusal, Song, Times, most_minutes }
 import ./ledger
 
 // Only the area :unsent outlasts a crash.
@@ -65,3 +65,13 @@ pub fn pick(key: Str) {
 }
 
 pub fn cancel_pick() { @picked_key = none }
+
+pub fn move(id: Int, places: Int) { change((edit it) => it.move(id, places)) }
+
+pub fn repeat(id: Int, times: Times) { change((edit it) => it.repeat(id, times)) }
+
+pub fn set_left_out(id: Int, voice: Voice, is_left_out: Bool) {
+  change((edit it) => it.set_left_out(id, voice, is_left_out))
+}
+
+pub fn remove(id: Int) { change((edit it) => it.remove(id)) }

@@ -1,6 +1,8 @@
 import json
 import test_tabs { BrowserTab, css, open_tab, role, wait }
-import ../helpers { Listener, fill_ledger, open_tune, pick_rows, song_shown }
+import ../helpers {
+  Listener, arrange_morning_song, fill_ledger, open_tune, pick_rows, set_times, song_shown,
+}
 import ../sound/speaker { Speaker }
 
 with test_tabs, Speaker = Listener {}
@@ -118,4 +120,45 @@ test "picking goes on when the browser can't save" {
   pick_rows(tab, [6, 6])
   tab.reload()
   expect song_shown(tab) == "0:19, 8 beats, 16 beats, 8 beats, 8 beats"
+}
+
+// The other tab clicks these while this one is frozen and hears nothing.
+fn change_unheard(tab: BrowserTab, buttons: [Text]) {
+  other = open_tab("/", browser: "other")
+  other.store(:unsent, "song", saved_song(tab))
+  for button in buttons { other.click(button) }
+  tab.store(:unsent, "song", saved_song(other), is_heard: false)
+}
+
+test "no tab writes over another's change, even one that it hasn't heard of" {
+  tab = arrange_morning_song()
+  if each(true, false) {
+    open_tab("/").click("Gruff in passage 1")
+  } else {
+    change_unheard(tab, ["Gruff in passage 1"])
+  }
+
+  match each("repeat", "leave out", "move", "remove", "pick") {
+    "repeat" => set_times(tab, 2, 3)
+    "leave out" => tab.click("Pip in passage 1")
+    "move" => for button in ["Move passage 1 later", "Move passage 1 later"] { tab.click(button) }
+    "remove" => for button in ["Remove passage 2", "Remove it"] { tab.click(button) }
+    else => pick_rows(tab, [1, 1])
+  }
+
+  tab.reload()
+  expect tab.attribute("Gruff in passage 1", "aria-pressed") == "true"
+}
+
+test "a change finds its passage after another tab has moved it, and never lands on another" {
+  tab = arrange_morning_song()
+  change_unheard(tab, ["Move passage 2 earlier"])
+  set_times(tab, 1, 3)
+  expect song_shown(tab) == "0:27, 16 beats, 8 beats"
+
+  tab.click("Remove passage 1")
+  change_unheard(tab, ["Remove passage 1", "Remove it"])
+  tab.click("Remove it")
+  expect tab.is_visible("That passage was removed in another tab.")
+  expect song_shown(tab) == "0:11, 8 beats"
 }

@@ -20,11 +20,11 @@
 
 /* The newest row is first, so the line between two sittings goes under the later one's first row. */
 .opening { display: block; color: var(--cream); font-style: italic; white-space: nowrap }
-.ledger :global(tr:has(.opening)) { border-bottom: 3px double var(--muted-foreground) }
+.ledger :global(:is(tr:has(.opening), tr:has(.opening) > *)) { border-bottom-color: var(--cream) }
 
-.picking { flex-wrap: nowrap; min-height: 3.5rem; padding-inline: 10px; border-radius: var(--radius); outline: none }
+.picking { flex-wrap: nowrap; height: 3.5rem; padding-inline: 10px; border-radius: var(--radius); outline: none }
 .picking { background: var(--muted); color: var(--muted-foreground); font-size: 0.85rem }
-.picking p { flex: 1; margin: 0 }
+.picking p { flex: 1; margin: 0; line-height: 1.25 }
 .picking.has-pick { position: sticky; top: 4px; z-index: 5; color: var(--cream); box-shadow: 0 0 0 1px var(--gold) }
 .actions :global([aria-current="true"]) { background: var(--gold); color: var(--ink) }
 .ledger :global(tr:has([aria-current="true"])) { --row-background: color-mix(in srgb, var(--gold) 14%, var(--card)) }

@@ -1,7 +1,10 @@
 // The panel where the song is arranged, played and saved.
-import ../rules/music { beats_text }
+import extra/sortable { Sortable }
 import ../rules/song { length_text }
 import ../state/songbook
+import ./passage { PassageCard }
+
+fn number_of(id: Int) -> Int? { songbook.current.position_of(id).map(at => at + 1) }
 
 pub view SongPanel() {
   live passages = songbook.current.passages
@@ -16,11 +19,19 @@ pub view SongPanel() {
         "Keep the good parts here. Play for a while, then pick two rows of the ledger, or one row twice."
       </p>
     } else {
-      <ul>
-        for passage in @passages {
-          <li class="beats">"{beats_text(passage.sheet.steps())} beats"</li>
+      <Sortable
+        items={@passages}
+        id={it => it.id}
+        name={it => number_of(it.id).map(number => "passage {number}") else "a removed passage"}
+        label="Passages"
+        by_handle_only={true}
+        on.move={songbook.move(value.id, value.to.index - value.from.index)}
+      >
+        view row(it) {
+          number = number_of(it.id) else return
+          <PassageCard passage={it} number={number} is_last={number == @passages.size}/>
         }
-      </ul>
+      </Sortable>
     }
   </section>
 }
