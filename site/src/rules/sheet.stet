@@ -1,6 +1,6 @@
 // A sheet is music that's written out from step 0, and owes nothing to the ledger or a fjord.
 import json { Json }
-import ./music { Tempo, Voice, steps_per_beat }
+import ./music { Tempo, Voice, steps_per_beat, time_per_step }
 import ./performance { grazing_steps, steps_between_departures }
 import ./phrases { Crossing, Phrase }
 import ./recording { Entry, heard_from }
@@ -29,6 +29,11 @@ pub fn Sheet.part(self, voice: Voice) -> [Crossing] {
 }
 
 pub fn Sheet.goats(self) -> List<Voice> { Voice.all.filter(voice => not @part(voice).is_empty()) }
+
+// A note follows a change of tempo, as it does in a MIDI file, and so never runs into the next.
+pub fn Sheet.length_of(self, note: Crossing) -> Duration {
+  @tempos[note.start..note.end()].sum(tempo => time_per_step(tempo).micros()) * 1us
+}
 
 // Writes another sheet straight after this one, without some of its goats.
 pub fn Sheet.append(edit self, next: Sheet, left_out: [Voice]) {

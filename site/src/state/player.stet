@@ -1,15 +1,17 @@
-// Plays the fjord, or part of the ledger, in real time.
+// Plays the fjord, part of the ledger or the song, in real time.
 import ../rules/fjord { Goat }
 import ../rules/islands { Island }
 import ../rules/music { Voice, time_per_step }
 import ../rules/performance { Performance }
 import ../rules/phrases { Note }
+import ../rules/playback { Playback }
 import ../rules/recording { Entry, Replay }
 import ../sound/speaker { Speaker }
 import ./ledger
+import ./songbook
 import ./workshop
 
-type Mode = paused | playing | replaying(Replay)
+type Mode = paused | playing | replaying(Replay) | playing_song(Playback)
 
 var mode = Mode.paused
 var concert = Performance()
@@ -18,42 +20,62 @@ var concert = Performance()
 const steps_remembered = 96
 var played: List<Note> = []
 
+// The score shows this much of what's to come in the song.
+const steps_foreseen = 26
+
 // The goats that were heard in the latest step, and may still be holding a note.
 var singing: List<Voice> = []
 
 pub live is_paused = @mode is :paused
 pub live is_playing = @mode is :playing
 pub live is_replaying = @mode is :replaying(_)
+pub live is_playing_song = @mode is :playing_song(_)
+
+pub live sounding_passage: Int? = if @mode is :playing_song(song) {
+  song.passage_id()
+} else {
+  none
+}
+
 pub live has_begun = @concert.next_step > 0
 pub live prices = @concert.prices(workshop.fjord)
 pub live goats_away = @concert.walks
 
-// The latest step to be heard, and the phrases of the goats that were out in it.
-pub live step = if @mode is :replaying(replay) { replay.step } else { @concert.next_step - 1 }
+// The step that the map shows, and the phrases of the goats that were out in it. They stand where
+// they are while the song plays.
+pub live map_step = if @mode is :replaying(replay) { replay.step } else { @concert.next_step - 1 }
 pub live walks = if @mode is :replaying(replay) { replay.walks() } else { @goats_away.values() }
 
-live tempo = if @mode is :replaying(replay) {
-  replay.tempo()
-} else {
-  workshop.fjord.settings.tempo
+// The latest step to be heard.
+pub live step = if @mode is :playing_song(song) { song.step } else { @map_step }
+
+live tempo = match @mode {
+  :replaying(replay) => replay.tempo()
+  :playing_song(song) => song.tempo()
+  :paused | :playing => workshop.fjord.settings.tempo
 }
 
 pub live step_time = time_per_step(@tempo)
 
 // The recent notes, and those that the goats who are out have still to play.
-pub live notes = if @mode is :replaying(replay) {
-  replay.notes_since(@step - steps_remembered)
-} else {
-  @played + @walk_notes.filter(note => note.crossing.start > @step)
+pub live notes = match @mode {
+  :replaying(replay) => replay.notes_since(@step - steps_remembered)
+  :playing_song(song) => song.notes_between(@step - steps_remembered, @step + steps_foreseen)
+  :paused | :playing => @played + @walk_notes.filter(note => note.crossing.start > @step)
 }
 
-live audible = @walks.map(phrase => phrase.voice).filter(voice => not is_muted(voice))
+live audible: List<Voice> = if @is_playing_song {
+  Voice.all
+} else {
+  @walks.map(phrase => phrase.voice).filter(voice => not is_muted(voice))
+}
+
 live walk_notes = @walks.flat_map(phrase => phrase.notes())
 
-live new_notes = if @mode is :replaying(replay) {
-  replay.new_notes()
-} else {
-  @walk_notes.filter(note => note.crossing.start == @step)
+live new_notes = match @mode {
+  :replaying(replay) => replay.new_notes()
+  :playing_song(song) => song.notes_between(@step, @step + 1)
+  :paused | :playing => @walk_notes.filter(note => note.crossing.start == @step)
 }
 
 pub fn planned_route(voice: Voice, goat: Goat) -> List<Island>? {
@@ -78,8 +100,14 @@ pub fn is_being_replayed(entry: Entry) -> Bool {
     )
 }
 
+pub fn play_song_from(passage_id: Int) {
+  at = songbook.current.position_of(passage_id) else return
+  switch_to(:playing_song(Playback(songbook.current.passages[at..])))
+}
+
+// The song counts as a replay.
 pub fn stop_replay() {
-  if @is_replaying { switch_to(:paused) }
+  if @is_replaying or @is_playing_song { switch_to(:paused) }
 }
 
 // Sends the goats home, and puts every toll back to its starting price.
@@ -101,6 +129,12 @@ task start_each_fjord_afresh {
   restart on workshop.fjord_number
 
   rewind()
+}
+
+task stop_a_changed_song {
+  restart on songbook.current
+
+  if @is_playing_song { switch_to(:paused) }
 }
 
 task follow_the_workshop {
@@ -134,6 +168,9 @@ fn take_a_step(heard_at: MonotonicTime) {
     is_over = replay.is_over()
     sound_the_step(heard_at)
     if is_over { @mode = :paused }
+  } else if edit @mode is :playing_song(song) {
+    song.advance()
+    if song.is_over() { @mode = :paused } else { sound_the_step(heard_at) }
   } else {
     @concert.advance(workshop.fjord)
     sound_the_step(heard_at)
@@ -142,9 +179,9 @@ fn take_a_step(heard_at: MonotonicTime) {
   }
 }
 
-// Whoever asks for a replay wants to hear it, even if its goat is muted now.
+// Whoever asks for a replay or the song wants to hear it, even if its goat is muted now.
 pub fn is_muted(voice: Voice) -> Bool {
-  not @is_replaying and workshop.fjord.goats.get(voice)?.is_muted == true
+  @mode is :paused | :playing and workshop.fjord.goats.get(voice)?.is_muted == true
 }
 
 fn sound_the_step(heard_at: MonotonicTime) {
@@ -152,6 +189,10 @@ fn sound_the_step(heard_at: MonotonicTime) {
   for note in @new_notes {
     if is_muted(note.voice) { continue }
     delay = max(heard_at - Clock.monotonic(), 0s)
-    Speaker.play(note.voice, note.crossing.pitch, @step_time * note.crossing.steps, delay)
+    Speaker.play(note.voice, note.crossing.pitch, length_of(note), delay)
   }
+}
+
+fn length_of(note: Note) -> Duration {
+  if @mode is :playing_song(song) { song.length_of(note) } else { @step_time * note.crossing.steps }
 }

@@ -60,7 +60,7 @@ pub view Goats() {
   for voice, goat in workshop.fjord.goats key voice {
     if is_at_home(voice) { <GoatAtHome voice={voice} goat={goat}/> }
   }
-  for phrase in @seen_walks key phrase.voice { <GoatAway phrase={phrase} step={player.step}/> }
+  for phrase in @seen_walks key phrase.voice { <GoatAway phrase={phrase} step={player.map_step}/> }
 }
 
 view GoatAtHome(voice: Voice, goat: Goat) {

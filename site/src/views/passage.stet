@@ -4,6 +4,7 @@ import widgets/dialog
 import ../rules/music { Voice, beats_text }
 import ../rules/phrases { Crossing }
 import ../rules/song { Passage, most_times }
+import ../state/player
 import ../state/songbook
 import ./icon_button { IconButton }
 
@@ -23,9 +24,12 @@ action ask_to_remove(id: Int, number: Int) {
 pub view PassageCard(passage: Passage, number: Int, is_last: Bool) {
   live goats = passage.sheet.goats()
 
-  <div class="passage" role="group" aria-label="Passage {number}">
+  <div class="passage" role="group" aria-label="Passage {number}" aria-current={player.sounding_passage == passage.id}>
     <div class="line">
       <h3>"{number}. " <span class="beats">"{beats_text(passage.sheet.steps())} beats"</span></h3>
+      <IconButton label="Play from passage {number}" on.click={player.play_song_from(passage.id)}>
+        <Icon name={icons.play}/>
+      </IconButton>
       // These keep the focus when the passage reaches an end, as a disabled button wouldn't.
       <IconButton
         label="Move passage {number} earlier"

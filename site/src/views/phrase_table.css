@@ -19,7 +19,7 @@
 .ledger :global(tr:has(.replaying)) { --row-background: var(--accent) }
 
 /* The newest row is first, so the line between two sittings goes under the later one's first row. */
-.opening { display: block; color: var(--cream); font-style: italic; white-space: nowrap }
+.opening { display: block; color: var(--cream); font-size: 0.8rem; white-space: nowrap }
 .ledger :global(:is(tr:has(.opening), tr:has(.opening) > *)) { border-bottom-color: var(--cream) }
 
 .picking { flex-wrap: nowrap; height: 3.5rem; padding-inline: 10px; border-radius: var(--radius); outline: none }

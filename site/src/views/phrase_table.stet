@@ -159,7 +159,7 @@ view Cell(line: Line, field: Str) {
     "goat" => <b class="singer voice-{phrase.voice.name}">{phrase.voice.goat}</b>
     "phrase" => <div>
       <span class.theme={phrase.variation == 0}>{phrase.title()}</span>
-      if line.opens_sitting { <small class="opening">"Sitting begins"</small> }
+      if line.opens_sitting { <i class="opening">"Sitting begins"</i> }
     </div>
     "notes" => <Notes phrase={phrase}/>
     "fare" => "{phrase.fare()}"

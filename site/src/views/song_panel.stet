@@ -1,10 +1,17 @@
 // The panel where the song is arranged, played and saved.
+import icons { Icon }
 import extra/sortable { Sortable }
 import ../rules/song { length_text }
+import ../state/player
 import ../state/songbook
 import ./passage { PassageCard }
 
 fn number_of(id: Int) -> Int? { songbook.current.position_of(id).map(at => at + 1) }
+
+fn play_or_stop() {
+  if player.is_playing_song { return player.stop_replay() }
+  if songbook.current.passages.first() is some(first) { player.play_song_from(first.id) }
+}
 
 pub view SongPanel() {
   live passages = songbook.current.passages
@@ -13,6 +20,13 @@ pub view SongPanel() {
     <header class="row">
       <h2>"Song"</h2>
       <span class="length muted">{length_text(songbook.current.length())}</span>
+      <button class="end" disabled={@passages.is_empty()} on.click={play_or_stop()}>
+        if player.is_playing_song {
+          <Icon name={icons.square}/> "Stop song"
+        } else {
+          <Icon name={icons.play}/> "Play song"
+        }
+      </button>
     </header>
     if @passages.is_empty() {
       <p class="muted">

@@ -1,0 +1,123 @@
+import test_tabs { BrowserTab, css, open_tab, wait }
+import ../helpers {
+  Listener, arrange_morning_song, fill_ledger, heard, open_tune, pick_rows, set_times, tolls_shown,
+}
+import ../sound/speaker { Speaker }
+
+with test_tabs, Speaker = Listener {}
+
+const sounding = css(".passage[aria-current=true] .beats")
+
+fn notes_sent() -> Int { Speaker.play.calls.size }
+
+fn goats_drawn(tab: BrowserTab) -> List<Text?> {
+  ["melody", "bass"].map(voice => tab.attribute(css(".goat.voice-{voice}"), "transform"))
+}
+
+test "an empty song can't be played, and its panel says how to begin" {
+  tab = open_tab("/")
+  expect tab.is_disabled("Play song") and tab.has_text(css(".song"), "pick two rows of the ledger")
+}
+
+test "the song plays to its end, with its sounding passage marked, though a goat is muted" {
+  tab = arrange_morning_song()
+  (before, bass_before) = (notes_sent(), heard(:bass))
+  for button in ["Mute Gruff", "Play song"] { tab.click(button) }
+  wait(3800ms)
+  expect heard(:bass) == bass_before and tab.texts(sounding) == ["8 beats"]
+  wait(20ms)
+  expect heard(:bass) == "{bass_before} C2" and tab.texts(sounding) == ["16 beats"]
+
+  // The song lasts 19.05 seconds.
+  wait(15200ms)
+  expect tab.is_visible("Stop song") and tab.texts(sounding) == ["16 beats"]
+  wait(50ms)
+  expect tab.is_visible("Play song") and tab.count(sounding) == 0 and notes_sent() == before + 42
+}
+
+test "the song plays from any passage, and leaves the goats, the signs and the ledger alone" {
+  tab = arrange_morning_song()
+  (before, goats, tolls) = (notes_sent(), goats_drawn(tab), tolls_shown(tab))
+  tab.click("Play from passage 2")
+  wait(5s)
+  expect goats_drawn(tab) == goats
+  wait(11s)
+  expect notes_sent() == before + 36 and tolls_shown(tab) == tolls
+  expect tab.texts(css(".tally")) == ["6 phrases"]
+
+  // Pip had sung the first note of row 6.
+  so_far = heard(:melody)
+  tab.click("Play")
+  wait(2s)
+  expect heard(:melody) == "{so_far} A4 C5 E5 D5 C5"
+}
+
+test "the score shows the song's notes" {
+  tab = arrange_morning_song()
+  tab.click("Play song")
+  wait(500ms)
+
+  // Pip's A4 is sounding, with four notes of this passage to come, and then the next's first bar.
+  note = css(".score .sounding")
+  expect ["x", "y", "width"].map(name => tab.attribute(note, name) else "") == ["20", "59", "9"]
+  expect tab.count(css(".score .voice-melody")) == 12 and tab.count(css(".score .voice-bass")) == 3
+}
+
+test "the song stops when it's changed, or as a replay would" {
+  set_time_limit(60s)
+  tab = arrange_morning_song()
+  tab.click("Play song")
+  hushes = Speaker.hush.calls.size
+  way = each(
+    "Stop song",
+    "Pip in passage 2",
+    "Move passage 1 later",
+    "Remove passage 2,Remove it",
+    "another tab",
+    "Rewind",
+    "Clear,Clear it",
+    "Tunes,Open water",
+    "Play",
+    "Replay phrase 1",
+  )
+  if way == "another tab" {
+    set_times(open_tab("/"), 2, 1)
+  } else {
+    for button in way.split(',') { tab.click(button) }
+  }
+
+  expect tab.is_visible("Play song") and tab.count(sounding) == 0
+  expect Speaker.hush.calls[hushes..].any(call => call.args.voices.size == 4)
+}
+
+test "the song plays on through a change to the fjord, a first pick or a move that goes nowhere" {
+  tab = arrange_morning_song()
+  before = notes_sent()
+  tab.click("Play from passage 2")
+  hushes = Speaker.hush.calls.size
+  tab.type("Tempo", "50")
+  for button in ["Send Pip away", "Mute Gruff", "Pick phrase 1 for the song"] { tab.click(button) }
+  tab.press_in("Move passage 1 earlier", "enter")
+  wait(15300ms)
+  expect notes_sent() == before + 36
+  expect Speaker.hush.calls[hushes..].all(call => call.args.voices.is_empty())
+}
+
+test "a note that's held through a change of tempo follows it, whoever is left out" {
+  tab = open_tune(:two_ways_round)
+  tab.click("Add bass")
+  tab.type("Home of Gruff", "Alder")
+  tab.type("Pasture of Gruff", "Dell")
+  tab.type("Tempo", "60")
+  fill_ledger(tab, 3s)
+  tab.type("Tempo", "120")
+  fill_ledger(tab, 3s)
+  pick_rows(tab, [2, 2])
+  tab.click("Pip in passage 1")
+  before = notes_sent()
+  tab.click("Play song")
+  wait(10s)
+
+  // Pip's second phrase brought the new tempo, halfway through Gruff's second note.
+  expect Speaker.play.calls[before..].map(call => call.args.length.ms()) == [2000, 2000 + 1000]
+}
