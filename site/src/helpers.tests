@@ -122,3 +122,50 @@ pub fn drag_to(tab: BrowserTab, from: (F64, F64), to: (F64, F64)) {
   tab.pointer_down()
   tab.point_at(map, to.0, to.1)
 }
+
+// A note's first step, voice, pitch and number of steps.
+pub type Sung = (Int, Int, Int, Int)
+
+// Presses a button, and lists the notes that begin in so many steps of a quarter of a second.
+pub fn notes_after(tab: BrowserTab, button: Str, steps: Int) -> List<Sung> {
+  var notes = List<Sung>(), sent = Speaker.play.calls.size
+  tab.click(button)
+  for step in 0..steps {
+    wait(if step == 0 { 125ms } else { 250ms })
+    calls = Speaker.play.calls
+    for call in calls[sent..] {
+      notes.push((step, Int(call.args.voice), call.args.pitch, call.args.length.ms() / 250))
+    }
+
+    sent = calls.size
+  }
+
+  notes.sorted()
+}
+
+pub fn notes_in_midi(file: [u8]) -> List<Sung> {
+  var notes = List<Sung>(), began = [0; 4], ticks = 0, at = 22
+  while at < file.size {
+    var delay = 0
+    loop {
+      delay = delay * 128 + Int(file[at]) % 128
+      at += 1
+      if file[at - 1] < 128 { break }
+    }
+
+    ticks += delay
+    (step, kind, voice) = (ticks / 48, file[at] / 16, Int(file[at] % 16))
+    if kind == 9 { began[voice] = step }
+    if kind == 8 {
+      notes.push((began[voice], voice, Int(file[at + 1]), step - began[voice]))
+    }
+
+    at += match kind {
+      0xc => 2
+      0xf => 3 + Int(file[at + 2])
+      else => 3
+    }
+  }
+
+  notes.sorted()
+}

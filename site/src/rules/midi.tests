@@ -1,5 +1,5 @@
 import codec
-import ./phrases { Crossing, Phrase }
+import ./phrases { Phrase }
 
 // The bass plays middle C twice, for two beats each time.
 fn two_notes(start: Int) -> Entry {
@@ -25,6 +25,19 @@ test "a file has its header, instruments, tempo and notes, and begins at its fir
     "00ff2f00",
   ]
   expect codec.hex(midi_file([two_notes(40)], 40)) == expected.join("").replace(" ", "")
+}
+
+test "a sheet's file has each change of tempo, and keeps the time of a rest at its end" {
+  (fast, slow) = (two_notes(40), Entry { ..two_notes(40), tempo: 60 })
+  var sheet = Sheet.between([fast], fast.phrase, fast.phrase)
+  sheet.append(Sheet.between([slow], slow.phrase, slow.phrase), [:bass])
+  expected = [
+    "00ff510307a120",
+    "00913c5a 8140813c00 00913c5a 8140813c00",
+    "8140ff51030f4240",
+    "8440ff2f00",
+  ]
+  expect codec.hex(sheet_as_midi(sheet)[34..]) == expected.join("").replace(" ", "")
 }
 
 test "a phrase that was cut short ends where the next begins" {

@@ -1,6 +1,6 @@
 import json
 import test_tabs { BrowserTab, css, open_tab, wait }
-import ../helpers { Listener, heard, open_tune, sign_of }
+import ../helpers { Listener, heard, notes_after, notes_in_midi, open_tune, sign_of }
 import ../rules/performance { Performance }
 import ../rules/phrases { Crossing }
 import ../rules/tunes { Tune }
@@ -145,53 +145,6 @@ test "a tab keeps clear of a sitting that it hadn't heard of, though the clock h
   wait(3s)
   first.reload()
   expect fares(first) == "6 2 6 2 77"
-}
-
-// A note's first step, voice, pitch and number of steps.
-type Sung = (Int, Int, Int, Int)
-
-// Presses a button, and lists the notes that begin in so many steps of a quarter of a second.
-fn notes_after(tab: BrowserTab, button: Str, steps: Int) -> List<Sung> {
-  var notes = List<Sung>(), sent = Speaker.play.calls.size
-  tab.click(button)
-  for step in 0..steps {
-    wait(if step == 0 { 125ms } else { 250ms })
-    calls = Speaker.play.calls
-    for call in calls[sent..] {
-      notes.push((step, Int(call.args.voice), call.args.pitch, call.args.length.ms() / 250))
-    }
-
-    sent = calls.size
-  }
-
-  notes.sorted()
-}
-
-fn notes_in_midi(file: [u8]) -> List<Sung> {
-  var notes = List<Sung>(), began = [0; 4], ticks = 0, at = 22
-  while at < file.size {
-    var delay = 0
-    loop {
-      delay = delay * 128 + Int(file[at]) % 128
-      at += 1
-      if file[at - 1] < 128 { break }
-    }
-
-    ticks += delay
-    (step, kind, voice) = (ticks / 48, file[at] / 16, Int(file[at] % 16))
-    if kind == 9 { began[voice] = step }
-    if kind == 8 {
-      notes.push((began[voice], voice, Int(file[at + 1]), step - began[voice]))
-    }
-
-    at += match kind {
-      0xc => 2
-      0xf => 3 + Int(file[at + 2])
-      else => 3
-    }
-  }
-
-  notes.sorted()
 }
 
 test "from any phrase, a replay and a MIDI file both have just what was heard from then on" {

@@ -1,7 +1,9 @@
 // The panel where the song is arranged, played and saved.
+import browser
 import icons { Icon }
 import extra/sortable { Sortable }
-import ../rules/song { length_text }
+import ../rules/midi { sheet_as_midi }
+import ../rules/song { length_text, written_out }
 import ../state/player
 import ../state/songbook
 import ./passage { PassageCard }
@@ -11,6 +13,11 @@ fn number_of(id: Int) -> Int? { songbook.current.position_of(id).map(at => at + 
 fn play_or_stop() {
   if player.is_playing_song { return player.stop_replay() }
   if songbook.current.passages.first() is some(first) { player.play_song_from(first.id) }
+}
+
+fn save_as_midi() {
+  bytes = sheet_as_midi(written_out(songbook.current.passages))
+  Files.download(File([Uint8Array(bytes)], "troll-bridge-song.mid"))
 }
 
 pub view SongPanel() {
@@ -28,6 +35,11 @@ pub view SongPanel() {
         }
       </button>
     </header>
+    <div class="row saving">
+      <button class="small" disabled={@passages.is_empty()} on.click={save_as_midi()}>
+        <Icon name={icons.download}/> "Save MIDI"
+      </button>
+    </div>
     if @passages.is_empty() {
       <p class="muted">
         "Keep the good parts here. Play for a while, then pick two rows of the ledger, or one row twice."

@@ -1,6 +1,8 @@
+import codec
 import test_tabs { BrowserTab, css, open_tab, wait }
 import ../helpers {
-  Listener, arrange_morning_song, fill_ledger, heard, open_tune, pick_rows, set_times, tolls_shown,
+  Listener, arrange_morning_song, fill_ledger, heard, notes_after, notes_in_midi, open_tune,
+  pick_rows, set_times, song_shown, tolls_shown,
 }
 import ../sound/speaker { Speaker }
 
@@ -14,9 +16,10 @@ fn goats_drawn(tab: BrowserTab) -> List<Text?> {
   ["melody", "bass"].map(voice => tab.attribute(css(".goat.voice-{voice}"), "transform"))
 }
 
-test "an empty song can't be played, and its panel says how to begin" {
+test "an empty song can't be played or saved, and its panel says how to begin" {
   tab = open_tab("/")
-  expect tab.is_disabled("Play song") and tab.has_text(css(".song"), "pick two rows of the ledger")
+  expect tab.is_disabled("Play song") and tab.is_disabled("Save MIDI")
+  expect tab.has_text(css(".song"), "pick two rows of the ledger")
 }
 
 test "the song plays to its end, with its sounding passage marked, though a goat is muted" {
@@ -120,4 +123,61 @@ test "a note that's held through a change of tempo follows it, whoever is left o
 
   // Pip's second phrase brought the new tempo, halfway through Gruff's second note.
   expect Speaker.play.calls[before..].map(call => call.args.length.ms()) == [2000, 2000 + 1000]
+}
+
+// The ticket's case 4. The ledger's first six rows are from "Morning crossing".
+fn arrange_two_tunes() -> BrowserTab {
+  tab = arrange_morning_song()
+  for button in ["Tunes", "Two ways round"] { tab.click(button) }
+  fill_ledger(tab, 6s)
+  pick_rows(tab, [9, 9])
+  tab
+}
+
+test "passages of two tunes keep their own tempos, on the page and in the MIDI file" {
+  tab = arrange_two_tunes()
+  expect song_shown(tab) == "0:22, 8 beats, 16 beats, 4 beats"
+  tab.click("Save MIDI")
+  file = tab.downloads()[0]
+  notes = notes_in_midi(file.body)
+  expect file.name == "troll-bridge-song.mid" and notes.size == 44
+  expect notes[42..] == [(2 * 40, 0, 69, 4), (2 * 42, 0, 64, 2)]
+
+  // A beat takes 476,190 microseconds, and then 625,000 from just before that A4.
+  hex = codec.hex(file.body)
+  expect hex.split_text("ff5103").list()[1..].map(rest => rest[..6]) == ["07441e", "098968"]
+  expect hex.contains("ff5103098968009045")
+
+  tab.click("Play from passage 3")
+  wait(3s)
+  calls = Speaker.play.calls
+  expect calls[calls.size - 2..].map(it => it.args.length) == [1250ms, 625ms]
+}
+
+test "the song plays as before, and saves the same bytes, after its ledger and fjord have gone" {
+  set_time_limit(60s)
+  tab = arrange_two_tunes()
+  tab.click("Save MIDI")
+  first_file = tab.downloads()[0].body
+  played = notes_after(tab, "Play song", 88)
+  pick_rows(tab, [1, 9])
+  for button in ["Clear", "Clear it"] { tab.click(button) }
+  tab.type("Scale", "Saga (D Dorian)")
+  tab.type("Tempo", "60")
+  for button in ["Tunes", "Open water", "Replace it"] { tab.click(button) }
+  tab.reload()
+  tab.click("Save MIDI")
+  expect tab.downloads().map(file => file.body) == [first_file, first_file]
+  expect played.size == 44 and notes_after(tab, "Play song", 88) == played
+}
+
+test "the page and the MIDI file have the same notes of four goats" {
+  tab = open_tune(:round_in_the_mist)
+  tab.type("Tempo", "120")
+  fill_ledger(tab, 6s)
+  pick_rows(tab, [2, 3, 3, 3, 6, 6])
+  set_times(tab, 2, 2)
+  for button in ["Clover in passage 2", "Move passage 3 earlier", "Save MIDI"] { tab.click(button) }
+  saved = notes_in_midi(tab.downloads()[0].body)
+  expect saved.size > 40 and notes_after(tab, "Play song", 70) == saved
 }
