@@ -61,19 +61,19 @@ def open_chromium(address, profile):
     )
 
 
-def visit(script, scene=None):
+def visit(script, scene=None, timeout=60):
     """Runs a script of this folder before the page's own, and returns the JSON that it posts."""
-    return visits(1, script, scene)[0]
+    return visits(1, script, scene, timeout)[0]
 
 
-def visits(count, script, scene=None):
+def visits(count, script, scene=None, timeout=60):
     """Does that several times with one profile. The browser is killed after each, as in a crash."""
     answers = queue.Queue()
 
     def one_visit(address, profile):
         browser = open_chromium(address, profile)
         try:
-            return answers.get(timeout=60)
+            return answers.get(timeout=timeout)
         finally:
             os.killpg(browser.pid, signal.SIGKILL)
             browser.wait()

@@ -24,10 +24,11 @@ pub fn Playback.tempo(self) -> Tempo { @sheet.tempos[@step.clamp(0, @sheet.steps
 
 // The notes that begin from one step up to another.
 pub fn Playback.notes_between(self, first: Int, end: Int) -> List<Note> {
-  Voice.all.flat_map(voice => @sheet
-    .part(voice)
-    .filter(crossing => first <= crossing.start < end)
-    .map(crossing => Note { voice, crossing, opens: none }))
+  Voice.all.flat_map(
+    voice => @sheet.part(voice)
+      .filter(crossing => first <= crossing.start < end)
+      .map(crossing => Note { voice, crossing, opens: none })
+  )
 }
 
 pub fn Playback.length_of(self, note: Note) -> Duration { @sheet.length_of(note.crossing) }

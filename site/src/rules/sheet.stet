@@ -1,6 +1,6 @@
 // A sheet is music that's written out from step 0, and owes nothing to the ledger or a fjord.
 import json { Json }
-import ./music { Tempo, Voice, steps_per_beat, time_per_step }
+import ./music { Pitch, Tempo, Voice, steps_per_beat, time_per_step }
 import ./performance { grazing_steps, steps_between_departures }
 import ./phrases { Crossing, Phrase }
 import ./recording { Entry, heard_from }
@@ -33,6 +33,24 @@ pub fn Sheet.goats(self) -> List<Voice> { Voice.all.filter(voice => not @part(vo
 // A note follows a change of tempo, as it does in a MIDI file, and so never runs into the next.
 pub fn Sheet.length_of(self, note: Crossing) -> Duration {
   @tempos[note.start..note.end()].sum(tempo => time_per_step(tempo).micros()) * 1us
+}
+
+// A note, timed from the start of its sheet.
+pub data Cue { voice: Voice, pitch: Pitch, start: Duration, length: Duration }
+
+pub fn Sheet.cues(self) -> List<Cue> {
+  var starts = List<Duration>(), time = 0s
+  for tempo in @tempos {
+    starts.push(time)
+    time += time_per_step(tempo)
+  }
+
+  Voice.all.flat_map(voice => @part(voice).map(note => Cue {
+    voice,
+    pitch: note.pitch,
+    start: starts[note.start],
+    length: @length_of(note),
+  }))
 }
 
 // Writes another sheet straight after this one, without some of its goats.

@@ -60,8 +60,7 @@ pub Synth is Speaker {
     ready = synth.rig else return
     if ready.context.state != :running { wake(ready.context) }
     start = ready.context.current_time + in_seconds(delay)
-    bus = ready.buses[Int(voice)]
-    strike(bus, instrument_of(voice), hertz(pitch), start, start + in_seconds(length))
+    sing(ready.buses[Int(voice)], voice, pitch, start, start + in_seconds(length))
   }
 
   // The old bus fades out with its notes, and later ones go into a new bus.
@@ -92,13 +91,19 @@ fn gain_into(destination: AudioNode, level: F64) -> GainNode {
 
 fn build_rig() -> Rig {
   context = AudioContext()
+  hall = build_hall(context)
+  Rig { context, hall, buses: Voice.all.map(_ => gain_into(hall, 1.0)) }
+}
+
+// What goes into the hall comes out of the context, with its echo.
+pub fn build_hall(context: BaseAudioContext) -> GainNode {
   limiter = DynamicsCompressorNode(context, threshold: -8, knee: 6, ratio: 12)
   limiter.connect(context.destination)
   echo = ConvolverNode(context, buffer: dying_noise(context.sample_rate))
   echo.connect(gain_into(limiter, 0.4))
   hall = gain_into(limiter, 1.0)
   hall.connect(echo)
-  Rig { context, hall, buses: Voice.all.map(_ => gain_into(hall, 1.0)) }
+  hall
 }
 
 // Two seconds of fading noise are much like what a clap sounds like between cliffs.
@@ -115,7 +120,13 @@ fn dying_noise(sample_rate: F64) -> AudioBuffer {
   buffer
 }
 
-fn strike(bus: GainNode, instrument: Instrument, frequency: F64, start: F64, end: F64) {
+// How long a voice's note rings on after its end.
+pub fn ring_of(voice: Voice) -> Duration {
+  Duration.from_float_seconds(7.0 * instrument_of(voice).release) else panic("a release is short")
+}
+
+pub fn sing(bus: AudioNode, voice: Voice, pitch: Pitch, start: F64, end: F64) {
+  (instrument, frequency) = (instrument_of(voice), hertz(pitch))
   panner = StereoPannerNode(bus.context, pan: instrument.pan)
   panner.connect(bus)
   for (multiple, level, fade) in instrument.partials {
@@ -128,6 +139,6 @@ fn strike(bus: GainNode, instrument: Instrument, frequency: F64, start: F64, end
     wave = OscillatorNode(bus.context, frequency: frequency * multiple)
     wave.connect(envelope)
     wave.start(start)
-    wave.stop(end + 7.0 * instrument.release)
+    wave.stop(end + ring_of(voice).float_seconds())
   }
 }

@@ -24,7 +24,12 @@ action ask_to_remove(id: Int, number: Int) {
 pub view PassageCard(passage: Passage, number: Int, is_last: Bool) {
   live goats = passage.sheet.goats()
 
-  <div class="passage" role="group" aria-label="Passage {number}" aria-current={player.sounding_passage == passage.id}>
+  <div
+    class="passage"
+    role="group"
+    aria-label="Passage {number}"
+    aria-current={player.sounding_passage == passage.id}
+  >
     <div class="line">
       <h3>"{number}. " <span class="beats">"{beats_text(passage.sheet.steps())} beats"</span></h3>
       <IconButton label="Play from passage {number}" on.click={player.play_song_from(passage.id)}>

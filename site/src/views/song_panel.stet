@@ -2,8 +2,10 @@
 import browser
 import icons { Icon }
 import extra/sortable { Sortable }
+import widgets/toasts
 import ../rules/midi { sheet_as_midi }
 import ../rules/song { length_text, written_out }
+import ../sound/studio { save_wav }
 import ../state/player
 import ../state/songbook
 import ./passage { PassageCard }
@@ -18,6 +20,18 @@ fn play_or_stop() {
 fn save_as_midi() {
   bytes = sheet_as_midi(written_out(songbook.current.passages))
   Files.download(File([Uint8Array(bytes)], "troll-bridge-song.mid"))
+}
+
+const time_to_ring_out = 3s
+
+action save_as_wav() {
+  skip if running
+
+  cues = written_out(songbook.current.passages).cues()
+  length = songbook.current.length() + time_to_ring_out
+  if not await save_wav(cues, length, "troll-bridge-song.wav") {
+    toasts.show("The WAV file couldn't be made.", kind: :error, duration: 0s)
+  }
 }
 
 pub view SongPanel() {
@@ -39,6 +53,17 @@ pub view SongPanel() {
       <button class="small" disabled={@passages.is_empty()} on.click={save_as_midi()}>
         <Icon name={icons.download}/> "Save MIDI"
       </button>
+      <button
+        class="small"
+        disabled={@passages.is_empty()}
+        aria-busy={save_as_wav.running}
+        on.click={save_as_wav()}
+      >
+        <Icon name={icons.download}/> "Save WAV"
+      </button>
+      <small class="muted" role="status">
+        if save_as_wav.running { "Making the WAV…" }
+      </small>
     </div>
     if @passages.is_empty() {
       <p class="muted">

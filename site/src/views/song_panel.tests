@@ -1,5 +1,5 @@
 import codec
-import test_tabs { BrowserTab, css, open_tab, wait }
+import test_tabs { BrowserTab, becomes_true, css, open_tab, wait }
 import ../helpers {
   Listener, arrange_morning_song, fill_ledger, heard, notes_after, notes_in_midi, open_tune,
   pick_rows, set_times, song_shown, tolls_shown,
@@ -18,7 +18,7 @@ fn goats_drawn(tab: BrowserTab) -> List<Text?> {
 
 test "an empty song can't be played or saved, and its panel says how to begin" {
   tab = open_tab("/")
-  expect tab.is_disabled("Play song") and tab.is_disabled("Save MIDI")
+  expect ["Play song", "Save MIDI", "Save WAV"].all(button => tab.is_disabled(button))
   expect tab.has_text(css(".song"), "pick two rows of the ledger")
 }
 
@@ -180,4 +180,20 @@ test "the page and the MIDI file have the same notes of four goats" {
   for button in ["Clover in passage 2", "Move passage 3 earlier", "Save MIDI"] { tab.click(button) }
   saved = notes_in_midi(tab.downloads()[0].body)
   expect saved.size > 40 and notes_after(tab, "Play song", 70) == saved
+}
+
+// site/test/song.py listens to a file.
+test "a WAV has the song as it was asked for, and the page shows that it's working" {
+  set_time_limit(120s)
+  tab = open_tune(:two_ways_round)
+  fill_ledger(tab, 1s)
+  pick_rows(tab, [1, 1])
+  for _ in 0..2 { tab.click("Save WAV") }
+  set_times(tab, 1, 2)
+  expect tab.is_visible("Making the WAV…") and song_shown(tab) == "0:05, 4 beats"
+  expect becomes_true(60s, () => not tab.is_visible("Making the WAV…"))
+
+  // That's 2.5 seconds, and three more to ring out.
+  expect tab.downloads().map(file => (file.name, file.body.size))
+    == [("troll-bridge-song.wav", 44 + 4 * 242_550)]
 }

@@ -1,0 +1,74 @@
+// song.py puts this before the page's own script. It arranges a song, and sends back its files.
+(async () => {
+  const pause = (ms) => new Promise((done) => setTimeout(done, ms));
+  const until = async (find) => {
+    while (!find()) await pause(20);
+    return find();
+  };
+
+  const control = (label) =>
+    [...document.querySelectorAll("button, select, [role=menuitem]")]
+      .find((it) => [it.textContent.trim(), it.ariaLabel].includes(label));
+
+  if (scene.song) localStorage.setItem("stet-account/:unsent/song", JSON.stringify(scene.song));
+
+  const files = [];
+  const addressOf = URL.createObjectURL;
+  URL.createObjectURL = (blob) => {
+    files.push(blob);
+    return addressOf(blob);
+  };
+
+  const asBase64 = (file) =>
+    new Promise((done) => {
+      const reader = new FileReader();
+      reader.onload = () => done(reader.result.split(",")[1]);
+      reader.readAsDataURL(file);
+    });
+
+  // The times of the notes that reach the loudspeaker, in milliseconds.
+  const onsets = new Set();
+  const start = OscillatorNode.prototype.start;
+  OscillatorNode.prototype.start = function (when) {
+    const onset = Math.round(performance.now() + 1000 * (when - this.context.currentTime));
+    if (this.context instanceof AudioContext) onsets.add(onset);
+    start.call(this, when);
+  };
+
+  // A step is a button's label, or a select's and its choice, and waits until that's there. With a
+  // choice of null, it only waits.
+  for (const step of [...scene.steps, "Save MIDI"]) {
+    const [label, choice] = [step].flat();
+    const found = await until(() => control(label));
+    if (choice === undefined) {
+      found.click();
+    } else if (choice !== null) {
+      found.value = choice;
+      found.dispatchEvent(new Event("change", { bubbles: true }));
+    }
+    await pause(20);
+  }
+
+  await until(() => files.length === 1);
+
+  if (scene.is_short_of_memory) {
+    window.AudioBuffer = function () {
+      throw new DOMException("Out of memory", "NotSupportedError");
+    };
+  }
+
+  onsets.clear();
+  const began = performance.now();
+  control("Save WAV").click();
+  await until(() => files.length === 2 || document.querySelector(".toast[data-kind=error]"));
+  const seconds = (performance.now() - began) / 1000;
+
+  const answer = {
+    seconds,
+    onsets: [...onsets],
+    errors: [...document.querySelectorAll(".toast[data-kind=error]")].map((it) => it.textContent),
+    files: await Promise.all(files.map(asBase64)),
+  };
+
+  fetch("/answer", { method: "POST", body: JSON.stringify(answer) });
+})();
