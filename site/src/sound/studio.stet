@@ -5,7 +5,7 @@ import tasks
 import worker
 import ../rules/sheet { Cue }
 import ../rules/wav { frames_in, sample_rate }
-import ./synth { build_hall, ring_of, sing }
+import ./synth { build_hall, dying_noise, ring_of, sing }
 
 // Has the browser download a file that lasts for `length`, and returns false if it can't be made.
 pub fn save_wav(cues: [Cue], length: Duration, name: Str) -> Bool {
@@ -13,7 +13,9 @@ pub fn save_wav(cues: [Cue], length: Duration, name: Str) -> Bool {
   await tasks.isolated(() => {
     sound = await with_echo(await dry_sound(cues, length))
     Files.download(File([await wav_of(sound)], name, type: "audio/wav"))
-  }) catch _ { return false }
+  }) catch _ {
+    return false
+  }
 
   true
 }
@@ -61,8 +63,9 @@ fn dry_sound(cues: [Cue], length: Duration) -> AudioBuffer {
 }
 
 fn with_echo(dry: AudioBuffer) -> AudioBuffer {
+  clap = await worker.run(() => dying_noise(F64(sample_rate))) else fail NoWorker {}
   tape = new_tape(dry.length)
-  play_into(build_hall(tape), dry, 0s)
+  play_into(build_hall(tape, clap), dry, 0s)
   await tape.start_rendering()
 }
 

@@ -91,15 +91,20 @@ fn gain_into(destination: AudioNode, level: F64) -> GainNode {
 
 fn build_rig() -> Rig {
   context = AudioContext()
-  hall = build_hall(context)
+  hall = build_hall(context, dying_noise(context.sample_rate))
   Rig { context, hall, buses: Voice.all.map(_ => gain_into(hall, 1.0)) }
 }
 
-// What goes into the hall comes out of the context, with its echo.
-pub fn build_hall(context: BaseAudioContext) -> GainNode {
+// What goes into the hall comes out of the context, with an echo that's like the clap in its
+// two channels.
+pub fn build_hall(context: BaseAudioContext, clap: [List<F32>]) -> GainNode {
+  buffer =
+    AudioBuffer(length: clap[0].size, number_of_channels: 2, sample_rate: context.sample_rate)
+  for channel, samples in clap { buffer.copy_to_channel(samples, channel) }
+
   limiter = DynamicsCompressorNode(context, threshold: -8, knee: 6, ratio: 12)
   limiter.connect(context.destination)
-  echo = ConvolverNode(context, buffer: dying_noise(context.sample_rate))
+  echo = ConvolverNode(context, buffer: buffer)
   echo.connect(gain_into(limiter, 0.4))
   hall = gain_into(limiter, 1.0)
   hall.connect(echo)
@@ -107,17 +112,16 @@ pub fn build_hall(context: BaseAudioContext) -> GainNode {
 }
 
 // Two seconds of fading noise are much like what a clap sounds like between cliffs.
-fn dying_noise(sample_rate: F64) -> AudioBuffer {
+pub fn dying_noise(sample_rate: F64) -> List<List<F32>> {
   length = (2.0 * sample_rate).round().to_int() else panic("a sample rate is a number")
-  buffer = AudioBuffer(length: length, number_of_channels: 2, sample_rate: sample_rate)
   var noise = random.new(1)
-  for channel in 0..2 {
-    samples =
-      List.filled_by(length, i => F32((noise.float() - 0.5) * (-7.0 * F64(i) / F64(length)).exp()))
-    buffer.copy_to_channel(samples, channel)
-  }
-
-  buffer
+  List.filled_by(
+    2,
+    _ => List.filled_by(
+      length,
+      i => F32((noise.float() - 0.5) * (-7.0 * F64(i) / F64(length)).exp()),
+    ),
+  )
 }
 
 // How long a voice's note rings on after its end.
