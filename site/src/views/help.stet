@@ -17,8 +17,11 @@ pub view HelpButton() {
           <div class="stack"><Laws/></div>
           <shortcuts.Sheet commands={commands.all()}/>
         </div>
+        <h2>"Making a song"</h2>
+        <SongGuide/>
         <p class="muted">
-          "On the map, Tab goes to each island and troll, Enter selects it, and the arrows move an island."
+          "On the map, Tab goes to each island and troll, Enter selects it, and the arrows move an island. "
+          "In the song, Space lifts a passage by its handle, the arrows move it, and Space puts it down."
         </p>
       </div>
     </dialog.Dialog>
@@ -45,5 +48,24 @@ view Laws() {
     <b>"But the theme comes back. "</b>
     "When a goat has played twelve variations in a row and is about to leave again, the trolls on its "
     "theme relent. They drop straight to their starting tolls, so the goat takes its theme."
+  </p>
+}
+
+view SongGuide() {
+  <p>
+    <b>"Pick the good parts. "</b>
+    "Press the scissors on two rows of the ledger, or on one row twice, and all that the goats played "
+    "there joins the song as a passage. The rows have to be from one sitting, which lasts until the "
+    "tolls start over."
+  </p>
+  <p>
+    <b>"Arrange them. "</b>
+    "Move a passage, have it play up to eight times, or press a goat's name to leave it out or bring "
+    "it back. A song can last five minutes. Undo is only for the fjord."
+  </p>
+  <p>
+    <b>"Play it and keep it. "</b>
+    "Play from the start or from any passage, and save it as MIDI or WAV. This browser keeps the song, "
+    "whatever you do to the ledger or the fjord. Share's links don't carry it."
   </p>
 }
