@@ -49,7 +49,7 @@ pub view SongPanel() {
         }
       </button>
     </header>
-    <div class="row saving">
+    <div class="row">
       <button class="small" disabled={@passages.is_empty()} on.click={save_as_midi()}>
         <Icon name={icons.download}/> "Save MIDI"
       </button>
@@ -59,11 +59,11 @@ pub view SongPanel() {
         aria-busy={save_as_wav.running}
         on.click={save_as_wav()}
       >
-        <Icon name={icons.download}/> "Save WAV"
+        <Icon name={icons.download}/> if save_as_wav.running { "Making WAV…" } else { "Save WAV" }
       </button>
-      <small class="muted" role="status">
-        if save_as_wav.running { "Making the WAV…" }
-      </small>
+      <span class="sr-only" role="status">
+        if save_as_wav.running { "Making the WAV file" }
+      </span>
     </div>
     if @passages.is_empty() {
       <p class="muted">

@@ -188,10 +188,11 @@ test "a WAV has the song as it was asked for, and the page shows that it's worki
   tab = open_tune(:two_ways_round)
   fill_ledger(tab, 1s)
   pick_rows(tab, [1, 1])
-  for _ in 0..2 { tab.click("Save WAV") }
+  tab.click("Save WAV")
+  tab.press_in("Making WAV…", "enter")
   set_times(tab, 1, 2)
-  expect tab.is_visible("Making the WAV…") and song_shown(tab) == "0:05, 4 beats"
-  expect becomes_true(60s, () => not tab.is_visible("Making the WAV…"))
+  expect tab.is_visible("Making WAV…") and song_shown(tab) == "0:05, 4 beats"
+  expect becomes_true(60s, () => not tab.is_visible("Making WAV…"))
 
   // That's 2.5 seconds, and three more to ring out.
   expect tab.downloads().map(file => (file.name, file.body.size))
