@@ -12,12 +12,10 @@ pub type Sheet { pub readonly tempos: List<Tempo> = [], parts: Map<Voice, List<C
 pub Sheet is Json
 
 // Each note ends before the next begins, and none is held past so many steps.
-fn is_one_line(part: [Crossing], steps: Int) -> Bool {
-  for i, note in part {
-    if note.steps > (part.get(i + 1)?.start else steps) - note.start { return false }
+spec fn is_one_line(part: [Crossing], steps: Int) -> Bool {
+  every i, note in part {
+    note.start + note.steps <= if i + 1 < part.size { part[i + 1].start } else { steps }
   }
-
-  true
 }
 
 pub fn Sheet.new() -> Sheet { Sheet {} }
@@ -26,6 +24,29 @@ pub fn Sheet.steps(self) -> Size { @tempos.size }
 
 pub fn Sheet.part(self, voice: Voice) -> [Crossing] {
   if @parts.get(voice) is some(part) { part } else { [] }
+}
+
+// No goat has two notes at once, and none has one after the end.
+pub proof fn notes_keep_apart(sheet: Sheet, voice: Voice, earlier: Size, later: Size) {
+  spec part = sheet.part(voice)
+
+  require earlier < later <= part.size
+
+  claim part[earlier].start + part[earlier].steps
+    <= if later < part.size { part[later].start } else { sheet.steps() }
+
+  decreases later
+
+  if earlier + 1 < later { notes_keep_apart(sheet, voice, earlier, later - 1) }
+}
+
+// The first step, the number of steps and the pitch of each note, if the part begins at `offset`.
+spec fn timed(part: [Crossing], offset: Int) -> [(Int, Int, Int)] {
+  part.map(note => (offset + note.start, Int(note.steps), Int(note.pitch)))
+}
+
+pub spec fn Sheet.notes_from(self, offset: Int, voice: Voice) -> [(Int, Int, Int)] {
+  timed(@part(voice), offset)
 }
 
 pub fn Sheet.goats(self) -> List<Voice> { Voice.all.filter(voice => not @part(voice).is_empty()) }
@@ -55,13 +76,40 @@ pub fn Sheet.cues(self) -> List<Cue> {
 
 // Writes another sheet straight after this one, without some of its goats.
 pub fn Sheet.append(edit self, next: Sheet, left_out: [Voice]) {
+  claim @tempos == old @tempos + next.tempos
+  claim every voice: Voice {
+    @notes_from(0, voice)
+      == (old self).notes_from(0, voice)
+        + if left_out.has(voice) { [] } else { next.notes_from(old @tempos.size, voice) }
+  }
+
   offset = @tempos.size
   @tempos.extend(next.tempos)
-  for voice in Voice.all {
+  for i, voice in Voice.all {
+    invariant every _, part in @parts { is_one_line(part, @tempos.size) }
+    invariant every other: Voice {
+      if Int(other) >= i { @parts.get(other) == (old @parts).get(other) }
+    }
+
+    invariant every other: Voice {
+      if Int(other) < i {
+        timed(@parts.get(other) else [], 0)
+          == (old self).notes_from(0, other)
+            + if left_out.has(other) { [] } else { next.notes_from(offset, other) }
+      }
+    }
+
     if left_out.has(voice) { continue }
-    moved = next.part(voice).map(note => Crossing { ..note, start: offset + note.start })
-    @parts.get_or_insert(voice, []).append(moved)
+    add_notes(edit @parts.get_or_insert(voice, []), offset, next, voice)
   }
+}
+
+fn add_notes(edit part: List<Crossing>, offset: Size, next: Sheet, voice: Voice) {
+  proved require is_one_line(part, offset)
+  claim is_one_line(part, offset + next.steps())
+  claim timed(part, 0) == timed(old part, 0) + next.notes_from(offset, voice)
+
+  part.append(next.part(voice).map(note => Crossing { ..note, start: offset + note.start }))
 }
 
 spec fn can_end_at(step: Int, a: Phrase, b: Phrase) -> Bool {
@@ -83,6 +131,8 @@ fn bounds_of(a: Phrase, b: Phrase) -> (Int, Int) {
 // The passage between two of a sitting's phrases, as a replay of all the goats would play it. The
 // entries have to be in order.
 pub fn Sheet.between(sitting: [Entry], a: Phrase, b: Phrase) -> Sheet {
+  claim result.steps() == bounds_of(a, b).1 - bounds_of(a, b).0
+
   (start, end) = bounds_of(a, b)
   tempos = List.filled_by(end - start, step => tempo_at(sitting, start + step))
   entries = heard_from(sitting, start)
@@ -92,7 +142,11 @@ pub fn Sheet.between(sitting: [Entry], a: Phrase, b: Phrase) -> Sheet {
     part = entries
       .filter(entry => entry.phrase.voice == voice)
       .flat_map(entry => entry.phrase.crossings.filter_map(note => cut_out(note, start, end)))
-    if not is_one_line(part, tempos.size) { panic("a goat crosses one bridge at a time") }
+    for i, note in part {
+      next_start = part.get(i + 1)?.start else tempos.size
+      if note.end() > next_start { panic("a goat crosses one bridge at a time") }
+    }
+
     parts[voice] = part
   }
 

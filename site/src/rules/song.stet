@@ -1,6 +1,6 @@
 // The song: passages from the ledger, as the player has arranged them.
 import json { Json }
-import ./music { Voice, steps_per_beat }
+import ./music { Tempo, Voice, steps_per_beat, time_per_step }
 import ./sheet { Sheet }
 
 const picoseconds_per_minute = 60_000_000_000_000
@@ -16,20 +16,36 @@ pub data Passage { key id: Int, sheet: Sheet, times: Times = 1, left_out: List<V
 
 // Few tempos divide a minute evenly. In microseconds, the errors could add up to enough to let in a
 // song that's too long, or to round its length the wrong way.
-fn picoseconds(passage: Passage) -> Int {
-  passage.times
-    * passage.sheet.tempos.sum(tempo => picoseconds_per_minute / (tempo * steps_per_beat))
+fn picoseconds(passages: [Passage]) -> Int {
+  claim result == passages.sum(time_taken)
+
+  passages.sum(it => it.times * it.sheet.tempos.sum(picoseconds_per_step))
 }
 
+fn picoseconds_per_step(tempo: Tempo) -> Int { picoseconds_per_minute / (tempo * steps_per_beat) }
+
 fn fits(passages: [Passage]) -> Bool {
-  passages.sum(picoseconds) <= most_minutes * picoseconds_per_minute
+  claim result == is_short_enough(passages)
+
+  picoseconds(passages) <= most_minutes * picoseconds_per_minute
+}
+
+// In picoseconds. A step is half a beat.
+spec fn time_taken(passage: Passage) -> Int {
+  claim result >= 0
+
+  passage.times * passage.sheet.tempos.sum(tempo => 30_000_000_000_000 / tempo)
+}
+
+spec fn is_short_enough(passages: [Passage]) -> Bool {
+  passages.sum(it => time_taken(it)) <= 300_000_000_000_000
 }
 
 pub type Refusal = too_long | no_such_passage
 
 // A passage is changed by its id, which no other ever gets, since another tab may have moved it.
 pub type Song { pub readonly passages: List<Passage> = [], next_id: Int = 0 }
-  claim fits(@passages)
+  claim is_short_enough(@passages)
   claim every passage in @passages { passage.id < @next_id }
   // allow(slow-guard): five minutes has room for at most 500 passages.
   claim every later in 0..@passages.size {
@@ -40,7 +56,7 @@ pub Song is Json
 
 pub fn Song.new() -> Song { Song {} }
 
-pub fn Song.length(self) -> Duration { @passages.sum(picoseconds).ceil_div(1_000_000) * 1us }
+pub fn Song.length(self) -> Duration { picoseconds(@passages).ceil_div(1_000_000) * 1us }
 
 // To the nearest second, as in "4:05".
 pub fn length_text(length: Duration) -> Text {
@@ -48,9 +64,18 @@ pub fn length_text(length: Duration) -> Text {
   "{seconds / 60}:{(seconds % 60).zero_pad(2)}"
 }
 
-pub fn Song.position_of(self, id: Int) -> Size? { @passages.find_where(it => it.id == id) }
+pub fn Song.position_of(self, id: Int) -> Size? {
+  claim every at, passage in @passages { (result == at) == (passage.id == id) }
+
+  @passages.find_where(it => it.id == id)
+}
 
 pub fn Song.add(edit self, sheet: Sheet) {
+  spec added = Passage { id: old @next_id, sheet }
+  require sheet.steps() > 0
+  claim succeeds == is_short_enough(old @passages + [added])
+  claim if fails { identical(self, old self) } else { @passages == old @passages + [added] }
+
   longer = @passages + [Passage { id: @next_id, sheet }]
   if not fits(longer) { fail Refusal.too_long }
   @passages = longer
@@ -58,18 +83,41 @@ pub fn Song.add(edit self, sheet: Sheet) {
 }
 
 pub fn Song.remove(edit self, id: Int) {
+  claim if old @position_of(id) is some(at) {
+    succeeds and @passages == (old @passages).without(at)
+  } else {
+    fails and identical(self, old self)
+  }
+
   at = @position_of(id) else fail Refusal.no_such_passage
   _ = @passages.remove(at)
 }
 
 // Moves a passage so many places later, or earlier if that's negative, as far as there's room.
 pub fn Song.move(edit self, id: Int, places: Int) {
+  claim if old @position_of(id) is some(from) {
+    to = max(0, min(from + places, @passages.size - 1))
+    succeeds
+      and @passages[to] == (old @passages)[from]
+      and @passages.without(to) == (old @passages).without(from)
+  } else {
+    fails and identical(self, old self)
+  }
+
   at = @position_of(id) else fail Refusal.no_such_passage
   passage = @passages.remove(at)
   @passages.insert((at + places).clamp(0, @passages.size), passage)
 }
 
 pub fn Song.repeat(edit self, id: Int, times: Times) {
+  claim if fails { identical(self, old self) }
+  claim if old @position_of(id) is some(at) {
+    wanted = (old @passages).with_item_at(at, Passage { ..(old @passages)[at], times })
+    if is_short_enough(wanted) { succeeds and @passages == wanted } else { fails }
+  } else {
+    fails
+  }
+
   at = @position_of(id) else fail Refusal.no_such_passage
   var changed = copy @passages
   changed[at].times = times
@@ -78,18 +126,104 @@ pub fn Song.repeat(edit self, id: Int, times: Times) {
 }
 
 pub fn Song.set_left_out(edit self, id: Int, voice: Voice, is_left_out: Bool) {
+  claim if old @position_of(id) is some(at) {
+    (before, now_out) = ((old @passages)[at], @passages[at].left_out)
+    succeeds
+      and @passages == (old @passages).with_item_at(at, Passage { ..before, left_out: now_out })
+      and every other: Voice {
+        now_out.has(other) == if other == voice { is_left_out } else { before.left_out.has(other) }
+      }
+  } else {
+    fails and identical(self, old self)
+  }
+
   at = @position_of(id) else fail Refusal.no_such_passage
   edit left_out = @passages[at].left_out
   left_out.retain(other => other != voice)
   if is_left_out { left_out.push(voice) }
 }
 
+// A goat's notes in a passage that's played so many times, with no gap, from this step.
+spec fn repeats_of(passage: Passage, times: Int, start: Int, voice: Voice) -> [(Int, Int, Int)] {
+  decreases max(times, 0)
+
+  if times <= 0 or passage.left_out.has(voice) { return [] }
+  repeats_of(passage, times - 1, start, voice)
+    + passage.sheet.notes_from(start + (times - 1) * passage.sheet.steps(), voice)
+}
+
+// Its notes in passages that follow one another with no gap.
+spec fn notes_of(passages: [Passage], voice: Voice) -> [(Int, Int, Int)] {
+  last = passages.last() else return []
+  before = passages[..passages.size - 1]
+  start = before.sum(it => it.times * it.sheet.steps())
+  notes_of(before, voice) + repeats_of(last, last.times, start, voice)
+}
+
+spec fn tempos_of(passage: Passage, times: Int) -> [Tempo] {
+  decreases max(times, 0)
+
+  if times <= 0 { [] } else { tempos_of(passage, times - 1) + passage.sheet.tempos }
+}
+
 // What the page plays, and both files hold.
 pub fn written_out(passages: [Passage]) -> Sheet {
+  claim every voice: Voice { result.notes_from(0, voice) == notes_of(passages, voice) }
+  claim result.tempos == passages.flat_map(it => tempos_of(it, it.times))
+
   var whole = Sheet()
-  for passage in passages {
-    for _ in 0..passage.times { whole.append(passage.sheet, passage.left_out) }
+  for i, passage in passages {
+    invariant whole.tempos == passages[..i].flat_map(it => tempos_of(it, it.times))
+    invariant whole.steps() == passages[..i].sum(it => it.times * it.sheet.steps())
+    invariant every voice: Voice { whole.notes_from(0, voice) == notes_of(passages[..i], voice) }
+
+    spec before = whole
+    for times in 0..passage.times {
+      invariant whole.tempos == before.tempos + tempos_of(passage, times)
+      invariant whole.steps() == before.steps() + times * passage.sheet.steps()
+      invariant every voice: Voice {
+        whole.notes_from(0, voice)
+          == before.notes_from(0, voice) + repeats_of(passage, times, before.steps(), voice)
+      }
+
+      whole.append(passage.sheet, passage.left_out)
+    }
   }
 
   whole
+}
+
+// By the clock that the page plays to.
+spec fn microseconds(tempos: [Tempo]) -> Int { tempos.sum(tempo => time_per_step(tempo).micros()) }
+
+pub proof fn plays_for_five_minutes_at_most(song: Song) {
+  claim if written_out(song.passages) returns whole { microseconds(whole.tempos) <= 300_000_000 }
+
+  passages_keep_to_time(song.passages)
+}
+
+proof fn passages_keep_to_time(passages: [Passage]) {
+  claim microseconds(passages.flat_map(it => tempos_of(it, it.times))) * 1_000_000
+    <= passages.sum(time_taken)
+
+  if passages.last() is some(last) {
+    passages_keep_to_time(passages[..passages.size - 1])
+    repeats_keep_to_time(last, last.times)
+  }
+}
+
+proof fn repeats_keep_to_time(passage: Passage, times: Size) {
+  claim microseconds(tempos_of(passage, times)) * 1_000_000
+    <= times * passage.sheet.tempos.sum(tempo => 30_000_000_000_000 / tempo)
+
+  if times > 0 {
+    repeats_keep_to_time(passage, times - 1)
+    steps_keep_to_time(passage.sheet.tempos)
+  }
+}
+
+proof fn steps_keep_to_time(tempos: [Tempo]) {
+  claim microseconds(tempos) * 1_000_000 <= tempos.sum(tempo => 30_000_000_000_000 / tempo)
+
+  if tempos.size > 0 { steps_keep_to_time(tempos[1..]) }
 }
