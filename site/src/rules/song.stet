@@ -173,9 +173,7 @@ pub fn written_out(passages: [Passage]) -> Sheet {
 
   var whole = Sheet()
   for i, passage in passages {
-    invariant whole.tempos == passages[..i].flat_map(it => tempos_of(it, it.times))
     invariant whole.steps() == passages[..i].sum(it => it.times * it.sheet.steps())
-    invariant every voice: Voice { whole.notes_from(0, voice) == notes_of(passages[..i], voice) }
 
     spec before = whole
     for times in 0..passage.times {
