@@ -1,7 +1,7 @@
 import codec
 import json
 import test_tabs { BrowserTab, css, open_tab, wait }
-import ../helpers { Listener, fourteen_ways, heard, open_tune, sign_of, tolls_shown }
+import ../helpers { Listener, fourteen_ways, heard, open_tune, pick_rows, sign_of, tolls_shown }
 
 with test_tabs, Speaker = Listener {}
 
@@ -117,6 +117,18 @@ test "a pause and a replay of the theme leave a goat due" {
   for button in ["Page 2", "Replay phrase 1", "Page 1"] { tab.click(button) }
   wait(5s)
   expect heard(:melody).ends_with("A4 A4 E4 E4") and tolls_shown(tab) == before
+  tab.click("Play")
+  wait(750ms)
+  expect latest_row(tab) == theme_as_phrase_14
+}
+
+test "playing the theme in the song leaves a goat due" {
+  tab = play_into_phrase_13()
+  for button in ["Pause", "Page 2"] { tab.click(button) }
+  pick_rows(tab, [1, 1])
+  for button in ["Page 1", "Play song"] { tab.click(button) }
+  wait(2s)
+  expect heard(:melody).ends_with("A4 A4 E4 E4")
   tab.click("Play")
   wait(750ms)
   expect latest_row(tab) == theme_as_phrase_14

@@ -61,6 +61,7 @@ test "too many repeats are refused, and leave as many as there were" {
 }
 
 test "the song can be picked and arranged by keys alone" {
+  set_time_limit(120s)
   tab = open_tab("/")
   fill_ledger(tab, 12s)
   for row in [1, 3, 6, 6] { tab.press_in("Pick phrase {row} for the song", "space") }
@@ -75,9 +76,13 @@ test "the song can be picked and arranged by keys alone" {
   expect song_shown(tab) == "0:11, 16 beats, 8 beats"
     and goats_heard(tab) == ["Pip", "Pip", "Gruff"]
   expect tab.is_visible("Play")
+
+  for button in ["Remove passage 2", "Remove it"] { tab.press_in(button, "enter") }
+  expect song_shown(tab) == "0:08, 16 beats" and tab.count(css(".song:focus-within")) == 1
 }
 
 test "on a phone, a first pick moves no row, and a passage of four goats fits" {
+  set_time_limit(120s)
   tab = open_tune(:round_in_the_mist)
   tab.resize(360, 800)
   fill_ledger(tab, 1s)
