@@ -32,7 +32,7 @@ A goat whose last twelve phrases have all been variations is *due*. As it's abou
 
 ## The song
 
-**Picking.** Pick two rows of the ledger, in either order and on any pages, or one row twice, and their *passage* joins the end of the song. Cancel, or Escape, drops a first pick. The rows have to be from one *sitting*, a run from one start of the tolls to the next, and the ledger marks where each begins.
+**Picking.** Press the scissors on two rows of the ledger, in either order and on any pages, or on one row twice, and their *passage* joins the end of the song. Cancel, or Escape, drops a first pick. The rows have to be from one *sitting*, a run from one start of the tolls to the next, and the ledger marks where each begins.
 
 - A passage starts as the earlier row begins. It ends on the earliest first or third beat of a bar that's at least a beat after both rows' phrases, as listed, are over.
 - It holds what replaying all the goats would play in that time, at the same tempos, from the ledger as it then stands, whatever the filter. A note that's held over its start is taken up there, and one that's held over its end is cut there.
@@ -76,6 +76,7 @@ These are proved for every fjord, however it's changed from one step to the next
 
 - Between one start of the tolls and the next, no goat plays thirteen variations in a row.
 - A voice's count starts at nothing, grows by one with each variation that it sets out on, and starts over with each theme. No other step, and no change to the fjord, touches it. That the page keeps it through a pause or a replay, and starts it over at a rewind, is only tested.
+- The route that's planned for a goat's dotted trail is its theme if it's due, and otherwise the best by the signs. Drawing it is only tested.
 - A troll relents just when a goat that's due sets out on a route over its bridge, and its toll is then the starting toll.
 
 **Phrases**
@@ -91,11 +92,20 @@ These are proved for every fjord, however it's changed from one step to the next
 - A new sitting's number is above the latest that its tab knows of, and two that begin at different times of day never share one. Finding the latest is only tested.
 - The page calls for the ledger to be cleared only after a yes.
 
-Apart from that last, the proofs stop where the page takes over, so none covers the timer, storage, sound or drawing. The search for a route is proved to end. Otherwise they say nothing of a call that panics, as one would if a sum overflowed 64 bits.
+**The song**
+
+- The song is never longer than five minutes. A new passage, or more repeats, is refused just if the song would then be longer, and a change that's refused changes nothing.
+- Written out, the song has exactly its passages' notes and tempos, in order, with their repeats, with no gap and without the goats left out. No goat has two notes at once. That the page and both files play what's written out is only tested.
+- Adding, moving, repeating or removing a passage, or leaving a goat out of it, does just that, and changes no other passage.
+- A passage lasts from the start of its earlier row to the earliest first or third beat that's at least a beat after both rows. Which notes and tempos it has is only tested.
+- The page calls for a passage to be removed only after a yes.
+
+Apart from the two about a yes, the proofs stop where the page takes over, so none covers the timer, storage, sound or drawing. The search for a route is proved to end. Otherwise they say nothing of a call that panics, as one would if a sum overflowed 64 bits.
 
 ### Checked as the page runs
 
-- A fjord from a save or a link is refused if it breaks a rule above.
+- A fjord from a save or a link is refused if it breaks a rule above, and so is a saved song.
+- As a passage is cut from the ledger, it's checked that no goat has two notes at once in it. The proof for the whole song rests on that check.
 - A route is set to music only over bridges that are there, and a phrase is cut only after its start. Anything else is a bug, and panics.
 
 ### Only tested
@@ -104,6 +114,10 @@ Apart from that last, the proofs stop where the page takes over, so none covers 
 - Each goat is heard in tune and in time, Pause cuts its note short, so does stopping or muting that goat, a goat with no route is silent, and four goats don't clip. A script records the built page playing a short tune, and measures that. Nothing checks the instruments' tone.
 - The ledger keeps every phrase until you clear it. It keeps them in order through a rewind, a reload, a second tab and a clock that goes back.
 - A replay has the notes and tempos of its phrases, and leaves the tolls alone. A MIDI file has the same notes.
+- A passage has the notes and tempos that a replay of all the goats would play, for ledgers that are made at random.
+- The page, the MIDI file and the WAV have the song's notes at the same times. A script listens to a WAV from the built page, and checks its format and length, that it's unclipped, and that making it is silent.
+- Nothing but the player's changes alters the song. It outlasts a browser that's killed, a tab that missed another's change keeps it, and the player is told if it can't be read.
+- The densest song, of 8,000 notes in 500 passages, is saved as a WAV in about a minute while it plays on without a hitch. That script is site/slow/densest_song.py, which `stet test` doesn't run.
 - The fjord outlasts a browser that's killed, and a tab that missed another's save doesn't write over it. The player is told if a saved fjord can't be read.
 - In each of the four ready-made pieces, as it comes, the melody's theme wanders off and keeps returning.
 - In the built page, with all 190 bridges, the trolls relent for four goats at once.
@@ -119,10 +133,16 @@ Apart from that last, the proofs stop where the page takes over, so none covers 
 - The ledger keeps the whole phrase that a goat set out to play, even if it was muted or sent away, lost a bridge, or was cut short by a rewind.
 - The ledger keeps the tempo at which each phrase began. So in a replay, a change of tempo is heard from the next phrase of any goat.
 - A note that has begun keeps its length through a change of tempo, and isn't taken up again after a pause. A replay of all the goats begins with the rest of any note that was being held.
+- In the song, a note that's held through a change of tempo follows it, unlike in a replay. Otherwise it could run into its goat's next note, and the MIDI file would differ.
+- While the song plays, the goats stand where they paused, and the score has no titles. Clearing the ledger stops it, as it does a replay.
+- With the ledger filtered, a sitting is marked at the first of its rows that shows.
+- If a passage is refused, the first pick stays for another try.
+- A song that's halfway between two seconds shows the later.
+- A WAV that would clip is turned down as a whole. One is made at a time.
 - A muted goat still raises tolls, and is heard in a replay. A goat whose home is its pasture plays nothing.
 
 ## The code
 
-In site/src, rules/ has plain functions and their claims, state/ has the vars and what changes them, sound/ has the synthesizer, and views/ draws the page. Tests are beside what they test, and site/test has the scripts that open the built page in Chromium.
+In site/src, rules/ has plain functions and their claims, state/ has the vars and what changes them, sound/ has the synthesizer and makes WAV files with it, and views/ draws the page. Tests are beside what they test, and site/test has the scripts that open the built page in Chromium.
 
-The page uses Stet's look, icons, data table, undo, dialogs, toasts, menus, tooltips and shortcuts. It leaves out extra/zoomable, which pans by the drags and arrow keys that the map needs for building. It also leaves out tabs and extra/panes, since the map has a fixed shape and the panels are best seen together.
+The page uses Stet's look, icons, data table, sortable list, undo, dialogs, toasts, menus, tooltips and shortcuts. It leaves out extra/zoomable, which pans by the drags and arrow keys that the map needs for building. It also leaves out tabs and extra/panes, since the map has a fixed shape and the panels are best seen together.
