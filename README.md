@@ -39,6 +39,13 @@ A goat whose last twelve phrases have all been variations is *due*. As it's abou
 
 **Arranging.** Move a passage earlier or later, have it play 1 to 8 times, leave goats out and bring them back, or remove it. With every goat left out, it's a rest. Passages and repeats follow one another with no gap. Undo belongs to the fjord alone, so removing asks first. A change that would take the song past five minutes is refused whole.
 
+**Tempo.** The song's tempo is either *As played*, where each passage has the tempos at which it was picked, or a whole number from 50 to 200 beats a minute. Type a number in the song's panel and press Enter, or press As played to go back. A new song, or one that was saved before songs had a tempo, is As played.
+
+- With a number, every passage, repeat and rest goes at that tempo, and so does any passage that's added later. The length that's shown, the playing and both files follow it.
+- It changes only how fast the song goes. Every note keeps its goat, pitch, beat and number of beats, and whatever was tried in between, As played has exactly the tempos at which the passages were picked.
+- It's kept with the song, even an empty one, and changing it stops the song. It has nothing to do with the fjord's Tempo slider, the goats or the ledger's replays.
+- The five minutes are counted at the song's tempo, so a faster song has room for more. A tempo at which the song would be longer is refused, and that goes for As played too, until you've shortened the song.
+
 **Playing.** The song plays from its start or from any passage, as a replay does: the goats pause, muting is ignored, and the tolls, the counts of variations and the ledger are left alone. It stops at its end, when it's changed, or as a replay would.
 
 **Saving.** Save it as MIDI, or as a WAV file of 44,100 Hz, 16 bits and two channels, with the page's instruments and echo, and three more seconds to ring out. The music plays on while the WAV is made. A file has the song as it was when you asked.
