@@ -8,9 +8,9 @@ import ./song { Passage, written_out }
 pub type Playback { sheet: Sheet, owners: List<Int>, pub readonly step: Int = -1 }
 
 // There has to be at least one passage.
-pub fn Playback.new(passages: [Passage]) -> Playback {
+pub fn Playback.new(passages: [Passage], tempo: Tempo?) -> Playback {
   owners = passages.flat_map(it => List.filled(it.times * it.sheet.steps(), it.id))
-  Playback { sheet: written_out(passages), owners }
+  Playback { sheet: written_out(passages, tempo), owners }
 }
 
 pub fn Playback.advance(edit self) { @step += 1 }

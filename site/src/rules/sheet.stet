@@ -74,6 +74,13 @@ pub fn Sheet.cues(self) -> List<Cue> {
   }))
 }
 
+pub fn Sheet.set_tempo(edit self, tempo: Tempo) {
+  claim @tempos == (old @tempos).map(_ => tempo)
+  claim identical(@parts, old @parts)
+
+  @tempos.fill(tempo)
+}
+
 // Writes another sheet straight after this one, without some of its goats.
 pub fn Sheet.append(edit self, next: Sheet, left_out: [Voice]) {
   claim @tempos == old @tempos + next.tempos

@@ -16,37 +16,43 @@ pub data Passage { key id: Int, sheet: Sheet, times: Times = 1, left_out: List<V
 
 // Few tempos divide a minute evenly. In microseconds, the errors could add up to enough to let in a
 // song that's too long, or to round its length the wrong way.
-fn picoseconds(passages: [Passage]) -> Int {
-  claim result == passages.sum(time_taken)
+fn picoseconds(passages: [Passage], tempo: Tempo?) -> Int {
+  claim result == passages.sum(it => time_taken(it, tempo))
 
-  passages.sum(it => it.times * it.sheet.tempos.sum(picoseconds_per_step))
+  passages.sum(it => it.times * it.sheet.tempos.sum(own => picoseconds_per_step(tempo else own)))
 }
 
 fn picoseconds_per_step(tempo: Tempo) -> Int { picoseconds_per_minute / (tempo * steps_per_beat) }
 
-fn fits(passages: [Passage]) -> Bool {
-  claim result == is_short_enough(passages)
+fn fits(passages: [Passage], tempo: Tempo?) -> Bool {
+  claim result == is_short_enough(passages, tempo)
 
-  picoseconds(passages) <= most_minutes * picoseconds_per_minute
+  picoseconds(passages, tempo) <= most_minutes * picoseconds_per_minute
 }
 
 // In picoseconds. A step is half a beat.
-spec fn time_taken(passage: Passage) -> Int {
+spec fn time_taken(passage: Passage, tempo: Tempo?) -> Int {
   claim result >= 0
 
-  passage.times * passage.sheet.tempos.sum(tempo => 30_000_000_000_000 / tempo)
+  passage.times * passage.sheet.tempos.sum(own => 30_000_000_000_000 / (tempo else own))
 }
 
-spec fn is_short_enough(passages: [Passage]) -> Bool {
-  passages.sum(it => time_taken(it)) <= 300_000_000_000_000
+spec fn is_short_enough(passages: [Passage], tempo: Tempo?) -> Bool {
+  passages.sum(it => time_taken(it, tempo)) <= 300_000_000_000_000
 }
 
 pub type Refusal = too_long | no_such_passage
 
 // A passage is changed by its id, which no other ever gets, since another tab may have moved it.
-pub type Song { pub readonly passages: List<Passage> = [], next_id: Int = 0 }
-  claim is_short_enough(@passages)
+pub type Song {
+  pub readonly passages: List<Passage> = [],
+  // With none, the song goes as played. The passages keep their own tempos either way.
+  pub readonly tempo: Tempo? = none,
+  next_id: Int = 0,
+}
+  claim is_short_enough(@passages, @tempo)
   claim every passage in @passages { passage.id < @next_id }
+  claim every method except [set_tempo] { @tempo == old @tempo }
   // allow(slow-guard): five minutes has room for at most 500 passages.
   claim every later in 0..@passages.size {
     every earlier in 0..later { @passages[earlier].id != @passages[later].id }
@@ -56,7 +62,7 @@ pub Song is Json
 
 pub fn Song.new() -> Song { Song {} }
 
-pub fn Song.length(self) -> Duration { picoseconds(@passages).ceil_div(1_000_000) * 1us }
+pub fn Song.length(self) -> Duration { picoseconds(@passages, @tempo).ceil_div(1_000_000) * 1us }
 
 // To the nearest second, as in "4:05".
 pub fn length_text(length: Duration) -> Text {
@@ -73,11 +79,11 @@ pub fn Song.position_of(self, id: Int) -> Size? {
 pub fn Song.add(edit self, sheet: Sheet) {
   spec added = Passage { id: old @next_id, sheet }
   require sheet.steps() > 0
-  claim succeeds == is_short_enough(old @passages + [added])
+  claim succeeds == is_short_enough(old @passages + [added], @tempo)
   claim if fails { identical(self, old self) } else { @passages == old @passages + [added] }
 
   longer = @passages + [Passage { id: @next_id, sheet }]
-  if not fits(longer) { fail Refusal.too_long }
+  if not fits(longer, @tempo) { fail Refusal.too_long }
   @passages = longer
   @next_id += 1
 }
@@ -113,7 +119,7 @@ pub fn Song.repeat(edit self, id: Int, times: Times) {
   claim if fails { identical(self, old self) }
   claim if old @position_of(id) is some(at) {
     wanted = (old @passages).with_item_at(at, Passage { ..(old @passages)[at], times })
-    if is_short_enough(wanted) { succeeds and @passages == wanted } else { fails }
+    if is_short_enough(wanted, @tempo) { succeeds and @passages == wanted } else { fails }
   } else {
     fails
   }
@@ -121,7 +127,7 @@ pub fn Song.repeat(edit self, id: Int, times: Times) {
   at = @position_of(id) else fail Refusal.no_such_passage
   var changed = copy @passages
   changed[at].times = times
-  if not fits(changed) { fail Refusal.too_long }
+  if not fits(changed, @tempo) { fail Refusal.too_long }
   @passages = changed
 }
 
@@ -141,6 +147,15 @@ pub fn Song.set_left_out(edit self, id: Int, voice: Voice, is_left_out: Bool) {
   edit left_out = @passages[at].left_out
   left_out.retain(other => other != voice)
   if is_left_out { left_out.push(voice) }
+}
+
+pub fn Song.set_tempo(edit self, tempo: Tempo?) {
+  claim succeeds == is_short_enough(@passages, tempo)
+  claim if fails { identical(self, old self) } else { @tempo == tempo }
+  claim identical(@passages, old @passages)
+
+  if not fits(@passages, tempo) { fail Refusal.too_long }
+  @tempo = tempo
 }
 
 // A goat's notes in a passage that's played so many times, with no gap, from this step.
@@ -167,9 +182,10 @@ spec fn tempos_of(passage: Passage, times: Int) -> [Tempo] {
 }
 
 // What the page plays, and both files hold.
-pub fn written_out(passages: [Passage]) -> Sheet {
+pub fn written_out(passages: [Passage], tempo: Tempo?) -> Sheet {
+  spec as_played = passages.flat_map(it => tempos_of(it, it.times))
   claim every voice: Voice { result.notes_from(0, voice) == notes_of(passages, voice) }
-  claim result.tempos == passages.flat_map(it => tempos_of(it, it.times))
+  claim result.tempos == as_played.map(own => tempo else own)
 
   var whole = Sheet()
   for i, passage in passages {
@@ -188,6 +204,7 @@ pub fn written_out(passages: [Passage]) -> Sheet {
     }
   }
 
+  if tempo is some(steady) { whole.set_tempo(steady) }
   whole
 }
 
@@ -195,28 +212,31 @@ pub fn written_out(passages: [Passage]) -> Sheet {
 spec fn microseconds(tempos: [Tempo]) -> Int { tempos.sum(tempo => time_per_step(tempo).micros()) }
 
 pub proof fn plays_for_five_minutes_at_most(song: Song) {
-  claim if written_out(song.passages) returns whole { microseconds(whole.tempos) <= 300_000_000 }
+  claim if written_out(song.passages, song.tempo) returns whole {
+    microseconds(whole.tempos) <= 300_000_000
+  }
 
-  passages_keep_to_time(song.passages)
+  passages_keep_to_time(song.passages, song.tempo)
 }
 
-proof fn passages_keep_to_time(passages: [Passage]) {
-  claim microseconds(passages.flat_map(it => tempos_of(it, it.times))) * 1_000_000
-    <= passages.sum(time_taken)
+proof fn passages_keep_to_time(passages: [Passage], tempo: Tempo?) {
+  spec as_played = passages.flat_map(it => tempos_of(it, it.times))
+  claim microseconds(as_played.map(own => tempo else own)) * 1_000_000
+    <= passages.sum(it => time_taken(it, tempo))
 
   if passages.last() is some(last) {
-    passages_keep_to_time(passages[..passages.size - 1])
-    repeats_keep_to_time(last, last.times)
+    passages_keep_to_time(passages[..passages.size - 1], tempo)
+    repeats_keep_to_time(last, last.times, tempo)
   }
 }
 
-proof fn repeats_keep_to_time(passage: Passage, times: Size) {
-  claim microseconds(tempos_of(passage, times)) * 1_000_000
-    <= times * passage.sheet.tempos.sum(tempo => 30_000_000_000_000 / tempo)
+proof fn repeats_keep_to_time(passage: Passage, times: Size, tempo: Tempo?) {
+  claim microseconds(tempos_of(passage, times).map(own => tempo else own)) * 1_000_000
+    <= times * passage.sheet.tempos.sum(own => 30_000_000_000_000 / (tempo else own))
 
   if times > 0 {
-    repeats_keep_to_time(passage, times - 1)
-    steps_keep_to_time(passage.sheet.tempos)
+    repeats_keep_to_time(passage, times - 1, tempo)
+    steps_keep_to_time(passage.sheet.tempos.map(own => tempo else own))
   }
 }
 

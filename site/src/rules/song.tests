@@ -14,10 +14,10 @@ test "passages and repeats follow one another, without the goats that are left o
   song.set_left_out(1, :bass, true)
   song.move(1, -1)
 
-  whole = written_out(song.passages)
+  whole = written_out(song.passages, song.tempo)
   expect (note_count(whole), whole.steps(), length_text(song.length())) == (42, 2 * 40, "0:19")
   expect whole.part(:bass)[0].start == 2 * 8 and whole.part(:bass)[7].start == 2 * 24
-  expect note_count(written_out(song.passages[1..])) == 36
+  expect note_count(written_out(song.passages[1..], song.tempo)) == 36
 }
 
 test "a song may last exactly five minutes, and no longer" {
@@ -68,5 +68,79 @@ test "a save is refused if it's too long, or a goat has two notes at once" {
   expect json.try_decode<Song>(saved) == song
   for (sound, damaged) in [(`"times":1`, `"times":6`), (`"start":197`, `"start":0`)] {
     expect json.try_decode<Song>(saved.replace(sound, damaged)) is none
+  }
+}
+
+// The song that the tempo's cases begin with, of 44 notes in 44 beats.
+fn two_tunes() -> Song {
+  var song = Song()
+  song.add(passage_of(:morning_crossing, 6, 6))
+  song.add(passage_of(:morning_crossing, 1, 3))
+  song.add(passage_of(:two_ways_round, 3, 3))
+  song.set_left_out(0, :bass, true)
+  song.repeat(1, 2)
+  song
+}
+
+test "a tempo changes only how fast the song goes, and As played has its own tempos again" {
+  var song = two_tunes()
+  as_played = written_out(song.passages, song.tempo)
+  expect song.tempo is none and as_played.tempos == List.filled(80, 126) + List.filled(8, 96)
+  for tempo in 50..=200 {
+    song.set_tempo(tempo)
+    whole = written_out(song.passages, song.tempo)
+    expect whole.tempos == List.filled(88, tempo)
+    expect Voice.all.all(voice => whole.part(voice) == as_played.part(voice))
+    expect song.length().micros() == (44 * 60_000_000).ceil_div(tempo)
+  }
+
+  song.set_tempo(none)
+  expect written_out(song.passages, song.tempo) == as_played
+}
+
+test "a passage that's added later goes at the song's tempo, and keeps its own" {
+  var song = two_tunes()
+  song.set_tempo(88)
+  song.add(passage_of(:round_in_the_mist, 2, 3))
+  whole = written_out(song.passages, song.tempo)
+  expect note_count(whole) == 66 and whole.tempos == List.filled(2 * 54, 88)
+  expect length_text(song.length()) == "0:37"
+
+  song.set_tempo(none)
+  expect written_out(song.passages, song.tempo).tempos[2 * 44..] == List.filled(2 * 10, 84)
+  expect length_text(song.length()) == "0:29"
+}
+
+test "a tempo that would take the song past five minutes is refused, and so is As played" {
+  var song = Song()
+  song.add(lasting(100, 100))
+  song.repeat(0, 4)
+  expect song.set_tempo(79) fails :too_long
+  expect song.tempo is none
+  song.set_tempo(80)
+  expect song.length() == 5m
+  expect song.add(lasting(2, 200)) fails :too_long
+  expect song.repeat(0, 5) fails :too_long
+
+  // As played, this would last eight minutes.
+  song.set_tempo(160)
+  song.repeat(0, 8)
+  expect song.length() == 5m
+  expect song.set_tempo(none) fails :too_long
+  expect song.tempo == 160
+  song.repeat(0, 5)
+  song.set_tempo(none)
+  expect song.length() == 5m
+}
+
+test "a save is judged at its tempo, which has to be from 50 to 200" {
+  var song = Song()
+  song.set_tempo(200)
+  song.add(lasting(100, 50))
+  song.repeat(0, 8)
+  saved = json.encode(song)
+  expect json.try_decode<Song>(saved) == song
+  for damaged in ["159", "null", "201", "0"] {
+    expect json.try_decode<Song>(saved.replace(`"tempo":200`, `"tempo":` + damaged)) is none
   }
 }

@@ -102,7 +102,7 @@ pub fn is_being_replayed(entry: Entry) -> Bool {
 
 pub fn play_song_from(passage_id: Int) {
   at = songbook.current.position_of(passage_id) else return
-  switch_to(:playing_song(Playback(songbook.current.passages[at..])))
+  switch_to(:playing_song(Playback(songbook.current.passages[at..], songbook.current.tempo)))
 }
 
 // The song counts as a replay.

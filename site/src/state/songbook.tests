@@ -1,3 +1,4 @@
+import codec
 import json
 import test_tabs { BrowserTab, css, open_tab, role, wait }
 import ../helpers {
@@ -161,4 +162,41 @@ test "a change finds its passage after another tab has moved it, and never lands
   tab.click("Remove it")
   expect tab.is_visible("That passage was removed in another tab.")
   expect song_shown(tab) == "0:11, 8 beats"
+}
+
+// The page saved this, and made this MIDI file of it, before a song had a tempo.
+const older_song = `{"passages":[{"id":0,"sheet":{`
+  + `"tempos":[126,126,126,126,126,126,126,126,126,126,126,126,126,126,126,126],"parts":[`
+  + `["melody",[{"from":0,"to":1,"toll":1,"pitch":67,"start":0,"steps":2},`
+  + `{"from":1,"to":4,"toll":1,"pitch":69,"start":2,"steps":1},`
+  + `{"from":4,"to":7,"toll":1,"pitch":72,"start":3,"steps":1},`
+  + `{"from":7,"to":6,"toll":4,"pitch":76,"start":4,"steps":2},`
+  + `{"from":6,"to":8,"toll":1,"pitch":74,"start":6,"steps":2},`
+  + `{"from":8,"to":11,"toll":2,"pitch":72,"start":8,"steps":4}]],`
+  + `["bass",[{"from":10,"to":7,"toll":4,"pitch":36,"start":0,"steps":2},`
+  + `{"from":7,"to":4,"toll":1,"pitch":48,"start":2,"steps":2},`
+  + `{"from":4,"to":1,"toll":1,"pitch":45,"start":4,"steps":2},`
+  + `{"from":1,"to":3,"toll":4,"pitch":52,"start":6,"steps":6}]],`
+  + `["harmony",[]],["bells",[]]]},"times":2,"left_out":["bass"]},{"id":1,"sheet":{`
+  + `"tempos":[96,96,96,96,96,96,96,96,192,192,192,192,192,192,192,192],"parts":[`
+  + `["melody",[{"from":0,"to":1,"toll":1,"pitch":67,"start":0,"steps":2},`
+  + `{"from":1,"to":3,"toll":1,"pitch":72,"start":2,"steps":4},`
+  + `{"from":0,"to":1,"toll":3,"pitch":67,"start":8,"steps":2},`
+  + `{"from":1,"to":3,"toll":3,"pitch":72,"start":10,"steps":4}]],`
+  + `["bass",[]],["harmony",[]],["bells",[]]]},"times":1,"left_out":[]}],"next_id":2}`
+
+const older_midi = "4d546864000000060000000100604d54726b000000ab00c02e00c12000c24900c30900ff5103"
+  + "07441e0090435a608043000090455a308045000090485a3080480000904c5a60804c0000904a"
+  + "5a60804a000090485a8140804800814090435a608043000090455a308045000090485a308048"
+  + "0000904c5a60804c0000904a5a60804a000090485a81408048008140ff51030989680090435a"
+  + "608043000090485a814080480060ff510304c4b40090435a608043000090485a814080480060"
+  + "ff2f00"
+
+test "a song that was saved before it could have a tempo keeps its length and its MIDI file" {
+  tab = open_tab("/")
+  tab.store(:unsent, "song", older_song)
+  tab.reload()
+  tab.click("Save MIDI")
+  expect song_shown(tab) == "0:11, 8 beats, 8 beats"
+  expect codec.hex(tab.downloads()[0].body) == older_midi
 }

@@ -18,7 +18,7 @@ fn play_or_stop() {
 }
 
 fn save_as_midi() {
-  bytes = sheet_as_midi(written_out(songbook.current.passages))
+  bytes = sheet_as_midi(written_out(songbook.current.passages, songbook.current.tempo))
   Files.download(File([Uint8Array(bytes)], "troll-bridge-song.mid"))
 }
 
@@ -27,7 +27,7 @@ const time_to_ring_out = 3s
 action save_as_wav() {
   skip if running
 
-  cues = written_out(songbook.current.passages).cues()
+  cues = written_out(songbook.current.passages, songbook.current.tempo).cues()
   length = songbook.current.length() + time_to_ring_out
   if not await save_wav(cues, length, "troll-bridge-song.wav") {
     toasts.show("The WAV file couldn't be made.", kind: :error, duration: 0s)
