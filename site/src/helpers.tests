@@ -38,6 +38,26 @@ pub fn arrange_morning_song() -> BrowserTab {
   tab
 }
 
+// That song, and then the third phrase of "Two ways round", which begins at the ledger's row 7.
+pub fn arrange_two_tunes() -> BrowserTab {
+  tab = arrange_morning_song()
+  for button in ["Tunes", "Two ways round"] { tab.click(button) }
+  fill_ledger(tab, 6s)
+  pick_rows(tab, [9, 9])
+  tab
+}
+
+pub fn enter_tempo(tab: BrowserTab, tempo: Int) {
+  tab.type("Song tempo", "{tempo}")
+  tab.press("enter")
+}
+
+// The song's tempo and length, as in "88, 0:30" or "As played, 0:22".
+pub fn tempo_shown(tab: BrowserTab) -> Text {
+  pressed = tab.texts(css(".tempo [aria-pressed=true]")).join("")
+  "{tab.value("Song tempo")}{pressed}, {tab.texts(css(".song .length"))[0]}"
+}
+
 pub fn set_times(tab: BrowserTab, passage: Int, times: Int) {
   tab.type("Times to play passage {passage}", "{times}×")
 }

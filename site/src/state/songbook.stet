@@ -1,7 +1,7 @@
 // Keeps the song in the browser, and makes the player's changes to it.
 import storage
 import widgets/toasts
-import ../rules/music { Voice, beats_text }
+import ../rules/music { Tempo, Voice, beats_text }
 import ../rules/sheet { Sheet }
 import ../rules/song { Refusal, Song, Times, most_minutes }
 import ./ledger
@@ -73,5 +73,7 @@ pub fn repeat(id: Int, times: Times) { change((edit it) => it.repeat(id, times))
 pub fn set_left_out(id: Int, voice: Voice, is_left_out: Bool) {
   change((edit it) => it.set_left_out(id, voice, is_left_out))
 }
+
+pub fn set_tempo(tempo: Tempo?) { change((edit it) => it.set_tempo(tempo)) }
 
 pub fn remove(id: Int) { change((edit it) => it.remove(id)) }

@@ -2,7 +2,8 @@ import codec
 import json
 import test_tabs { BrowserTab, css, open_tab, role, wait }
 import ../helpers {
-  Listener, arrange_morning_song, fill_ledger, open_tune, pick_rows, set_times, song_shown,
+  Listener, arrange_morning_song, arrange_two_tunes, fill_ledger, open_tune, pick_rows, enter_tempo,
+  set_times, song_shown, tempo_shown,
 }
 import ../sound/speaker { Speaker }
 
@@ -164,6 +165,25 @@ test "a change finds its passage after another tab has moved it, and never lands
   expect song_shown(tab) == "0:11, 8 beats"
 }
 
+test "a tab that hasn't heard of another's tempo keeps it, and its change is measured at it" {
+  set_time_limit(60s)
+  tab = arrange_two_tunes()
+  other = open_tab("/", browser: "other")
+  other.store(:unsent, "song", saved_song(tab))
+  enter_tempo(other, 88)
+  tab.store(:unsent, "song", saved_song(other), is_heard: false)
+  expect tempo_shown(tab) == "As played, 0:22"
+  set_times(tab, 3, 2)
+  expect tempo_shown(tab) == "88, 0:33"
+}
+
+test "a tab that sets the tempo keeps a change that it hasn't heard of" {
+  tab = arrange_morning_song()
+  change_unheard(tab, ["Remove passage 1", "Remove it"])
+  enter_tempo(tab, 60)
+  expect song_shown(tab) == "0:32, 16 beats"
+}
+
 // The page saved this, and made this MIDI file of it, before a song had a tempo.
 const older_song = `{"passages":[{"id":0,"sheet":{`
   + `"tempos":[126,126,126,126,126,126,126,126,126,126,126,126,126,126,126,126],"parts":[`
@@ -192,11 +212,11 @@ const older_midi = "4d546864000000060000000100604d54726b000000ab00c02e00c12000c2
   + "608043000090485a814080480060ff510304c4b40090435a608043000090485a814080480060"
   + "ff2f00"
 
-test "a song that was saved before it could have a tempo keeps its length and its MIDI file" {
+test "a song that was saved before it could have a tempo opens As played, with the same MIDI file" {
   tab = open_tab("/")
   tab.store(:unsent, "song", older_song)
   tab.reload()
   tab.click("Save MIDI")
-  expect song_shown(tab) == "0:11, 8 beats, 8 beats"
+  expect song_shown(tab) == "0:11, 8 beats, 8 beats" and tempo_shown(tab) == "As played, 0:11"
   expect codec.hex(tab.downloads()[0].body) == older_midi
 }

@@ -41,7 +41,18 @@ pub view SongPanel() {
     <header class="row">
       <h2>"Song"</h2>
       <span class="length muted">{length_text(songbook.current.length())}</span>
-      <button class="end" disabled={@passages.is_empty()} on.click={play_or_stop()}>
+      // Stop takes the focus only once it's clicked. If it did as it's pressed, a tempo that had
+      // just been typed would stop the song, and the click would then start it again.
+      <button
+        id="play-song"
+        class="end"
+        disabled={@passages.is_empty()}
+        on.mousedown={if player.is_playing_song { event.prevent_default() }}
+        on.click={
+          play_or_stop()
+          Window.focus("play-song")
+        }
+      >
         if player.is_playing_song {
           <Icon name={icons.square}/> "Stop song"
         } else {
@@ -49,6 +60,7 @@ pub view SongPanel() {
         }
       </button>
     </header>
+    <TempoField/>
     <div class="row">
       <button class="small" disabled={@passages.is_empty()} on.click={save_as_midi()}>
         <Icon name={icons.download}/> "Save MIDI"
@@ -85,4 +97,26 @@ pub view SongPanel() {
       </Sortable>
     }
   </section>
+}
+
+// The number is typed, since a finger can't pick one of 151 on a slider. A blank is As played.
+view TempoField() {
+  live tempo = songbook.current.tempo
+
+  <div class="tempo">
+    <label>
+      <span>"Song tempo " <span class="unit muted">"in beats a minute"</span></span>
+      <input
+        type="number"
+        inputmode="numeric"
+        aria-label="Song tempo"
+        min="50"
+        max="200"
+        placeholder="50 to 200"
+        value={@tempo}
+        on.change={songbook.set_tempo(value)}
+      />
+    </label>
+    <button aria-pressed={@tempo is none} on.click={songbook.set_tempo(none)}>"As played"</button>
+  </div>
 }

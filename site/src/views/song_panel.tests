@@ -1,9 +1,10 @@
 import codec
 import test_tabs { BrowserTab, becomes_true, css, open_tab, wait }
 import ../helpers {
-  Listener, arrange_morning_song, fill_ledger, heard, notes_after, notes_in_midi, open_tune,
-  pick_rows, set_times, song_shown, tolls_shown,
+  Listener, arrange_morning_song, arrange_two_tunes, fill_ledger, heard, notes_after, notes_in_midi,
+  open_tune, pick_rows, enter_tempo, set_times, song_shown, tempo_shown, tolls_shown,
 }
+import ../rules/music { Voice }
 import ../sound/speaker { Speaker }
 
 with test_tabs, Speaker = Listener {}
@@ -125,15 +126,6 @@ test "a note that's held through a change of tempo follows it, whoever is left o
   expect Speaker.play.calls[before..].map(call => call.args.length.ms()) == [2000, 2000 + 1000]
 }
 
-// The ticket's case 4. The ledger's first six rows are from "Morning crossing".
-fn arrange_two_tunes() -> BrowserTab {
-  tab = arrange_morning_song()
-  for button in ["Tunes", "Two ways round"] { tab.click(button) }
-  fill_ledger(tab, 6s)
-  pick_rows(tab, [9, 9])
-  tab
-}
-
 test "passages of two tunes keep their own tempos, on the page and in the MIDI file" {
   tab = arrange_two_tunes()
   expect song_shown(tab) == "0:22, 8 beats, 16 beats, 4 beats"
@@ -197,4 +189,200 @@ test "a WAV has the song as it was asked for, and the page shows that it's worki
   // That's 2.5 seconds, and three more to ring out.
   expect tab.downloads().map(file => (file.name, file.body.size))
     == [("troll-bridge-song.wav", 44 + 4 * 242_550)]
+}
+
+fn saved_midi(tab: BrowserTab) -> List<u8> {
+  tab.click("Save MIDI")
+  (tab.downloads().last() else panic("it's saved")).body
+}
+
+// The microseconds in a beat, in hex, at each change of tempo.
+fn tempos_in(midi: [u8]) -> List<Text> {
+  codec.hex(midi).split_text("ff5103").list()[1..].map(rest => rest[..6])
+}
+
+// Waits from a hundredth of a second before a note is due until as long after, and names it.
+fn note_around(due: Duration, began: MonotonicTime, voice: Voice) -> Text {
+  wait(began + due - 10ms - Clock.monotonic())
+  before = heard(voice)
+  wait(20ms)
+  heard(voice)[before.size..].trim()
+}
+
+test "with a tempo, the page and the MIDI file have the same notes at that tempo throughout" {
+  set_time_limit(60s)
+  tab = arrange_two_tunes()
+  as_played = notes_in_midi(saved_midi(tab))
+  enter_tempo(tab, 88)
+  expect tempo_shown(tab) == "88, 0:30"
+  file = saved_midi(tab)
+  expect as_played.size == 44 and notes_in_midi(file) == as_played and tempos_in(file) == ["0a675a"]
+
+  bass_before = heard(:bass)
+  tab.click("Play song")
+  began = Clock.monotonic()
+  expect note_around(5450ms, began, :bass) == "C2" and heard(:bass) == "{bass_before} C2"
+  expect note_around(27_270ms, began, :melody) == "A4"
+  expect note_around(28_640ms, began, :melody) == "E4"
+  wait(1340ms)
+  expect tab.is_visible("Stop song")
+  wait(20ms)
+  expect tab.is_visible("Play song")
+
+  // At this tempo, a step takes the quarter of a second that `notes_after` counts in.
+  enter_tempo(tab, 120)
+  expect notes_after(tab, "Play song", 88) == as_played
+}
+
+test "the tempo outlasts a reload, and As played then has the MIDI file that it had at first" {
+  set_time_limit(60s)
+  tab = arrange_two_tunes()
+  first_file = saved_midi(tab)
+  enter_tempo(tab, 200)
+  expect tempo_shown(tab) == "200, 0:13"
+  enter_tempo(tab, 50)
+  expect tempo_shown(tab) == "50, 0:53"
+  tab.reload()
+  expect tempo_shown(tab) == "50, 0:53"
+  tab.click("As played")
+  expect tempo_shown(tab) == "As played, 0:22" and saved_midi(tab) == first_file
+}
+
+test "a passage that's picked later goes at the song's tempo, and at its own As played" {
+  set_time_limit(60s)
+  tab = arrange_two_tunes()
+  enter_tempo(tab, 88)
+  for button in ["Tunes", "Round in the mist"] { tab.click(button) }
+  fill_ledger(tab, 8s)
+  pick_rows(tab, [11, 12])
+  expect song_shown(tab) == "0:37, 8 beats, 16 beats, 4 beats, 10 beats"
+  file = saved_midi(tab)
+  expect notes_in_midi(file).size == 66 and tempos_in(file) == ["0a675a"]
+  tab.click("As played")
+  expect tempo_shown(tab) == "As played, 0:29"
+  expect tempos_in(saved_midi(tab)) == ["07441e", "098968", "0ae62d"]
+}
+
+test "the song's tempo and the fjord's have nothing to do with each other" {
+  set_time_limit(60s)
+  tab = arrange_two_tunes()
+  enter_tempo(tab, 88)
+  expect tab.value("Tempo") == "96"
+  for button in ["Replay phrase 9", "Play"] {
+    before = notes_sent()
+    tab.click(button)
+    wait(3s)
+    lengths = Speaker.play.calls[before..].map(call => call.args.length)
+    expect lengths.size >= 2 and lengths.all(length => length == 625ms or length == 1250ms)
+  }
+
+  tab.type("Tempo", "200")
+  expect tempo_shown(tab) == "88, 0:30"
+  tab.click("Undo")
+  expect tab.value("Tempo") == "96"
+  for button in ["Clear", "Clear it", "Tunes", "Open water"] { tab.click(button) }
+  expect tempo_shown(tab) == "88, 0:30"
+}
+
+test "a change of tempo stops the song, which then plays at it from any passage" {
+  set_time_limit(60s)
+  tab = arrange_two_tunes()
+  tab.click("Play song")
+  wait(1s)
+  tab.click("As played")
+  expect tab.is_visible("Stop song")
+  enter_tempo(tab, 88)
+  expect tab.is_visible("Play song") and tab.count(sounding) == 0
+
+  before = heard(:melody)
+  tab.click("Play from passage 3")
+  expect note_around(1360ms, Clock.monotonic(), :melody) == "E4"
+  expect heard(:melody) == "{before} A4 E4"
+  tab.click("As played")
+  expect tab.is_visible("Play song")
+}
+
+test "the tempo covers a passage whose own changed part way, a rest and an empty song" {
+  tab = open_tune(:two_ways_round)
+  fill_ledger(tab, 1s)
+  tab.type("Tempo", "192")
+  fill_ledger(tab, 2s)
+  pick_rows(tab, [1, 2])
+  expect song_shown(tab) == "0:04, 8 beats" and tempos_in(saved_midi(tab)) == ["098968", "04c4b4"]
+  enter_tempo(tab, 60)
+  expect tempo_shown(tab) == "60, 0:08" and tempos_in(saved_midi(tab)) == ["0f4240"]
+
+  // These are quarters of a second.
+  expect notes_after(tab, "Play song", 33).map(note => note.0) == [0, 4, 16, 20]
+  tab.click("Pip in passage 1")
+  expect tempo_shown(tab) == "60, 0:08"
+  for button in ["Remove passage 1", "Remove it"] { tab.click(button) }
+  expect tempo_shown(tab) == "60, 0:00"
+  enter_tempo(tab, 61)
+  tab.reload()
+  expect tempo_shown(tab) == "61, 0:00"
+}
+
+test "a tempo that would take the song past five minutes is refused, and the song plays on" {
+  set_time_limit(60s)
+  too_long = "That would make the song longer than 5 minutes."
+  tab = open_tune(:two_ways_round)
+  fill_ledger(tab, 41s)
+  pick_rows(tab, [1, 16])
+  enter_tempo(tab, 128)
+  set_times(tab, 1, 8)
+  tab.click("Play song")
+  expect tempo_shown(tab) == "128, 4:00" and not tab.is_visible(too_long)
+  if each(true, false) { enter_tempo(tab, 102) } else { tab.click("As played") }
+  expect tempo_shown(tab) == "128, 4:00" and tab.is_visible(too_long)
+  expect tab.is_visible("Stop song")
+  set_times(tab, 1, 7)
+  tab.click("As played")
+  expect tempo_shown(tab) == "As played, 4:40"
+}
+
+test "only a whole number from 50 to 200 is a tempo, and a blank is As played" {
+  tab = open_tab("/")
+  expect tempo_shown(tab) == "As played, 0:00"
+  enter_tempo(tab, 88)
+  for typed in ["49", "201", "500", "60.5", "-60"] {
+    tab.type("Song tempo", typed)
+    for key in ["enter", "tab"] { tab.press(key) }
+    expect tempo_shown(tab) == "88, 0:00"
+  }
+
+  tab.type("Song tempo", "")
+  tab.press("enter")
+  expect tempo_shown(tab) == "As played, 0:00"
+}
+
+test "the tempo can be set by keys alone, which leave the fjord alone" {
+  set_time_limit(60s)
+  tab = open_tab("/")
+  tab.click("Add an island")
+  tab.focus("Song tempo")
+  for key in ["8", "9", "backspace", "8", "enter", "up"] { tab.press(key) }
+  expect tempo_shown(tab) == "89, 0:00" and tab.count(css(".island")) == 13
+  for key in ["tab", "space"] { tab.press(key) }
+  expect tempo_shown(tab) == "As played, 0:00" and tab.is_visible("Play")
+}
+
+test "on a phone or with a mouse, Play and Stop do as they say just after a tempo is typed" {
+  set_time_limit(120s)
+  tab = open_tune(:two_ways_round)
+  tab.resize(360, 800)
+  fill_ledger(tab, 1s)
+  pick_rows(tab, [1, 1])
+  is_touched = each(true, false)
+  for (typed, button, next, shown) in [
+    ("60", "Play song", "Stop song", "60, 0:04"),
+    ("120", "Stop song", "Play song", "120, 0:02"),
+  ] {
+    tab.type("Song tempo", typed)
+    if is_touched { tab.tap(button) } else { tab.click(button) }
+    expect tab.is_visible(next) and tempo_shown(tab) == shown
+  }
+
+  tab.tap("As played")
+  expect tempo_shown(tab) == "As played, 0:03" and not tab.overflows_horizontally(css(".song"))
 }
