@@ -12,10 +12,11 @@ sys.dont_write_bytecode = True
 sys.path.insert(0, str(Path(__file__).parent.parent / "test"))
 from song import Wav, notes_in_midi, save, song_of
 
-# Four goats sing a C in every step, at the fastest tempo, in the shortest passages.
+# Four goats sing a C in every step, at the fastest tempo, in the shortest passages. As played, they
+# would take twenty minutes.
 octaves = {"melody": 72, "bass": 48, "harmony": 72, "bells": 84}
 parts = {voice: [(pitch, step, 1) for step in range(4)] for voice, pitch in octaves.items()}
-answer = save(400, steps=["Play song"], song=song_of(500, 200, 4, parts))
+answer = save(400, steps=["Play song"], song={**song_of(500, 50, 4, parts), "tempo": 200})
 
 sound, onsets = Wav(answer["files"][1]), sorted(answer["onsets"])
 longest_step = max(later - earlier for earlier, later in zip(onsets, onsets[1:]))

@@ -7,7 +7,7 @@
   };
 
   const control = (label) =>
-    [...document.querySelectorAll("button, select, [role=menuitem]")]
+    [...document.querySelectorAll("button, select, input, [role=menuitem]")]
       .find((it) => [it.textContent.trim(), it.ariaLabel].includes(label));
 
   if (scene.song) localStorage.setItem("stet-account/:unsent/song", JSON.stringify(scene.song));
@@ -35,7 +35,7 @@
     start.call(this, when);
   };
 
-  // A step is a button's label, or a select's and its choice, and waits until that's there. With a
+  // A step is a button's label, or a field's and its choice, and waits until that's there. With a
   // choice of null, it only waits.
   for (const step of [...scene.steps, "Save MIDI"]) {
     const [label, choice] = [step].flat();

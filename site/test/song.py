@@ -89,13 +89,16 @@ def play_until(row):
     return ["Play", [f"Replay phrase {row}", None], "Pause"]
 
 
+TWO_TUNES = [
+    *play_until(6), *pick(1, 3, 6, 6), ["Times to play passage 1", "2"],
+    "Gruff in passage 2", "Move passage 2 earlier",
+    "Tunes", "Two ways round", *play_until(9), *pick(9, 9),
+]
+
+
 class Song(unittest.TestCase):
     def test_both_files_have_the_same_notes_at_the_same_times(self):
-        answer = save(steps=[
-            *play_until(6), *pick(1, 3, 6, 6), ["Times to play passage 1", "2"],
-            "Gruff in passage 2", "Move passage 2 earlier",
-            "Tunes", "Two ways round", *play_until(9), *pick(9, 9),
-        ])
+        answer = save(steps=TWO_TUNES)
         notes, sound = notes_in_midi(answer["files"][0]), Wav(answer["files"][1])
         self.assertEqual(answer["onsets"], [], "making the WAV is silent")
         self.assertEqual(round(sound.seconds, 2), 24.55)
@@ -114,6 +117,21 @@ class Song(unittest.TestCase):
         self.assertGreater(sound.loudness(21.8, 22), 0)
         self.assertEqual(sound.loudness(24.4, 24.5), 0)
         self.assertTrue(0.2 < sound.peak < 0.99, sound.peak)
+
+    def test_both_files_follow_the_songs_tempo(self):
+        answer = save(steps=[*TWO_TUNES, ["Song tempo", "88"]])
+        notes, sound = notes_in_midi(answer["files"][0]), Wav(answer["files"][1])
+        self.assertEqual(sound.seconds, 33)
+        self.assertEqual(len(notes), 44)
+        for at, pitch in notes:
+            self.assertGreater(sound.strength(pitch, at, at + 0.2), 0.05, (at, pitch))
+
+        # Only Gruff sings below middle C.
+        marks = [next(note for note in notes if note[1] < 60), *notes[-2:]]
+        self.assertEqual([(round(at, 2), pitch) for at, pitch in marks], [(5.45, 36), (27.27, 69), (28.64, 64)])
+        for at, pitch in marks:
+            before = sound.strength(pitch, at - 0.04, at)
+            self.assertGreater(sound.strength(pitch, at, at + 0.04), 3 * before)
 
     # The flute hardly fades, and is panned to the right. Its note lasts for several takes.
     def test_a_long_note_is_held_without_a_break(self):
