@@ -105,7 +105,7 @@ view TempoField() {
 
   <div class="tempo">
     <label>
-      <span>"Song tempo " <span class="unit muted">"in beats a minute"</span></span>
+      <span>"Song tempo " <span class="unit muted">"beats a minute"</span></span>
       <input
         type="number"
         inputmode="numeric"
