@@ -16,7 +16,7 @@ It's written in Stet, whose pages are experimental. It has been tried only in Ch
 - **Build.** Click the water for an island, and drag from an island for a bridge. Click a troll to set its bridge's note, duration and starting toll.
 - **Add goats** for bass, harmony and bells, each with its own home and pasture. Two sliders set the trolls' greed and patience.
 - **Replay** any phrase from the ledger, or all the goats from there to the next rewind. That stretch can be saved as MIDI too.
-- **Make a song** of the good parts, by picking rows of the ledger.
+- **Make a song** of the good parts, by picking rows of the ledger, and give it one tempo if you like.
 - **Share** copies a link with your whole fjord in it. Help lists the keys.
 
 The page saves one fjord, the ledger and one song in the browser. Tolls start over at a reload or a rewind, and whenever another fjord takes this one's place. If you replace a fjord of your own, it stays under Tunes until you leave the page.
@@ -39,7 +39,7 @@ A goat whose last twelve phrases have all been variations is *due*. As it's abou
 
 **Arranging.** Move a passage earlier or later, have it play 1 to 8 times, leave goats out and bring them back, or remove it. With every goat left out, it's a rest. Passages and repeats follow one another with no gap. Undo belongs to the fjord alone, so removing asks first. A change that would take the song past five minutes is refused whole.
 
-**Tempo.** The song's tempo is either *As played*, where each passage has the tempos at which it was picked, or a whole number from 50 to 200 beats a minute. Type a number in the song's panel and press Enter, or press As played to go back. A new song, or one that was saved before songs had a tempo, is As played.
+**Tempo.** The song's tempo is either *As played*, where each passage has the tempos at which it was picked, or a whole number from 50 to 200 beats a minute. Type a number in the song's panel, and press Enter or leave the field. To go back, press As played or empty the field. A new song, or one that was saved before songs had a tempo, is As played.
 
 - With a number, every passage, repeat and rest goes at that tempo, and so does any passage that's added later. The length that's shown, the playing and both files follow it.
 - It changes only how fast the song goes. Every note keeps its goat, pitch, beat and number of beats, and whatever was tried in between, As played has exactly the tempos at which the passages were picked.
@@ -101,8 +101,9 @@ These are proved for every fjord, however it's changed from one step to the next
 
 **The song**
 
-- The song is never longer than five minutes. A new passage, or more repeats, is refused just if the song would then be longer, and a change that's refused changes nothing.
-- Written out, the song has exactly its passages' notes and tempos, in order, with their repeats, with no gap and without the goats left out. No goat has two notes at once. That the page and both files play what's written out is only tested.
+- At its tempo, the song is never longer than five minutes. A new passage, more repeats, or another tempo, even As played, is refused just if the song would then be longer, and a change that's refused changes nothing.
+- Written out, the song has exactly its passages' notes, in order, with their repeats, with no gap and without the goats left out. Whatever its tempo, each note has the same goat, pitch, beat and number of beats. No goat has two notes at once. That the page and both files play what's written out is only tested.
+- Written out, it goes at its tempo throughout, or As played at exactly its passages' tempos. Setting a tempo changes no passage, a passage is added with the tempos that it was picked at, and no other change to the song touches its tempo.
 - Adding, moving, repeating or removing a passage, or leaving a goat out of it, does just that, and changes no other passage.
 - A passage lasts from the start of its earlier row to the earliest first or third beat that's at least a beat after both rows. Which notes and tempos it has is only tested.
 - The page calls for a passage to be removed only after a yes.
@@ -122,7 +123,8 @@ Apart from the two about a yes, the proofs stop where the page takes over, so no
 - The ledger keeps every phrase until you clear it. It keeps them in order through a rewind, a reload, a second tab and a clock that goes back.
 - A replay has the notes and tempos of its phrases, and leaves the tolls alone. A MIDI file has the same notes.
 - A passage has the notes and tempos that a replay of all the goats would play, for ledgers that are made at random.
-- The page, the MIDI file and the WAV have the song's notes at the same times. A script listens to a WAV from the built page, and checks its format and length, that it's unclipped, and that making it is silent.
+- The page, the MIDI file and the WAV have the song's notes at the same times, As played or with a tempo. A script listens to a WAV from the built page, and checks its format and length, that it's unclipped, and that making it is silent.
+- The length that's shown follows the song's tempo, a change of tempo stops the song, and neither that tempo nor the fjord's moves the other. A song that was saved before it could have a tempo opens As played, with the same MIDI file.
 - Nothing but the player's changes alters the song. It outlasts a browser that's killed, a tab that missed another's change keeps it, and the player is told if it can't be read.
 - The densest song, of 8,000 notes in 500 passages, is saved as a WAV in about a minute while it plays on without a hitch. That script is site/slow/densest_song.py, which `stet test` doesn't run.
 - The fjord outlasts a browser that's killed, and a tab that missed another's save doesn't write over it. The player is told if a saved fjord can't be read.

@@ -49,7 +49,7 @@ test "the help opens and closes" {
   tab.press("?")
   expect tab.is_visible("The law of the fjord")
   expect tab.screen().contains("twelve variations in a row")
-  expect tab.is_visible("Making a song")
+  expect tab.is_visible("Making a song") and tab.is_visible("Give it one tempo.")
   tab.press("escape")
   expect not tab.is_visible("The law of the fjord")
 }

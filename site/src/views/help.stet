@@ -64,6 +64,12 @@ view SongGuide() {
     "it back. A song can last five minutes. Undo is only for the fjord."
   </p>
   <p>
+    <b>"Give it one tempo. "</b>
+    "Type a Song tempo from 50 to 200 and press Enter, and the whole song goes at that, here and in its "
+    "files. Press As played, and each passage has its own tempos again. Either is refused if the song "
+    "would then last over five minutes. The fjord's Tempo slider has nothing to do with it."
+  </p>
+  <p>
     <b>"Play it and keep it. "</b>
     "Play from the start or from any passage, and save it as MIDI or WAV. This browser keeps the song, "
     "whatever you do to the ledger or the fjord. Share's links don't carry it."
