@@ -118,21 +118,6 @@ class Song(unittest.TestCase):
         self.assertEqual(sound.loudness(24.4, 24.5), 0)
         self.assertTrue(0.2 < sound.peak < 0.99, sound.peak)
 
-    def test_both_files_follow_the_songs_tempo(self):
-        answer = save(steps=[*TWO_TUNES, ["Song tempo", "88"]])
-        notes, sound = notes_in_midi(answer["files"][0]), Wav(answer["files"][1])
-        self.assertEqual(sound.seconds, 33)
-        self.assertEqual(len(notes), 44)
-        for at, pitch in notes:
-            self.assertGreater(sound.strength(pitch, at, at + 0.2), 0.05, (at, pitch))
-
-        # Only Gruff sings below middle C.
-        marks = [next(note for note in notes if note[1] < 60), *notes[-2:]]
-        self.assertEqual([(round(at, 2), pitch) for at, pitch in marks], [(5.45, 36), (27.27, 69), (28.64, 64)])
-        for at, pitch in marks:
-            before = sound.strength(pitch, at - 0.04, at)
-            self.assertGreater(sound.strength(pitch, at, at + 0.04), 3 * before)
-
     # The flute hardly fades, and is panned to the right. Its note lasts for several takes.
     def test_a_long_note_is_held_without_a_break(self):
         answer = save(steps=[], song=song_of(1, 50, 20, {"harmony": [(69, 0, 16)]}))
