@@ -56,7 +56,9 @@ A goat whose last twelve phrases have all been variations is *due*. As it's abou
 
 ### Proved
 
-These are proved for every fjord, however it's changed from one step to the next.
+These are proved for every fjord and song, however they're changed. The proofs cover the rules, and not the page that follows them. So what your clicks ask for, and what's then shown, heard, stored or put in a file, is only tested. The two rules about saying yes are the exception, and are proved of the whole page.
+
+No proof covers a panic, such as a sum too large for 64 bits would cause. The search for a route is proved to end.
 
 **Routes**
 
@@ -68,47 +70,46 @@ These are proved for every fjord, however it's changed from one step to the next
 **Building**
 
 - Every bridge joins two islands, and every goat's home and pasture are on the map.
-- Raising an island, or setting or removing a bridge, loses nothing else. Sinking an island loses only that and its own bridges. Other edits, and the gestures that lead to these, are only tested.
+- Raising an island, or setting or removing a bridge, loses nothing else. Sinking an island loses only that and its own bridges. Other edits are only tested.
 - The search for open water finds room for an island whenever there is some.
 
 **Tolls**
 
 - Every toll is a whole number of coins, and is never below its bridge's starting toll.
-- Unless its troll relents in that same step, a toll grows by the trolls' greed for each goat that gets across that bridge. Its troll adds nothing otherwise.
-- Each time that a bridge has been empty for as long as the trolls' patience, its troll takes off a quarter of what it has added, rounded up, or all of it if it relents just then. So a neglected bridge gets all the way back to its starting toll.
-- A toll falls by itself only through that neglect, or because its troll relents.
-- The troll of a bridge that has gone is forgotten. That the page sees to this during a pause too is tested.
+- A toll grows by the trolls' greed for each goat that gets across its bridge, and its troll adds nothing otherwise.
+- Each time that a bridge has been empty for as long as the trolls' patience, its troll takes off a quarter of what it has added, rounded up. So a neglected bridge gets all the way back to its starting toll.
+- A toll falls by itself only through that neglect, or because its troll relents. Relenting overrides a rise or a fall at the same moment.
+- When a bridge is removed, what its troll had added is forgotten.
 
 **The theme's return**
 
 - Between one start of the tolls and the next, no goat plays thirteen variations in a row.
-- A voice's count starts at nothing, grows by one with each variation that it sets out on, and starts over with each theme. No other step, and no change to the fjord, touches it. That the page keeps it through a pause or a replay, and starts it over at a rewind, is only tested.
-- The route that's planned for a goat's dotted trail is its theme if it's due, and otherwise the best by the signs. Drawing it is only tested.
+- A goat's count of variations starts at nothing, grows by one with each that it sets out on, and starts over with each theme. Nothing else in the music, and no change to the fjord, touches it. That the page keeps it through a pause or a replay, and starts it over at a rewind, is only tested.
+- A goat's dotted trail is its theme if it's due, and otherwise the best route by the signs.
 - A troll relents just when a goat that's due sets out on a route over its bridge, and its toll is then the starting toll.
 
 **Phrases**
 
 - Each crossing of a phrase has its bridge's note, duration and posted toll, and begins where and when the last one ended. A plodding goat takes twice as long. Which pitch a note has in each scale and voice is only tested.
 - A phrase is called Theme just if its route is the best at the starting tolls, as its goat leaves. Which number a variation gets is only tested.
-- Each step's list of departures has every new phrase once, and no others. Writing that list in the ledger is only tested.
-- A replay's tempo is that of the last of its phrases to have begun. Playing at that tempo is only tested.
-- Once a sitting's phrases have been cut for a replay or a MIDI file, no goat has two at once. That no more is cut than has to be, and that the notes left are unchanged, is only tested.
+- Every new phrase is offered to the ledger once, and nothing else is. Writing it there is only tested.
+- A replay's tempo is that of the last of its phrases to have begun.
+- A replay or a MIDI file cuts a goat's phrase short where its next begins, so no goat has two at once. That no more is cut than has to be, and that the notes left are unchanged, is only tested.
 
 **The ledger**
 
-- A new sitting's number is above the latest that its tab knows of, and two that begin at different times of day never share one. Finding the latest is only tested.
-- The page calls for the ledger to be cleared only after a yes.
+- A new sitting is numbered after the latest that its tab knows of. Two sittings never share a number, unless they began at the same time of day, to the millisecond. Finding the latest is only tested.
+- The ledger is cleared only after you say yes.
 
 **The song**
 
-- At its tempo, the song is never longer than five minutes. A new passage, more repeats, or another tempo, even As played, is refused just if the song would then be longer, and a change that's refused changes nothing.
-- Written out, the song has exactly its passages' notes, in order, with their repeats, with no gap and without the goats left out. Whatever its tempo, each note has the same goat, pitch, beat and number of beats. No goat has two notes at once. That the page and both files play what's written out is only tested.
-- Written out, it goes at its tempo throughout, or As played at exactly its passages' tempos. Setting a tempo changes no passage, a passage is added with the tempos that it was picked at, and no other change to the song touches its tempo.
+- At its tempo, the song is never longer than five minutes. A new passage, more repeats or another tempo, even As played, is refused as too long just if it would pass that. A change that's refused changes nothing.
+- The song has exactly its passages' notes, in order, with their repeats, with no gap and without the goats left out. Whatever its tempo, each note has the same goat, pitch, beat and number of beats.
+- No goat has two notes at once in the song, if it has none in a passage. Each passage is checked for that as you pick it.
+- The song goes at its tempo throughout, or As played at exactly its passages' tempos. Setting a tempo changes no passage, and no other change to the song touches its tempo.
 - Adding, moving, repeating or removing a passage, or leaving a goat out of it, does just that, and changes no other passage.
-- A passage lasts from the start of its earlier row to the earliest first or third beat that's at least a beat after both rows. Which notes and tempos it has is only tested.
-- The page calls for a passage to be removed only after a yes.
-
-Apart from the two about a yes, the proofs stop where the page takes over, so none covers the timer, storage, sound or drawing. The search for a route is proved to end. Otherwise they say nothing of a call that panics, as one would if a sum overflowed 64 bits.
+- A passage has as many beats as there are from the start of its earlier row to the earliest first or third beat that's at least a beat after both rows. That it takes the right notes and tempos from the ledger is only tested.
+- A passage is removed only after you say yes.
 
 ### Checked as the page runs
 
