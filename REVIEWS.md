@@ -1,5 +1,33 @@
 # Reviews
 
+## 2027-01-08, of edb54b7
+
+This looked where the review below didn't: at routes and tolls, building, the keys, links and the ledger's table. One small bug was found. No wrong route, note or toll was, and no panic. The code hasn't changed since that review, so its bug and its questions still stand.
+
+### Bug: after a second tab has played, the ledger's rows move under the pointer
+
+- **Input.** In a new Chromium profile, play Morning crossing for a second, and pause. Open the page in a second tab, play for 22 seconds, pause, and close that tab. The ledger has 15 phrases. In the first tab press Play, rest the pointer on the top row's scissors for 7 seconds, and click twice.
+- **Right answer.** The top row stays row 15, Gruff's Variation 2 (C2 C3 A2 E3), and that's what is picked. The ledger says "New rows wait while you point" all the while, and its rows do hold still if the same playing is done in one tab.
+- **What it did.** The rows shifted under the pointer as new phrases began. The top row still said 15, but had become Gruff's Theme (C2 E3 G3), and the song got that phrase's passage. The rows moved in four runs out of four. No phrase was lost.
+
+### For the owner to decide
+
+1. **After a second tab has played, new phrases aren't at the top of the ledger.** In the steps above, the four new phrases went in below the closed tab's thirteen, and those were renumbered. Page 1 kept the same ten phrases, so the ledger seemed to have missed what was just heard. That lasts until the tolls start over. It keeps each sitting together, but is that worth hiding the newest phrase?
+2. **A link that opens in a new tab can cost the player their fjord, though their own tab stays open.** Build something, open a shared link in a second tab, press Replace it, and close that tab. The first tab now has the link's fjord, with Undo disabled and nothing of the player's under Tunes. The question does say "until you leave this page", but a link usually opens in a new tab, and the player may think that the first still has their work.
+3. **Save WAV needs the network.** Load the page, go offline, and save a song as WAV. It says only "The WAV file couldn't be made." It works once the network is back, but that message stays up beside the finished download. README.md says that the page has no server, and doesn't mention this.
+
+### What was tried
+
+All of it was in the built page in Chromium, with real mouse, key and touch events. The gate wasn't run.
+
+- **Routes, tolls and notes:** 40 random fjords of up to 20 islands and 190 bridges, many full of ties, each played for 300 beats on a stepped clock. All 4,555 phrases and the final signs matched a model written for this review. The trolls relented 12 times.
+- **Building:** five window sizes, and a phone's map magnified and zoomed; drags that end outside the map or the window; Escape, Undo and a right click in mid-drag; a 21st island; and 242 steps of Undo.
+- **Keys:** shortcuts in a select, on a slider and behind a dialog.
+- **Links:** the largest fjord through Share and back; a link without its padding, percent-encoded, with a query or with a full stop after it; a second link while the first is asking; and Back and Forward.
+- **The ledger and storage:** clearing from a later page or just before a reload, a browser killed in mid-play, storage that's blocked, and coming Back to a page that another tab has changed. A ledger of 150,000 phrases loaded in 4 seconds and played on.
+- **3,000 random clicks, drags and keys** among playing and replaying. The signs and the goats' panel always agreed with the saved fjord, and 123 MIDI files had no stuck or overlapping note.
+- **Twenty minutes of four goats at 200,** in real time. The page's heap didn't grow. Notes kept within about 10 ms of the beat on an idle machine, and some slipped by 70 ms or so while other browsers were busy on it.
+
 ## 2027-01-08, of d264a87
 
 One small bug was found. No wrong note, wrong toll, lost work or panic was.
