@@ -1,4 +1,4 @@
-import test_tabs { BrowserTab, css, open_tab, wait }
+import test_tabs { BrowserTab, css, open_blank_tab, open_tab, wait }
 import ../helpers { open_tune, sign_of, tolls_shown }
 
 with test_tabs
@@ -63,4 +63,62 @@ test "replaced work can be brought back, though another tab has opened a link si
   expect tab.is_disabled("Undo")
   for button in ["Tunes", "Your fjord 1"] { tab.click(button) }
   expect tolls_shown(tab) == "7 1 5 4"
+}
+
+// "Two ways round", with a fifth island.
+fn five_island_link() -> Text {
+  friend = open_tab("/", browser: "friend")
+  for button in ["Tunes", "Two ways round", "Add an island"] { friend.click(button) }
+  shared_link(friend)
+}
+
+// What Tunes says of each of the player's own fjords.
+fn own_fjords(tab: BrowserTab) -> List<Text> {
+  tab.click("Tunes")
+  listed = tab.texts(css(".tune small"))[Tune.all.size..].map(blurb => Text(blurb.cut(',').0))
+  tab.press("escape")
+  listed
+}
+
+fn islands_drawn(tab: BrowserTab) -> List<Text?> {
+  tab.texts(css(".island")).map(name => tab.attribute(name, "transform"))
+}
+
+// A frozen tab hears nothing until the other is done, so that one is given a browser of its own.
+fn in_another_tab(tab: BrowserTab, is_frozen: Bool, address: Str, steps: fn(BrowserTab)) {
+  other = open_blank_tab(browser: if is_frozen { "other" } else { "tab" })
+  if is_frozen { other.store(:unsent, "work", tab.stored(:unsent, "work")) }
+  other.visit(address)
+  steps(other)
+  if is_frozen { tab.store(:unsent, "work", other.stored(:unsent, "work")) }
+  other.close()
+}
+
+test "a fjord that's replaced in another tab stays under Tunes in this one" {
+  link = five_island_link()
+  tab = open_tune(:open_water)
+  for _ in 0..6 { tab.click("Add an island") }
+  built = islands_drawn(tab)
+  is_by_link = each(true, false)
+  in_another_tab(tab, each(false, true), if is_by_link { link } else { "/" }, other => {
+    if not is_by_link {
+      for button in ["Tunes", "The mountain king"] { other.click(button) }
+    }
+
+    other.click("Replace it")
+  })
+
+  expect tab.count(css(".island")) == if is_by_link { 5 } else { 12 }
+  expect own_fjords(tab) == ["8 islands and 0 bridges"]
+  for button in ["Tunes", "Your fjord 1"] { tab.click(button) }
+  if is_by_link { tab.click("Replace it") }
+  expect islands_drawn(tab) == built
+}
+
+test "neither a ready-made piece nor building in another tab is listed under Tunes" {
+  tab = open_tab("/")
+  other = open_tab(five_island_link())
+  expect tab.count(css(".island")) == 5 and own_fjords(tab) == []
+  for button in ["Add an island", "Add an island", "Undo"] { other.click(button) }
+  expect tab.count(css(".island")) == 6 and own_fjords(tab) == []
 }
