@@ -1,3 +1,4 @@
+import random
 import test_tabs { BrowserTab, css, open_blank_tab, open_tab, wait }
 import ../helpers { open_tune, sign_of, tolls_shown }
 
@@ -121,4 +122,88 @@ test "neither a ready-made piece nor building in another tab is listed under Tun
   expect tab.count(css(".island")) == 5 and own_fjords(tab) == []
   for button in ["Add an island", "Add an island", "Undo"] { other.click(button) }
   expect tab.count(css(".island")) == 6 and own_fjords(tab) == []
+}
+
+data Saved is json.Json { fjord: Fjord }
+
+fn saved_fjord(tab: BrowserTab) -> Fjord {
+  json.decode<Saved>(tab.stored(:unsent, "work") else panic("it's saved")).fjord
+}
+
+fn choose(tab: BrowserTab, title: Str) {
+  for button in ["Tunes", title] { tab.click(button) }
+  if tab.is_visible("Replace it") { tab.click("Replace it") }
+}
+
+// All but `hear` are done in another tab. This one is frozen until it hears.
+type Step = build | open_a_tune | open_a_link | undo | redo | hear
+
+// Each time that a tab hears of a replacement, it lists what it was showing, and it lists no more.
+fn expect_replaced_fjords_listed(steps: [Step]) {
+  link = five_island_link()
+  (tab, other) = (open_tune(:open_water), open_tab("/", browser: "other"))
+  tab.click("Add an island")
+  other.store(:unsent, "work", tab.stored(:unsent, "work"))
+
+  // For each step that can be undone or redone, whether it was a replacement.
+  var done = List<Bool>(), undone = List<Bool>()
+  var expected = List<Fjord>(), was_replaced = false
+  for step in steps + [Step.hear] {
+    before = saved_fjord(other)
+    match step {
+      :build => other.click("Add an island")
+      :open_a_tune => choose(other, "Two ways round")
+      :open_a_link => {
+        other.visit("/elsewhere")
+        other.visit(link)
+        if other.is_visible("Replace it") { other.click("Replace it") }
+        (done, undone) = ([], [])
+      }
+      :undo => if done.pop() is some(is_replacement) {
+        other.click("Undo")
+        undone.push(is_replacement)
+      }
+      :redo => if undone.pop() is some(is_replacement) {
+        other.click("Redo")
+        done.push(is_replacement)
+        if is_replacement { was_replaced = true }
+      }
+      :hear => {
+        shown = saved_fjord(tab)
+        if was_replaced and not is_ready_made(shown) and not expected.has(shown) {
+          expected.push(shown)
+        }
+
+        was_replaced = false
+        tab.store(:unsent, "work", other.stored(:unsent, "work"))
+        expect own_fjords(tab).size == expected.size
+      }
+    }
+
+    if step is :build | :open_a_tune | :open_a_link and saved_fjord(other) != before {
+      done.push(step != :build)
+      undone.clear()
+      if step != :build { was_replaced = true }
+    }
+  }
+
+  for i, own in expected {
+    choose(tab, "Your fjord {i + 1}")
+    expect saved_fjord(tab) == own
+  }
+}
+
+test "a tab lists just the fjords that were replaced while it showed them, however late it hears" {
+  set_time_limit(120s)
+  var dice = random.new(u64(each(0..16)))
+  expect_replaced_fjords_listed(List.filled_by(12, _ => Step.all[dice.below(Step.all.size)]))
+}
+
+test "Undo and Redo in another tab hide no replacement from a frozen one" {
+  set_time_limit(120s)
+  expect_replaced_fjords_listed(match each("replaced again", "built on", "redone") {
+    "replaced again" => [:open_a_tune, :build, :hear, :undo, :undo, :open_a_tune]
+    "built on" => [:open_a_tune, :undo, :build]
+    else => [:build, :open_a_tune, :hear, :undo, :hear, :redo]
+  })
 }
