@@ -19,7 +19,9 @@ It's written in Stet, whose pages are experimental. It has been tried only in Ch
 - **Make a song** of the good parts, by picking rows of the ledger, and give it one tempo if you like.
 - **Share** copies a link with your whole fjord in it. Help lists the keys.
 
-The page saves one fjord, the ledger and one song in the browser. Tolls start over at a reload or a rewind, and whenever another fjord takes this one's place. If you replace a fjord of your own, it stays under Tunes until you leave the page.
+The page saves one fjord, the ledger and one song in the browser. Tolls start over at a reload or a rewind, and whenever another fjord takes this one's place.
+
+If you replace a fjord of your own, by a link or from Tunes, it stays under Tunes in every tab that was showing it, as that tab last showed it, until you leave that tab. A ready-made piece isn't listed, no fjord is listed twice, and neither building nor Undo lists anything.
 
 ## When the trolls relent
 
@@ -129,6 +131,7 @@ No proof covers a panic, such as a sum too large for 64 bits would cause. The se
 - Nothing but the player's changes alters the song. It outlasts a browser that's killed, a tab that missed another's change keeps it, and the player is told if it can't be read.
 - The densest song, of 8,000 notes in 500 passages, is saved as a WAV in about a minute while it plays on without a hitch. That script is site/slow/densest_song.py, which `stet test` doesn't run.
 - The fjord outlasts a browser that's killed, and a tab that missed another's save doesn't write over it. The player is told if a saved fjord can't be read.
+- A tab lists just the fjords of your own that were replaced while it showed them, whatever another tab builds, opens, undoes or redoes at random, and however late it hears of that.
 - In each of the four ready-made pieces, as it comes, the melody's theme wanders off and keeps returning.
 - In the built page, with all 190 bridges, the trolls relent for four goats at once.
 - All that the page draws, and its gestures, undo, saving, links and MIDI files.

@@ -126,7 +126,7 @@ fn switch_to(next: Mode) {
 }
 
 task start_each_fjord_afresh {
-  restart on workshop.fjord_number
+  restart on workshop.fjord_number, workshop.latest_replacement
 
   rewind()
 }

@@ -1,5 +1,6 @@
 // The fjord that the player is working on, and the changes that they can make to it.
 import json { Json }
+import page
 import storage
 import extra/undo { History }
 import widgets/toasts
@@ -12,7 +13,9 @@ import ../sound/speaker { Speaker }
 pub type Piece = island(Island) | bridge(Span)
 
 // Each fjord that's opened gets the next number, which tells it from a change to the one before.
-data Work is Json { fjord: Fjord, number: Int = 0 }
+// Undo takes the number back, so it can be used twice. `replacement` is the latest replacement's id,
+// which Undo leaves alone. That tells a tab of one, however many saves it has missed.
+data Work is Json { fjord: Fjord, number: Int = 0, replacement: Text = "" }
 
 // The page's first version saved a bare fjord here.
 live first_save = storage.slot("fjord", Tune.morning_crossing.fjord())
@@ -23,13 +26,19 @@ live saved = storage.slot(
   "work",
   Work { fjord: @first_save.value },
   area: :unsent,
-  on.outside_change: @history.clear(),
+  on.outside_change: {
+    @history.clear()
+    show_saved()
+  },
 )
+
+var shown = @saved.value
 
 var history = History<Work>.new()
 var chosen: Piece? = none
 
-// The player's own fjords that were replaced in this visit. Undo may forget them, but this doesn't.
+// The player's own fjords that were replaced in this visit, in any tab. Undo may forget them, but
+// this doesn't.
 pub var set_aside: List<Fjord> = []
 
 // An island that's being dragged shows at its new place, but hasn't moved until it's put down.
@@ -37,6 +46,7 @@ var carried: (Island, Place)? = none
 
 pub live fjord = with_carried(@saved.value.fjord, @carried)
 pub live fjord_number = @saved.value.number
+pub live latest_replacement = @saved.value.replacement
 pub live can_undo = @history.can_undo()
 pub live can_redo = @history.can_redo()
 
@@ -60,11 +70,27 @@ fn with_carried(take map: Fjord, held: (Island, Place)?) -> Fjord {
 // A frozen tab can miss another's saves. A change that was meant for its old fjord is then refused,
 // or it would erase that work.
 fn copy_to_change() -> Work? {
-  shown = copy @saved.value
+  known = copy @saved.value
   @saved.read_again()
-  if @saved.value == shown { return shown }
+  if @saved.value == known { return known }
   toasts.show("The fjord was changed in another tab. Here it is as it stands now.")
   none
+}
+
+// A higher number is a replacement, whether it's new or redone.
+fn save(take work: Work) {
+  work.replacement = if work.number > @shown.number { page.uuid() } else { @shown.replacement }
+  @saved.set(work)
+  show_saved()
+}
+
+// Every save comes through here, whichever tab made it.
+fn show_saved() {
+  gone = replace(edit @shown, @saved.value)
+  if gone.replacement == @shown.replacement { return }
+  if not is_ready_made(gone.fjord) and not @set_aside.has(gone.fjord) {
+    @set_aside.push(gone.fjord)
+  }
 }
 
 // Makes the whole of a change, or else none of it and says why.
@@ -74,17 +100,17 @@ fn change(make_change: fn(edit Fjord) fails Refusal) {
     return toasts.show(explain(refusal))
   }
 
-  @saved.set(changed)
+  save(changed)
 }
 
 pub fn undo_change() {
   var earlier = copy_to_change() else return
-  if @history.undo(edit earlier) { @saved.set(earlier) }
+  if @history.undo(edit earlier) { save(earlier) }
 }
 
 pub fn redo_change() {
   var later = copy_to_change() else return
-  if @history.redo(edit later) { @saved.set(later) }
+  if @history.redo(edit later) { save(later) }
 }
 
 fn explain(refusal: Refusal) -> Text {
@@ -116,11 +142,7 @@ pub fn select_by_key(piece: Piece) {
 pub fn replace_with(other: Fjord) {
   (@chosen, @carried) = (none, none)
   before = copy_to_change() else return
-  if not is_ready_made(before.fjord) and not @set_aside.has(before.fjord) {
-    @set_aside.push(before.fjord)
-  }
-
-  @saved.set(Work { fjord: other, number: before.number + 1 })
+  save(Work { ..before, fjord: other, number: before.number + 1 })
   @history.record(before)
 }
 

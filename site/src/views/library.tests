@@ -1,5 +1,5 @@
 import random
-import test_tabs { BrowserTab, css, open_blank_tab, open_tab, wait }
+import test_tabs { BrowserTab, css, open_tab, wait }
 import ../helpers { open_tune, sign_of, tolls_shown }
 
 with test_tabs
@@ -87,9 +87,12 @@ fn islands_drawn(tab: BrowserTab) -> List<Text?> {
 
 // A frozen tab hears nothing until the other is done, so that one is given a browser of its own.
 fn in_another_tab(tab: BrowserTab, is_frozen: Bool, address: Str, steps: fn(BrowserTab)) {
-  other = open_blank_tab(browser: if is_frozen { "other" } else { "tab" })
-  if is_frozen { other.store(:unsent, "work", tab.stored(:unsent, "work")) }
-  other.visit(address)
+  profile = if is_frozen { "other" } else { "tab" }
+  if is_frozen {
+    open_tab("/", browser: profile).store(:unsent, "work", tab.stored(:unsent, "work"))
+  }
+
+  other = open_tab(address, browser: profile)
   steps(other)
   if is_frozen { tab.store(:unsent, "work", other.stored(:unsent, "work")) }
   other.close()
@@ -143,6 +146,7 @@ fn expect_replaced_fjords_listed(steps: [Step]) {
   link = five_island_link()
   (tab, other) = (open_tune(:open_water), open_tab("/", browser: "other"))
   tab.click("Add an island")
+  tab.reload()
   other.store(:unsent, "work", tab.stored(:unsent, "work"))
 
   // For each step that can be undone or redone, whether it was a replacement.
@@ -206,4 +210,16 @@ test "Undo and Redo in another tab hide no replacement from a frozen one" {
     "built on" => [:open_a_tune, :undo, :build]
     else => [:build, :open_a_tune, :hear, :undo, :hear, :redo]
   })
+}
+
+test "the tolls start over in a frozen tab, though the other undid one tune before opening the next" {
+  (tab, other) = (open_tab("/"), open_tab("/", browser: "other"))
+  choose(other, "Two ways round")
+  tab.store(:unsent, "work", other.stored(:unsent, "work"))
+  for button in ["Play", "Pause"] { tab.click(button) }
+  expect tab.is_enabled("Rewind")
+  other.click("Undo")
+  choose(other, "The mountain king")
+  tab.store(:unsent, "work", other.stored(:unsent, "work"))
+  expect tab.is_disabled("Rewind")
 }
