@@ -1,6 +1,6 @@
 import codec
 import json
-import test_tabs { BrowserTab, css, open_tab, role, wait }
+import test_tabs { BrowserTab, becomes_true, css, open_tab, role, wait }
 import ../helpers {
   Listener, arrange_morning_song, arrange_two_tunes, fill_ledger, open_tune, pick_rows, enter_tempo,
   set_times, song_shown, tempo_shown,
@@ -219,4 +219,74 @@ test "a song that was saved before it could have a tempo opens As played, with t
   tab.click("Save MIDI")
   expect song_shown(tab) == "0:11, 8 beats, 8 beats" and tempo_shown(tab) == "As played, 0:11"
   expect codec.hex(tab.downloads()[0].body) == older_midi
+}
+
+fn play_until(tab: BrowserTab, rows: Int) {
+  tab.click("Play")
+  expect becomes_true(1m, () => tab.is_visible("Replay phrase {rows}"))
+  tab.click("Pause")
+}
+
+fn sheets(tab: BrowserTab) -> List<Sheet> {
+  json.decode<Song>(saved_song(tab) else panic("it's saved")).passages.map(it => it.sheet)
+}
+
+fn note_count(sheet: Sheet) -> Int { Voice.all.sum(voice => sheet.part(voice).size) }
+
+// Picks two rows, and reads and dismisses the one message that follows.
+fn is_warned(tab: BrowserTab, rows: [Int]) -> Bool {
+  pick_rows(tab, rows)
+  added = "Added {beats_text(sheets(tab).last()?.steps() else 0)} beats to the song"
+  warning = "{added}, but goats have yet to join in. You can play on and pick it again."
+  has_warning = tab.is_visible(warning)
+  expect tab.is_visible("{added}.") != has_warning
+  tab.click("Dismiss")
+  has_warning
+}
+
+// What picking a row twice adds, as in "10 beats, 15 notes, warned".
+fn added_by(tab: BrowserTab, row: Int) -> Text {
+  warned = if is_warned(tab, [row, row]) { ", warned" } else { "" }
+  sheet = sheets(tab).last() else panic("it's added")
+  "{beats_text(sheet.steps())} beats, {note_count(sheet)} notes{warned}"
+}
+
+test "a passage that's picked too soon is added with a warning, and never changes by itself" {
+  set_time_limit(120s)
+  tab = open_tune(:round_in_the_mist)
+  play_until(tab, 4)
+  expect added_by(tab, 2) == "10 beats, 15 notes, warned"
+  expect added_by(tab, 1) == "6 beats, 15 notes"
+  play_until(tab, 6)
+  tab.click("Mute Tinker")
+  expect added_by(tab, 2) == "10 beats, 21 notes, warned"
+  play_until(tab, 7)
+  expect added_by(tab, 2) == "10 beats, 22 notes"
+  expect sheets(tab).map(note_count) == [15, 15, 21, 22]
+}
+
+test "there's no warning of a sitting that's over, or that's another tab's" {
+  set_time_limit(120s)
+  var tab = open_tune(:round_in_the_mist)
+  play_until(tab, 4)
+  match each("rewound", "begun again", "reloaded", "another tab's") {
+    "rewound" => tab.click("Rewind")
+    "begun again" => for button in ["Rewind", "Play", "Pause"] { tab.click(button) }
+    "reloaded" => tab.reload()
+    else => tab = open_tab("/")
+  }
+
+  expect added_by(tab, 2) == "10 beats, 15 notes"
+}
+
+test "a goat that will leave just as the passage ends isn't warned of" {
+  tab = open_tune(:two_ways_round)
+  play_until(tab, 1)
+  expect added_by(tab, 1) == "4 beats, 2 notes"
+}
+
+test "of two rows that are both under way, only the one that a goat will join is warned of" {
+  tab = open_tab("/")
+  play_until(tab, 4)
+  expect [added_by(tab, 3), added_by(tab, 4)] == ["8 beats, 8 notes, warned", "6 beats, 8 notes"]
 }
