@@ -1,11 +1,13 @@
 import codec
 import json
+import random
 import test_tabs { BrowserTab, becomes_true, css, open_tab, role, wait }
 import ../helpers {
   Listener, arrange_morning_song, arrange_two_tunes, fill_ledger, open_tune, pick_rows, enter_tempo,
   set_times, song_shown, tempo_shown,
 }
 import ../sound/speaker { Speaker }
+import ../rules/tunes { Tune }
 
 with test_tabs, Speaker = Listener {}
 
@@ -289,4 +291,25 @@ test "of two rows that are both under way, only the one that a goat will join is
   tab = open_tab("/")
   play_until(tab, 4)
   expect [added_by(tab, 3), added_by(tab, 4)] == ["8 beats, 8 notes, warned", "6 beats, 8 notes"]
+}
+
+test "a passage is warned of just if playing on and picking it again gives other notes" {
+  set_time_limit(120s)
+  var dice = random.new(u64(each(0..16)))
+  pieces: List<Tune> = [:morning_crossing, :mountain_king, :round_in_the_mist]
+  tab = open_tune(pieces[dice.below(pieces.size)])
+  tab.type("Tempo", "200")
+  fill_ledger(tab, 100ms + 150ms * dice.below(32))
+
+  // The fjord may be changed, or something replayed, before the rows are picked.
+  buttons: List<Text> = ["Add bells", "Send Pip away", "Mute Pip", "Replay phrase 1"]
+  if buttons.get(dice.below(6)) is some(button) and tab.is_visible(button) { tab.click(button) }
+
+  count = tab.count(css(".ledger tbody tr"))
+  rows = List.filled_by(2, _ => count - dice.below(min(count, 3)))
+  was_warned = is_warned(tab, rows)
+  first = sheets(tab)[0]
+  fill_ledger(tab, 150ms * first.steps())
+  expect not is_warned(tab, rows)
+  expect sheets(tab)[0] == first and (sheets(tab)[1] != first) == was_warned
 }
