@@ -38,6 +38,7 @@ A goat whose last twelve phrases have all been variations is *due*. As it's abou
 
 - A passage starts as the earlier row begins. It ends on the earliest first or third beat of a bar that's at least a beat after both rows' phrases, as listed, are over.
 - It holds what replaying all the goats would play in that time, at the same tempos, from the ledger as it then stands, whatever the filter. A note that's held over its start is taken up there, and one that's held over its end is cut there.
+- A passage never changes by itself, so one that's picked too soon lacks the goats that have yet to leave. It's added all the same, with a warning that you can play on and pick it again. You're warned just if its rows are from this tab's present sitting, and playing on with nothing changed would send a goat out, muted or not, before the passage ends.
 
 **Arranging.** Move a passage earlier or later, have it play 1 to 8 times, leave goats out and bring them back, or remove it. With every goat left out, it's a rest. Passages and repeats follow one another with no gap. Undo belongs to the fjord alone, so removing asks first. A change that would take the song past five minutes is refused whole.
 
@@ -126,6 +127,7 @@ No proof covers a panic, such as a sum too large for 64 bits would cause. The se
 - The ledger keeps every phrase until you clear it. It keeps them in order through a rewind, a reload, a second tab and a clock that goes back.
 - A replay has the notes and tempos of its phrases, and leaves the tolls alone. A MIDI file has the same notes.
 - A passage has the notes and tempos that a replay of all the goats would play, for ledgers that are made at random.
+- A passage from this tab's present sitting comes with a warning just if playing on and picking it again gives other notes, for rows that are picked at random moments.
 - The page, the MIDI file and the WAV have the song's notes at the same times, As played or with a tempo. A script listens to a WAV from the built page, and checks its format and length, that it's unclipped, and that making it is silent.
 - The length that's shown follows the song's tempo, a change of tempo stops the song, and neither that tempo nor the fjord's moves the other. A song that was saved before it could have a tempo opens As played, with the same MIDI file.
 - Nothing but the player's changes alters the song. It outlasts a browser that's killed, a tab that missed another's change keeps it, and the player is told if it can't be read.

@@ -497,3 +497,14 @@ pub fn Performance.departures(self) -> List<Phrase> {
 
   @walks.values().filter(phrase => phrase.start() == @next_step - 1)
 }
+
+// Whether playing on, with nothing changed, would send a goat out before this step.
+pub fn Performance.sends_goat_out_before(self, fjord: Fjord, step: Int) -> Bool {
+  var rehearsal = copy self
+  for _ in @next_step..step {
+    rehearsal.advance(fjord)
+    if not rehearsal.departures().is_empty() { return true }
+  }
+
+  false
+}

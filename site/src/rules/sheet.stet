@@ -124,7 +124,7 @@ spec fn can_end_at(step: Int, a: Phrase, b: Phrase) -> Bool {
 }
 
 // The first step of the passage between two phrases, and the first step after it.
-fn bounds_of(a: Phrase, b: Phrase) -> (Int, Int) {
+pub fn bounds_of(a: Phrase, b: Phrase) -> (Int, Int) {
   claim result.0 == min(a.start(), b.start())
 
   // It ends on the earliest first or third beat that's at least a beat after both phrases.

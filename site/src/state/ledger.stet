@@ -41,6 +41,11 @@ fn next_sitting() -> Int {
 
 pub fn end_sitting() { @has_sitting_begun = false }
 
+// Whether this tab would add to the entry's sitting if it played on.
+pub fn is_in_present_sitting(entry: Entry) -> Bool {
+  @has_sitting_begun and entry.sitting == @sitting
+}
+
 // All the entries of this one's sitting, in order.
 pub fn sitting_of(member: Entry) -> List<Entry> {
   @keys.filter_map(key => {

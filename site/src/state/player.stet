@@ -82,6 +82,10 @@ pub fn planned_route(voice: Voice, goat: Goat) -> List<Island>? {
   @concert.planned_route(workshop.fjord, voice, goat)
 }
 
+pub fn sends_goat_out_before(end: Int) -> Bool {
+  @concert.sends_goat_out_before(workshop.fjord, end)
+}
+
 pub fn play_or_pause() {
   switch_to(if @is_playing { :paused } else { :playing })
 }

@@ -2,9 +2,10 @@
 import storage
 import widgets/toasts
 import ../rules/music { Tempo, Voice, beats_text }
-import ../rules/sheet { Sheet }
+import ../rules/sheet { Sheet, bounds_of }
 import ../rules/song { Refusal, Song, Times, most_minutes }
 import ./ledger
+import ./player
 
 // Only the area :unsent outlasts a crash.
 live saved = storage.slot("song", Song(), area: :unsent)
@@ -61,7 +62,15 @@ pub fn pick(key: Str) {
   passage = Sheet.between(ledger.sitting_of(first), first.phrase, second.phrase)
   if not change((edit it) => it.add(passage)) { return }
   @picked_key = none
-  toasts.show("Added {beats_text(passage.steps())} beats to the song.", kind: :success)
+
+  added = "Added {beats_text(passage.steps())} beats to the song"
+  (_, end) = bounds_of(first.phrase, second.phrase)
+  if ledger.is_in_present_sitting(first) and player.sends_goat_out_before(end) {
+    warning = "{added}, but goats have yet to join in. You can play on and pick it again."
+    toasts.show(warning, kind: :warning, duration: 10s)
+  } else {
+    toasts.show("{added}.", kind: :success)
+  }
 }
 
 pub fn cancel_pick() { @picked_key = none }

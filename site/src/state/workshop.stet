@@ -13,8 +13,8 @@ import ../sound/speaker { Speaker }
 pub type Piece = island(Island) | bridge(Span)
 
 // Each fjord that's opened gets the next number, which tells it from a change to the one before.
-// Undo takes the number back, so it can be used twice. `replacement` is the latest replacement's id,
-// which Undo leaves alone. That tells a tab of one, however many saves it has missed.
+// Undo takes the number back, so it can be used twice. `replacement` is the latest replacement's
+// id, which Undo leaves alone. That tells a tab of one, however many saves it has missed.
 data Work is Json { fjord: Fjord, number: Int = 0, replacement: Text = "" }
 
 // The page's first version saved a bare fjord here.
