@@ -1,5 +1,5 @@
 // What the tests share.
-import test_tabs { BrowserTab, css, open_tab, wait }
+import test_tabs { BrowserTab, becomes_true, css, open_tab, wait }
 import ./rules/fjord { Bridge, Fjord, Goat, Place, Settings }
 import ./rules/islands { Span }
 import ./rules/music { Pitch, Voice, pitch_name }
@@ -22,6 +22,12 @@ pub fn fill_ledger(tab: BrowserTab, time: Duration) {
   wait(time)
   tab.click("Pause")
   tab.type("Rows per page", "50")
+}
+
+pub fn play_until(tab: BrowserTab, rows: Int) {
+  tab.click("Play")
+  expect becomes_true(1m, () => tab.is_visible("Replay phrase {rows}"))
+  tab.click("Pause")
 }
 
 pub fn pick_rows(tab: BrowserTab, rows: [Int]) {

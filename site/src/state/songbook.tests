@@ -1,10 +1,10 @@
 import codec
 import json
 import random
-import test_tabs { BrowserTab, becomes_true, css, open_tab, role, wait }
+import test_tabs { BrowserTab, css, open_tab, role, wait }
 import ../helpers {
   Listener, arrange_morning_song, arrange_two_tunes, fill_ledger, open_tune, pick_rows, enter_tempo,
-  set_times, song_shown, tempo_shown,
+  play_until, set_times, song_shown, tempo_shown,
 }
 import ../sound/speaker { Speaker }
 import ../rules/tunes { Tune }
@@ -221,12 +221,6 @@ test "a song that was saved before it could have a tempo opens As played, with t
   tab.click("Save MIDI")
   expect song_shown(tab) == "0:11, 8 beats, 8 beats" and tempo_shown(tab) == "As played, 0:11"
   expect codec.hex(tab.downloads()[0].body) == older_midi
-}
-
-fn play_until(tab: BrowserTab, rows: Int) {
-  tab.click("Play")
-  expect becomes_true(1m, () => tab.is_visible("Replay phrase {rows}"))
-  tab.click("Pause")
 }
 
 fn sheets(tab: BrowserTab) -> List<Sheet> {

@@ -1,11 +1,14 @@
-import test_tabs { BrowserTab, css, role, wait }
-import ../helpers { Listener, heard, open_tune, tolls_shown }
+import json
+import test_tabs { BrowserTab, css, open_tab, role, wait }
+import ../helpers { Listener, heard, open_tune, pick_rows, play_until, tolls_shown }
+import ../rules/song { Song }
 import ../sound/speaker { Speaker }
 
 with test_tabs, Speaker = Listener {}
 
 const rows = css(".ledger tbody tr")
 const numbers = css(".ledger tbody tr > :first-child")
+const openings = css(".ledger tbody tr:has(.opening) > :first-child")
 const three_phrases = "G4 C5 G4 C5 A4"
 
 // In "Two ways round", a phrase begins every 2.5 seconds.
@@ -127,6 +130,32 @@ test "rows hold still under the pointer" {
   expect tab.texts(numbers) == ["2", "1"]
 }
 
+test "rows hold still under the pointer, though new ones go in below another tab's" {
+  set_time_limit(120s)
+  tab = open_tab("/")
+  play_until(tab, 2)
+  other = open_tab("/")
+  play_until(other, 15)
+  other.close()
+
+  tab.click("Play")
+  tab.hover("Pick phrase 15 for the song")
+  held = tab.texts(rows)
+  expect held.size == 10 and held[0].starts_with("15 Gruff Variation 2 C2 C3 A2 E3 ")
+  wait(7s)
+  expect tab.texts(rows) == held
+  pick_rows(tab, [15])
+  expect tab.is_visible("Picked row 15. Pick another, or the same again.")
+  pick_rows(tab, [15])
+  song = json.decode<Song>(tab.stored(:unsent, "song") else panic("it's saved"))
+  expect song.passages.map(it => it.sheet.part(:bass).map(note => Int(note.pitch)))
+    == [[36, 48, 45, 52]]
+
+  tab.click("Pause")
+  tab.type("Rows per page", "50")
+  expect tab.count(rows) == 18 and tab.texts(openings) == ["6", "1"]
+}
+
 test "the ledger is cleared only after a yes" {
   tab = play_for(3s)
   tab.click("Clear")
@@ -168,7 +197,6 @@ test "a MIDI file leaves out what another goat had sung before the chosen phrase
 }
 
 test "the ledger shows where each sitting begins, on any page and through the filter" {
-  openings = css(".ledger tbody tr:has(.opening) > :first-child")
   tab = play_for(24s)
   for button in ["Add bass", "Rewind", "Play"] { tab.click(button) }
   wait(6s)
