@@ -1,4 +1,5 @@
 import json
+import random
 import test_tabs { BrowserTab, css, open_tab, role, wait }
 import ../helpers { Listener, heard, open_tune, pick_rows, play_until, tolls_shown }
 import ../rules/song { Song }
@@ -154,6 +155,66 @@ test "rows hold still under the pointer, though new ones go in below another tab
   tab.click("Pause")
   tab.type("Rows per page", "50")
   expect tab.count(rows) == 18 and tab.texts(openings) == ["6", "1"]
+}
+
+test "no row changes under the pointer, whichever tabs play or rewind, and none is lost" {
+  set_time_limit(120s)
+  var dice = random.new(u64(each(0..8)))
+  tabs = [play_for(3s), open_tab("/"), open_tab("/")]
+  for player in tabs[1..] { play_until(player, player.count(rows) + 1) }
+  tab = tabs[dice.below(3)]
+  for player in tabs {
+    if dice.below(3) > 0 { player.click("Play") }
+  }
+
+  pick_rows(tab, [1 + dice.below(4)])
+
+  // The row that's picked is named by its number too.
+  shown = css(".ledger tbody tr, .picking")
+  held = tab.texts(shown)
+  for _ in 0..4 {
+    if dice.below(2) == 0 { tabs[dice.below(3)].press("r") }
+    wait(2s)
+    expect tab.texts(shown) == held
+  }
+
+  tab.type("Rows per page", "50")
+  tab.hover("Share")
+  expect tab.texts(css(".tally")) == ["{tab.count(rows)} phrases"]
+}
+
+test "another tab may clear the ledger under the pointer, and leaves no empty row" {
+  tab = play_for(3s)
+  other = open_tab("/")
+  tab.hover("Replay phrase 1")
+  for button in ["Play", "Clear", "Clear it"] { other.click(button) }
+  wait(3s)
+  expect tab.texts(rows) == ["1 Pip Theme Sitting begins G4 C5 Alder → Birch → Dell 6"]
+}
+
+test "rows keep their places on the screen, though a tooltip covers one or the song grows" {
+  set_time_limit(120s)
+  tab = open_tune(:two_ways_round)
+  tab.resize(each(1280, 1000), 1000)
+  play_until(tab, 4)
+  tab.click("Play")
+  tab.scroll_by(css("h1"), 0.0, 2000.0)
+  tab.hover("Pick phrase 3 for the song")
+  held = (tab.texts(rows), tab.bounding_boxes(rows))
+  wait(3s)
+
+  (tip, table) = (tab.bounding_box(role(:tooltip)), tab.bounding_box(css(".data-table")))
+  tab.point_at(
+    css(".data-table"),
+    tip.x + tip.width / 2.0 - table.x,
+    tip.y + tip.height / 2.0 - table.y,
+  )
+  wait(3s)
+  expect (tab.texts(rows), tab.bounding_boxes(rows)) == held
+
+  pick_rows(tab, [3, 3])
+  wait(3s)
+  expect (tab.texts(rows), tab.bounding_boxes(rows)) == held
 }
 
 test "the ledger is cleared only after a yes" {
