@@ -23,6 +23,12 @@ The page saves one fjord, the ledger and one song in the browser. Tolls start ov
 
 If you replace a fjord of your own, by a link or from Tunes, it stays under Tunes in every tab that was showing it, as that tab last showed it, until you leave that tab. A ready-made piece isn't listed, no fjord is listed twice, and neither building nor Undo lists anything.
 
+## The ledger
+
+The ledger keeps each sitting together, in the order that they began. So once another tab has begun a later sitting, this tab's new phrases go in below that one, and may not be at the top or even on the first page.
+
+While you point at the table, every row keeps its place, its number and its phrase, whichever tab is playing, unless the ledger is cleared. New rows are listed when the pointer leaves.
+
 ## When the trolls relent
 
 A goat whose last twelve phrases have all been variations is *due*. As it's about to leave, the trolls on its theme's bridges drop their tolls at once to the starting tolls. It then chooses as it always does, and so takes its theme. The signs show the drop, and the ledger has the lower price.
@@ -125,6 +131,7 @@ No proof covers a panic, such as a sum too large for 64 bits would cause. The se
 - A whole performance agrees with a plain model that has its own routes, tolls, relenting and notes, while the fjord is changed at random.
 - Each goat is heard in tune and in time, Pause cuts its note short, so does stopping or muting that goat, a goat with no route is silent, and four goats don't clip. A script records the built page playing a short tune, and measures that. Nothing checks the instruments' tone.
 - The ledger keeps every phrase until you clear it. It keeps them in order through a rewind, a reload, a second tab and a clock that goes back.
+- No row changes under the pointer while three tabs play and rewind at random. In Chromium, none moves as the pointer crosses a tooltip, or as the song grows above it.
 - A replay has the notes and tempos of its phrases, and leaves the tolls alone. A MIDI file has the same notes.
 - A passage has the notes and tempos that a replay of all the goats would play, for ledgers that are made at random.
 - A passage from this tab's present sitting comes with a warning just if playing on and picking it again gives other notes, for rows that are picked at random moments.

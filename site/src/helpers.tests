@@ -1,5 +1,5 @@
 // What the tests share.
-import test_tabs { BrowserTab, becomes_true, css, open_tab, wait }
+import test_tabs { BrowserTab, becomes_true, css, open_tab, role, wait }
 import ./rules/fjord { Bridge, Fjord, Goat, Place, Settings }
 import ./rules/islands { Span }
 import ./rules/music { Pitch, Voice, pitch_name }
@@ -31,7 +31,7 @@ pub fn play_until(tab: BrowserTab, rows: Int) {
 }
 
 pub fn pick_rows(tab: BrowserTab, rows: [Int]) {
-  for row in rows { tab.click("Pick phrase {row} for the song") }
+  for row in rows { tab.click(role(:button, "Pick phrase {row} for the song")) }
 }
 
 // The ticket's case 3: row 6 without Gruff, and then rows 1 to 3 twice.

@@ -1,4 +1,4 @@
-// The ledger's table, with the newest phrase first.
+// The ledger's table, with the latest sitting first, and its newest phrase at the top.
 import browser
 import fields
 import icons { Icon }
@@ -31,23 +31,26 @@ live columns = [
 
 var query = Query { page_size: 10 }
 
-// While the pointer is on the table it lists only this many, so that no row moves from under a
-// click.
-var held_count: Int? = none
+// While the pointer is on the table it lists only these keys, so that no row moves from under a
+// click. A new phrase can go in anywhere, since another tab may have begun a later sitting.
+var held_keys: List<Text>? = none
+
+// Every row, and every row's number, comes from this and not from the ledger's own keys.
+live listed = @held_keys else ledger.keys
 
 // The pointer never leaves a table that has vanished from under it.
-task let_go {
-  run while ledger.keys.is_empty()
+task let_go_of_cleared_rows {
+  run while @held_keys?.first() is some(oldest) and ledger.entry_at(oldest) is none
 
-  @held_count = none
+  @held_keys = if ledger.keys.is_empty() { none } else { ledger.keys }
 }
 
-// The positions in the ledger of the phrases that pass the filter.
+// The positions in that list of the phrases that pass the filter.
 live matches = {
   voices = @query.filter_values("goat").filter_map(name => Voice.from_name(name))
   var found = List<Int>()
-  for position in reverse 0..min(@held_count else ledger.keys.size, ledger.keys.size) {
-    if voices.is_empty() or voices.has(ledger.voice_at(ledger.keys[position]) else continue) {
+  for position in reverse 0..@listed.size {
+    if voices.is_empty() or voices.has(ledger.voice_at(@listed[position]) else continue) {
       found.push(position)
     }
   }
@@ -60,10 +63,10 @@ live lines = @query.page_of(@matches).rows.map(position => line_at(position))
 
 // A sitting is marked at the first of its rows that passes the filter.
 fn line_at(position: Int) -> Line {
-  entry_key = ledger.keys[position]
+  entry_key = @listed[position]
   older = @matches.get(@matches.partition_point(other => other >= position))
   opens_sitting =
-    older is not some(at) or ledger.sitting_at(ledger.keys[at]) != ledger.sitting_at(entry_key)
+    older is not some(at) or ledger.sitting_at(@listed[at]) != ledger.sitting_at(entry_key)
   Line { number: position + 1, entry_key, opens_sitting }
 }
 
@@ -102,9 +105,7 @@ pub view LedgerPanel() {
       <h2>"Ledger"</h2>
       <span class="tally muted">
         {ledger.keys.size.with_noun("phrase", "phrases")}
-        if @held_count is some(count) and count < ledger.keys.size {
-          ". New rows wait while you point."
-        }
+        if @listed.size < ledger.keys.size { ". New rows wait while you point." }
       </span>
       if player.is_replaying {
         <button on.click={player.stop_replay()}><Icon name={icons.square}/> "Stop replay"</button>
@@ -121,8 +122,8 @@ pub view LedgerPanel() {
       <data_table.Table
         table={@table}
         label="Phrases"
-        on.pointerenter={if not event.touch { @held_count = ledger.keys.size }}
-        on.pointerleave={@held_count = none}
+        on.pointerenter={if not event.touch { @held_keys = ledger.keys }}
+        on.pointerleave={@held_keys = none}
       >
         view cell(line, field) { <Cell line={line} field={field}/> }
       </data_table.Table>
@@ -133,7 +134,7 @@ pub view LedgerPanel() {
 
 // This takes the same room with or without a pick, so that no row moves between two clicks.
 view PickStatus() {
-  live position = ledger.keys.find(try songbook.first_pick)
+  live position = @listed.find(try songbook.first_pick)
 
   <div class="picking row" class.has-pick={@position is not none} tabindex="-1">
     <Icon name={icons.scissors}/>

@@ -1,6 +1,6 @@
 import json
 import random
-import test_tabs { BrowserTab, css, open_tab, role, wait }
+import test_tabs { BoundingBox, BrowserTab, css, open_tab, role, wait }
 import ../helpers { Listener, heard, open_tune, pick_rows, play_until, tolls_shown }
 import ../rules/song { Song }
 import ../sound/speaker { Speaker }
@@ -214,7 +214,12 @@ test "rows keep their places on the screen, though a tooltip covers one or the s
 
   pick_rows(tab, [3, 3])
   wait(3s)
-  expect (tab.texts(rows), tab.bounding_boxes(rows)) == held
+  expect tab.texts(rows) == held.0
+
+  // The browser scrolls by whole pixels.
+  for i, box in tab.bounding_boxes(rows) {
+    expect (box.y - held.1[i].y).abs() < 1.0 and BoundingBox { ..box, y: held.1[i].y } == held.1[i]
+  }
 }
 
 test "the ledger is cleared only after a yes" {
