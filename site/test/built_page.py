@@ -63,11 +63,11 @@ def open_chromium(address, profile):
 
 def visit(script, scene=None, timeout=60):
     """Runs a script of this folder before the page's own, and returns the JSON that it posts."""
-    return visits(1, script, scene, timeout)[0]
+    return visits([""], script, scene, timeout)[0]
 
 
-def visits(count, script, scene=None, timeout=60):
-    """Does that several times with one profile. The browser is killed after each, as in a crash."""
+def visits(fragments, script, scene=None, timeout=60):
+    """Does that at each fragment with one profile. The browser is killed after each, as in a crash."""
     answers = queue.Queue()
 
     def one_visit(address, profile):
@@ -82,6 +82,6 @@ def visits(count, script, scene=None, timeout=60):
         with tempfile.TemporaryDirectory(ignore_cleanup_errors=True) as profile:
             address = f"http://127.0.0.1:{server.server_port}/"
             try:
-                return [one_visit(address, profile) for _ in range(count)]
+                return [one_visit(address + fragment, profile) for fragment in fragments]
             finally:
                 server.shutdown()

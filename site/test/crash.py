@@ -2,5 +2,5 @@
 """What was built or picked just before the browser was killed is there on the next visit."""
 from built_page import visits
 
-found = visits(2, "crash.js")
+found = visits(["", ""], "crash.js")
 assert found == [[12, 0], [13, 1]], found
