@@ -17,7 +17,7 @@ It's written in Stet, whose pages are experimental. It has been tried only in Ch
 - **Add goats** for bass, harmony and bells, each with its own home and pasture. Two sliders set the trolls' greed and patience.
 - **Replay** any phrase from the ledger, or all the goats from there to the next rewind. That stretch can be saved as MIDI too.
 - **Make a song** of the good parts, by picking rows of the ledger, and give it one tempo if you like.
-- **Share** copies a link with your whole fjord in it. Help lists the keys.
+- **Share** copies a link with your whole fjord in it. Opening one asks first if the fjord that you last had is your own, even after a crash. Help lists the keys.
 
 The page saves one fjord, the ledger and one song in the browser. Tolls start over at a reload or a rewind, and whenever another fjord takes this one's place.
 
@@ -140,6 +140,7 @@ No proof covers a panic, such as a sum too large for 64 bits would cause. The se
 - Nothing but the player's changes alters the song. It outlasts a browser that's killed, a tab that missed another's change keeps it, and the player is told if it can't be read.
 - The densest song, of 8,000 notes in 500 passages, is saved as a WAV in about a minute while it plays on without a hitch. That script is site/slow/densest_song.py, which `stet test` doesn't run.
 - The fjord outlasts a browser that's killed, and a tab that missed another's save doesn't write over it. The player is told if a saved fjord can't be read.
+- A link opens after a crash as it does after a normal close. One script kills the browser, and another takes its storage back to each earlier save.
 - A tab lists just the fjords of your own that were replaced while it showed them, whatever another tab builds, opens, undoes or redoes at random, and however late it hears of that.
 - In each of the four ready-made pieces, as it comes, the melody's theme wanders off and keeps returning.
 - In the built page, with all 190 bridges, the trolls relent for four goats at once.

@@ -26,11 +26,19 @@ live saved = storage.slot(
   "work",
   Work { fjord: @first_save.value },
   area: :unsent,
-  on.outside_change: {
-    @history.clear()
-    show_saved()
-  },
+  on.outside_change: take_in_outside_change(),
 )
+
+// What a crash has taken comes back a moment after the page opens, over anything that's been saved
+// since. Until then the fjord may be an old one, and its going is no replacement.
+pub var is_recovered = false
+
+// Nothing announces that moment, but a request for any file waits its turn behind it.
+task await_recovery {
+  _ = await Storage.get_file("work")
+  @saved.read_again()
+  @is_recovered = true
+}
 
 var shown = @saved.value
 
@@ -82,6 +90,11 @@ fn save(take work: Work) {
   work.replacement = if work.number > @shown.number { page.uuid() } else { @shown.replacement }
   @saved.set(work)
   show_saved()
+}
+
+fn take_in_outside_change() {
+  @history.clear()
+  if @is_recovered { show_saved() } else { @shown = @saved.value }
 }
 
 // Every save comes through here, whichever tab made it.

@@ -59,6 +59,7 @@ view Choice(title: Str, blurb: Str, map: Fjord) {
 const link_prefix = "fjord="
 
 task open_links {
+  run while workshop.is_recovered
   restart on router.url
 
   fragment = router.fragment()
