@@ -14,7 +14,10 @@ SITE = Path(os.environ["SITE"])
 
 
 def serve(script, scene, answers):
-    """Serves the site with the script in it, and puts what that sends back in `answers`."""
+    """Serves the site with the script in it, and puts what that sends back in `answers`.
+
+    Once the script has asked for /go-offline, every request for a file is cut off.
+    """
     page = (SITE / "index.html").read_text()
     code = Path(__file__).with_name(script).read_text()
     changed = {
@@ -27,7 +30,12 @@ def serve(script, scene, answers):
             super().__init__(*args, directory=SITE)
 
         def do_GET(self):
-            if self.path in changed:
+            if self.path == "/go-offline":
+                self.server.is_offline = True
+                self.reply("text/plain", "")
+            elif self.server.is_offline:
+                self.close_connection = True
+            elif self.path in changed:
                 self.reply(*changed[self.path])
             else:
                 super().do_GET()
@@ -47,6 +55,7 @@ def serve(script, scene, answers):
             pass
 
     server = http.server.ThreadingHTTPServer(("127.0.0.1", 0), Handler)
+    server.is_offline = False
     threading.Thread(target=server.serve_forever, args=[0.05], daemon=True).start()
     return server
 

@@ -35,6 +35,11 @@
     start.call(this, when);
   };
 
+  if (scene.is_offline) {
+    await until(() => document.readyState === "complete");
+    await fetch("/go-offline");
+  }
+
   // A step is a button's label, or a field's and its choice, and waits until that's there. With a
   // choice of null, it only waits.
   for (const step of [...scene.steps, "Save MIDI"]) {
@@ -51,22 +56,29 @@
 
   await until(() => files.length === 1);
 
-  if (scene.is_short_of_memory) {
-    window.AudioBuffer = function () {
-      throw new DOMException("Out of memory", "NotSupportedError");
-    };
+  const errors = () => [...document.querySelectorAll(".toast[data-kind=error]")];
+
+  // Each try asks for a WAV, and says whether the browser has the memory for it.
+  const { AudioBuffer } = window;
+  function outOfMemory() {
+    throw new DOMException("Out of memory", "NotSupportedError");
   }
 
   onsets.clear();
   const began = performance.now();
-  control("Save WAV").click();
-  await until(() => files.length === 2 || document.querySelector(".toast[data-kind=error]"));
+  for (const hasMemory of scene.tries ?? [true]) {
+    window.AudioBuffer = hasMemory ? AudioBuffer : outOfMemory;
+    const [made, earlier] = [files.length, errors()];
+    (await until(() => control("Save WAV"))).click();
+    await until(() => files.length > made || errors().some((it) => !earlier.includes(it)));
+  }
+
   const seconds = (performance.now() - began) / 1000;
 
   const answer = {
     seconds,
     onsets: [...onsets],
-    errors: [...document.querySelectorAll(".toast[data-kind=error]")].map((it) => it.textContent),
+    errors: errors().map((it) => it.textContent),
     files: await Promise.all(files.map(asBase64)),
   };
 

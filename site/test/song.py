@@ -138,7 +138,7 @@ class Song(unittest.TestCase):
         self.assertTrue(answer["onsets"], "the song plays on")
 
     def test_the_page_says_if_the_wav_cannot_be_made(self):
-        answer = save(steps=[*play_until(1), *pick(1, 1)], is_short_of_memory=True)
+        answer = save(steps=[*play_until(1), *pick(1, 1)], tries=[False])
         self.assertEqual(len(answer["files"]), 1)
         self.assertEqual(answer["errors"], ["The WAV file couldn't be made.×"])
 
