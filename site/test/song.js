@@ -65,18 +65,23 @@
   }
 
   onsets.clear();
+  const tries = [];
   const began = performance.now();
   for (const hasMemory of scene.tries ?? [true]) {
     window.AudioBuffer = hasMemory ? AudioBuffer : outOfMemory;
-    const [made, earlier] = [files.length, errors()];
-    (await until(() => control("Save WAV"))).click();
-    await until(() => files.length > made || errors().some((it) => !earlier.includes(it)));
+    const earlier = errors();
+    control("Save WAV").click();
+    await pause(20);
+    const stale = earlier.filter((it) => it.isConnected).length;
+    await until(() => control("Save WAV"));
+    tries.push({ stale, errors: errors().length, wavs: files.length - 1 });
   }
 
   const seconds = (performance.now() - began) / 1000;
 
   const answer = {
     seconds,
+    tries,
     onsets: [...onsets],
     errors: errors().map((it) => it.textContent),
     files: await Promise.all(files.map(asBase64)),
