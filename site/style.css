@@ -36,9 +36,10 @@
 }
 
 /* The ledger's rows hold still under the pointer. So it passes through a tooltip without leaving
-   the table, and if anything above grows, the browser scrolls to keep the table where it is. */
-.app:has(.ledger .data-table:hover) [popover]:has([role="tooltip"]) { pointer-events: none }
-.app:has(.ledger .data-table:hover) :is(header, .stage, aside, .picking) { overflow-anchor: none }
+   the table, and if anything above grows, the browser scrolls to keep the table where it is.
+   `.app:has(:hover)` would need no class, but makes a long song stumble. */
+.holding-rows [popover]:has(> [role="tooltip"]) { pointer-events: none }
+.holding-rows :is(header, .stage, aside, .picking) { overflow-anchor: none }
 
 h1, h2 { font-family: var(--font-heading); color: var(--cream) }
 .panel h2 { font-size: 1.1rem }

@@ -35,6 +35,8 @@ var query = Query { page_size: 10 }
 // click. A new phrase can go in anywhere, since another tab may have begun a later sitting.
 var held_keys: List<Text>? = none
 
+pub live is_holding_rows = @held_keys is not none
+
 // Every row, and every row's number, comes from this and not from the ledger's own keys.
 live listed = @held_keys else ledger.keys
 
