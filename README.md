@@ -59,6 +59,9 @@ A goat whose last twelve phrases have all been variations is *due*. As it's abou
 
 **Saving.** Save it as MIDI, or as a WAV file of 44,100 Hz, 16 bits and two channels, with the page's instruments and echo, and three more seconds to ring out. The music plays on while the WAV is made. A file has the song as it was when you asked.
 
+- Once the page has loaded, neither file needs the network. Offline, the page may have to do more of a WAV's work on its own thread, so on a slow device the music can stumble meanwhile.
+- A message that a WAV couldn't be made stays until you dismiss it or ask for another.
+
 **Keeping.** The browser keeps the song as safely as the fjord, and Share's links don't carry it. Only your changes to the song alter it. Clearing the ledger, rewinding, and changing or replacing the fjord never do.
 
 ## The rules
@@ -136,9 +139,10 @@ No proof covers a panic, such as a sum too large for 64 bits would cause. The se
 - A passage has the notes and tempos that a replay of all the goats would play, for ledgers that are made at random.
 - A passage from this tab's present sitting comes with a warning just if playing on and picking it again gives other notes, for rows that are picked at random moments.
 - The page, the MIDI file and the WAV have the song's notes at the same times, As played or with a tempo. A script listens to a WAV from the built page, and checks its format and length, that it's unclipped, and that making it is silent.
+- Both files are the same offline, and an error shows just while the latest try at a WAV has failed.
 - The length that's shown follows the song's tempo, a change of tempo stops the song, and neither that tempo nor the fjord's moves the other. A song that was saved before it could have a tempo opens As played, with the same MIDI file.
 - Nothing but the player's changes alters the song. It outlasts a browser that's killed, a tab that missed another's change keeps it, and the player is told if it can't be read.
-- The densest song, of 8,000 notes in 500 passages, is saved as a WAV in about a minute while it plays on without a hitch. That script is site/slow/densest_song.py, which `stet test` doesn't run.
+- The densest song, of 8,000 notes in 500 passages, is saved as a WAV in about a minute while it plays on without a hitch, online or offline. That script is site/slow/densest_song.py, which `stet test` doesn't run.
 - The fjord outlasts a browser that's killed, and a tab that missed another's save doesn't write over it. The player is told if a saved fjord can't be read.
 - A link opens after a crash as it does after a normal close. One script kills the browser, and another takes its storage back to each earlier save.
 - A tab lists just the fjords of your own that were replaced while it showed them, whatever another tab builds, opens, undoes or redoes at random, and however late it hears of that.

@@ -41,6 +41,8 @@
 .holding-rows [popover]:has(> [role="tooltip"]) { pointer-events: none }
 .holding-rows :is(header, .stage, aside, .picking) { overflow-anchor: none }
 
+.toast button:empty { display: none }
+
 h1, h2 { font-family: var(--font-heading); color: var(--cream) }
 .panel h2 { font-size: 1.1rem }
 

@@ -1,7 +1,7 @@
 #!/usr/bin/env python3
 """The densest song is saved unclipped, in less time than it plays for, and without a hitch in it.
 
-This takes over a minute, and needs a machine that's otherwise idle:
+It's tried online and then offline. That takes a few minutes, on a machine that's otherwise idle:
 
     stet build && SITE=site/tmp/site site/slow/densest_song.py
 """
@@ -16,14 +16,16 @@ from song import Wav, notes_in_midi, save, song_of
 # would take twenty minutes.
 octaves = {"melody": 72, "bass": 48, "harmony": 72, "bells": 84}
 parts = {voice: [(pitch, step, 1) for step in range(4)] for voice, pitch in octaves.items()}
-answer = save(400, steps=["Play song"], song={**song_of(500, 50, 4, parts), "tempo": 200})
+song = {**song_of(500, 50, 4, parts), "tempo": 200}
 
-sound, onsets = Wav(answer["files"][1]), sorted(answer["onsets"])
-longest_step = max(later - earlier for earlier, later in zip(onsets, onsets[1:]))
-print(f"{answer['seconds']:.0f} s to make, a peak of {sound.peak:.2f}, no step over {longest_step} ms")
-assert len(notes_in_midi(answer["files"][0])) == 8000
-assert sound.seconds == 303 and 0.2 < sound.peak < 0.99
-assert answer["seconds"] < 300
+for is_offline in [False, True]:
+    answer = save(400, steps=["Play song"], song=song, is_offline=is_offline)
+    sound, onsets = Wav(answer["files"][1]), sorted(answer["onsets"])
+    longest_step = max(later - earlier for earlier, later in zip(onsets, onsets[1:]))
+    print(f"{answer['seconds']:.0f} s to make, a peak of {sound.peak:.2f}, no step over {longest_step} ms")
+    assert len(notes_in_midi(answer["files"][0])) == 8000
+    assert sound.seconds == 303 and 0.2 < sound.peak < 0.99
+    assert answer["seconds"] < 300
 
-# A step takes 150 ms, and a stall would add at least 80.
-assert longest_step < 200
+    # A step takes 150 ms, and a stall would add at least 80.
+    assert longest_step < 200

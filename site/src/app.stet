@@ -29,7 +29,11 @@ claim before ledger.clear() { dialog.confirm returned true }
 claim before songbook.remove(_) { dialog.confirm returned true }
 
 view Page() {
-  <div class="app dark" class.holding-rows={phrase_table.is_holding_rows} on.keydown={commands.press(event)}>
+  <div
+    class="app dark"
+    class.holding-rows={phrase_table.is_holding_rows}
+    on.keydown={commands.press(event)}
+  >
     <header>
       <hgroup>
         <h1>"Troll Bridge Melodies"</h1>

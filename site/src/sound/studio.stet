@@ -20,7 +20,10 @@ pub fn save_wav(cues: [Cue], length: Duration, name: Str) -> Bool {
   true
 }
 
-data NoWorker {}
+// A worker's script is fetched when it's first needed, so without a network there may be none.
+fn work_out<R: Owned + Copy>(job: pure fn() -> R uses nothing) -> R {
+  await worker.run(job) else job()
+}
 
 fn new_tape(frames: Int) -> OfflineAudioContext { OfflineAudioContext(2, frames, sample_rate) }
 
@@ -63,7 +66,7 @@ fn dry_sound(cues: [Cue], length: Duration) -> AudioBuffer {
 }
 
 fn with_echo(dry: AudioBuffer) -> AudioBuffer {
-  clap = await worker.run(() => dying_noise(F64(sample_rate))) else fail NoWorker {}
+  clap = await work_out(() => dying_noise(F64(sample_rate)))
   tape = new_tape(dry.length)
   play_into(build_hall(tape, clap), dry, 0s)
   await tape.start_rendering()
@@ -84,8 +87,7 @@ fn wav_of(sound: AudioBuffer) -> Blob {
   var peak = 0.0
   for first in 0..sound.length by frames_per_slice {
     channels = slice_of(sound, first)
-    loudest = await worker.run(() => max(wav.peak_of(channels[0]), wav.peak_of(channels[1])))
-      else fail NoWorker {}
+    loudest = await work_out(() => max(wav.peak_of(channels[0]), wav.peak_of(channels[1])))
     peak = max(peak, loudest)
   }
 
@@ -93,8 +95,7 @@ fn wav_of(sound: AudioBuffer) -> Blob {
   var file = Blob([Uint8Array(wav.header(sound.length))])
   for first in 0..sound.length by frames_per_slice {
     channels = slice_of(sound, first)
-    bytes = await worker.run(() => wav.frames_of(channels[0], channels[1], whole_peak))
-      else fail NoWorker {}
+    bytes = await work_out(() => wav.frames_of(channels[0], channels[1], whole_peak))
     file = Blob([file, Uint8Array(bytes)])
   }
 

@@ -27,11 +27,22 @@ const time_to_ring_out = 3s
 action save_as_wav() {
   skip if running
 
+  report_no_wav.stop()
   cues = written_out(songbook.current.passages, songbook.current.tempo).cues()
   length = songbook.current.length() + time_to_ring_out
-  if not await save_wav(cues, length, "troll-bridge-song.wav") {
-    toasts.show("The WAV file couldn't be made.", kind: :error, duration: 0s)
-  }
+  if not await save_wav(cues, length, "troll-bridge-song.wav") { report_no_wav() }
+}
+
+// Only a toast with a button goes when its caller is stopped. This one's is blank, and isn't drawn.
+action report_no_wav() {
+  restart if running
+
+  _ = await toasts.show_with_button(
+    "The WAV file couldn't be made.",
+    "",
+    kind: :error,
+    duration: 0s,
+  )
 }
 
 pub view SongPanel() {
