@@ -2,8 +2,9 @@
 import test_tabs { BrowserTab, becomes_true, css, open_tab, role, wait }
 import ./rules/fjord { Bridge, Fjord, Goat, Place, Settings }
 import ./rules/islands { Span }
-import ./rules/music { Pitch, Voice, pitch_name }
+import ./rules/music { Pitch, Steps, Tempo, Voice, pitch_name }
 import ./rules/performance { Performance }
+import ./rules/phrases { Crossing, Phrase }
 import ./rules/recording { Entry }
 import ./rules/sheet { Sheet }
 import ./rules/tunes { Tune }
@@ -34,7 +35,7 @@ pub fn pick_rows(tab: BrowserTab, rows: [Int]) {
   for row in rows { tab.click(role(:button, "Pick phrase {row} for the song")) }
 }
 
-// The ticket's case 3: row 6 without Gruff, and then rows 1 to 3 twice.
+// A song from "Morning crossing": row 6 without Gruff, and then rows 1 to 3 twice.
 pub fn arrange_morning_song() -> BrowserTab {
   tab = open_tab("/")
   fill_ledger(tab, 8s)
@@ -91,25 +92,53 @@ pub fn fourteen_ways() -> Fjord {
   built
 }
 
-// The ledger's rows after a tune has played for so many steps.
-pub fn sitting_of(tune: Tune, steps: Int = 160) -> List<Entry> {
-  played = tune.fjord()
-  var concert = Performance(), entries = List<Entry>()
+// Plays on for so many steps, and lists every goat's phrases in the order that they begin.
+pub fn play(edit performance: Performance, played: Fjord, steps: Int) -> List<Phrase> {
+  var phrases = List<Phrase>()
   for _ in 0..steps {
-    concert.advance(played)
-    for phrase in concert.departures().sorted_by(it => Int(it.voice)) {
-      entries.push(Entry { sitting: 1, tempo: played.settings.tempo, phrase })
-    }
+    performance.advance(played)
+    phrases.append(performance.departures())
   }
 
-  entries
+  phrases
 }
 
-// The passage between two of those rows, which are numbered from 1.
+pub fn play_from_start(played: Fjord, steps: Int) -> List<Phrase> {
+  var performance = Performance()
+  play(edit performance, played, steps)
+}
+
+// The passage between two of a tune's rows in the ledger, which are numbered from 1.
 pub fn passage_of(tune: Tune, first: Int, second: Int) -> Sheet {
-  sitting = sitting_of(tune)
+  played = tune.fjord()
+  sitting = play_from_start(played, 160)
+    .map(phrase => Entry { sitting: 1, tempo: played.settings.tempo, phrase })
+    .sorted_by(entry => entry.key())
   Sheet.between(sitting, sitting[first - 1].phrase, sitting[second - 1].phrase)
 }
+
+// A theme that has a middle C at each of these steps.
+pub fn entry_of(
+  voice: Voice,
+  starts: [Int],
+  steps_each: Steps = 2,
+  toll: Int = 1,
+  tempo: Tempo = 120,
+  sitting: Int = 1,
+) -> Entry {
+  crossings = List.filled_by(starts.size, i => Crossing {
+    from: i,
+    to: i + 1,
+    toll,
+    pitch: 60,
+    start: starts[i],
+    steps: steps_each,
+  })
+
+  Entry { sitting, tempo, phrase: Phrase { voice, variation: 0, crossings } }
+}
+
+pub fn note_count(sheet: Sheet) -> Int { Voice.all.sum(voice => sheet.part(voice).size) }
 
 // A bridge is named by its ends, as in "Alder–Birch".
 pub fn sign_of(bridge: Str) -> Text { css(".sign[data-span='{bridge}']") }

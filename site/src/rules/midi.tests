@@ -1,19 +1,8 @@
 import codec
-import ./phrases { Phrase }
+import ../helpers { entry_of }
 
-// The bass plays middle C twice, for two beats each time.
-fn two_notes(start: Int) -> Entry {
-  crossings = [start, start + 4].map(step => Crossing {
-    from: 0,
-    to: 1,
-    toll: 1,
-    pitch: 60,
-    start: step,
-    steps: 4,
-  })
-
-  Entry { sitting: 1, tempo: 120, phrase: Phrase { voice: :bass, variation: 0, crossings } }
-}
+// The bass plays middle C twice, for two beats each time, from beat 20.
+const two_notes = entry_of(:bass, [40, 44], steps_each: 4)
 
 test "a file has its header, instruments, tempo and notes, and begins at its first phrase" {
   expected = [
@@ -24,11 +13,11 @@ test "a file has its header, instruments, tempo and notes, and begins at its fir
     "00913c5a 8140813c00 00913c5a 8140813c00",
     "00ff2f00",
   ]
-  expect codec.hex(midi_file([two_notes(40)], 40)) == expected.join("").replace(" ", "")
+  expect codec.hex(midi_file([two_notes], 40)) == expected.join("").replace(" ", "")
 }
 
 test "a sheet's file has each change of tempo, and keeps the time of a rest at its end" {
-  (fast, slow) = (two_notes(40), Entry { ..two_notes(40), tempo: 60 })
+  (fast, slow) = (two_notes, Entry { ..two_notes, tempo: 60 })
   var sheet = Sheet.between([fast], fast.phrase, fast.phrase)
   sheet.append(Sheet.between([slow], slow.phrase, slow.phrase), [:bass])
   expected = [
@@ -41,7 +30,8 @@ test "a sheet's file has each change of tempo, and keeps the time of a rest at i
 }
 
 test "a phrase that was cut short ends where the next begins" {
-  notes = events_of([two_notes(0), two_notes(2)], 0).filter(event => event.message[0] != 0xff)
+  entries = [0, 2].map(start => entry_of(:bass, [start, start + 4], steps_each: 4))
+  notes = events_of(entries, 0).filter(event => event.message[0] != 0xff)
   expect notes.map(event => event.step) == [0, 2, 2, 6, 6, 10]
 }
 

@@ -1,4 +1,4 @@
-import ../helpers { fourteen_ways }
+import ../helpers { fourteen_ways, play }
 import ./fjord { Bridge, Place, Settings }
 import ./music { Length }
 
@@ -13,16 +13,6 @@ fn diamond() -> Fjord {
   diamond.set_bridge(Span(2, 3), Bridge { degree: 3 })
   diamond.set_goat(:melody, Goat { home: 0, pasture: 3 })
   diamond
-}
-
-fn play(edit performance: Performance, map: Fjord, steps: Int) -> List<Phrase> {
-  var played = List<Phrase>()
-  for _ in 0..steps {
-    performance.advance(map)
-    played.append(performance.departures())
-  }
-
-  played
 }
 
 test "the theme is priced out, and comes back" {

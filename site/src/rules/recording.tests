@@ -1,22 +1,12 @@
-import ./phrases { Crossing }
-
-// A phrase of so many notes, each of which takes two steps.
-fn sung(voice: Voice, start: Int, notes: Int, tempo: Tempo = 120) -> Entry {
-  crossings = List.filled_by(notes, i => Crossing {
-    from: i,
-    to: i + 1,
-    toll: 1,
-    pitch: 60,
-    start: start + 2 * i,
-    steps: 2,
-  })
-
-  Entry { sitting: 1, tempo, phrase: Phrase { voice, variation: 0, crossings } }
-}
+import ../helpers { entry_of }
 
 test "a replay takes each phrase's tempo in the step that it begins" {
   var replay = Replay(
-    [sung(:bass, 0, 6, tempo: 60), sung(:melody, 4, 1, tempo: 180), sung(:melody, 8, 1, tempo: 90)],
+    [
+      entry_of(:bass, [0, 2, 4, 6, 8, 10], tempo: 60),
+      entry_of(:melody, [4], tempo: 180),
+      entry_of(:melody, [8], tempo: 90),
+    ],
     2,
   )
   var tempos = List<Int>()
@@ -32,7 +22,7 @@ test "keys sort by sitting, step and voice, however many digits those have" {
   var keys = List<Text>()
   for sitting in [9, 10, 1_800_000_000_000, 10_000_000_000_000] {
     for start in [0, 8, 12, 100, 99_996, 100_000, 999_999_996, 1_000_000_000] {
-      for voice in Voice.all { keys.push(Entry { ..sung(voice, start, 1), sitting }.key()) }
+      for voice in Voice.all { keys.push(entry_of(voice, [start], sitting: sitting).key()) }
     }
   }
 
@@ -41,14 +31,19 @@ test "keys sort by sitting, step and voice, however many digits those have" {
 
 test "a phrase that was cut short isn't heard after the cut" {
   // The bass set out for 20 steps, but started over at step 4, and was home again by step 8.
-  sitting: List<Entry> = [sung(:bass, 0, 10), sung(:bass, 4, 1), sung(:melody, 8, 1)]
-  expect heard_from(sitting, 3) == [sung(:bass, 0, 2), sitting[1], sitting[2]]
+  sitting: List<Entry> = [
+    entry_of(:bass, List.filled_by(10, i => 2 * i)),
+    entry_of(:bass, [4]),
+    entry_of(:melody, [8]),
+  ]
+  expect heard_from(sitting, 3) == [entry_of(:bass, [0, 2]), sitting[1], sitting[2]]
   expect heard_from(sitting, 4) == sitting[1..]
   expect heard_from(sitting, 8) == sitting[2..]
 }
 
 test "a replay lasts until every goat has grazed, though a shorter phrase began later" {
-  var replay = Replay([sung(:bass, 0, 5), sung(:melody, 4, 1)], 0), goats_out = List<Int>()
+  var replay = Replay([entry_of(:bass, [0, 2, 4, 6, 8]), entry_of(:melody, [4])], 0)
+  var goats_out = List<Int>()
   while not replay.is_over() {
     replay.advance()
     goats_out.push(replay.walks().size)

@@ -1,9 +1,5 @@
-import ../helpers { passage_of }
+import ../helpers { entry_of, note_count, passage_of }
 import ./music { Tempo }
-import ./phrases { Crossing, Phrase }
-import ./recording { Entry }
-
-fn note_count(whole: Sheet) -> Int { Voice.all.sum(voice => whole.part(voice).size) }
 
 test "passages and repeats follow one another, without the goats that are left out" {
   var song = Song()
@@ -34,12 +30,10 @@ test "a song may last exactly five minutes, and no longer" {
   expect song.passages[0].times == 7 and length_text(song.length()) == "4:40"
 }
 
-// A passage of an even number of beats, with one short note.
+// A passage of an even number of beats, with a short note at each end.
 fn lasting(beats: Int, tempo: Tempo) -> Sheet {
-  crossing = Crossing { from: 0, to: 1, toll: 1, pitch: 60, start: 2 * beats - 3, steps: 1 }
-  first = Crossing { ..crossing, start: 0 }
-  phrase = Phrase { voice: :melody, variation: 0, crossings: [first, crossing] }
-  Sheet.between([Entry { sitting: 1, tempo, phrase }], phrase, phrase)
+  entry = entry_of(:melody, [0, 2 * beats - 3], steps_each: 1, tempo: tempo)
+  Sheet.between([entry], entry.phrase, entry.phrase)
 }
 
 test "five minutes is exact at a tempo whose steps aren't" {

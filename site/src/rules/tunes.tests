@@ -1,20 +1,9 @@
 import codec
 import json
 import sha256
+import ../helpers { play_from_start }
 import ./fjord { Greed, Patience }
-import ./performance { Performance }
 import ./phrases { Phrase }
-
-// Every goat's phrases, in the order that they begin.
-fn perform(map: Fjord, steps: Int) -> List<Phrase> {
-  var playing = Performance(), played = List<Phrase>()
-  for _ in 0..steps {
-    playing.advance(map)
-    played.append(playing.departures())
-  }
-
-  played
-}
 
 fn part_of(played: [Phrase], voice: Voice) -> List<Phrase> {
   played.filter(it => it.voice == voice)
@@ -22,7 +11,7 @@ fn part_of(played: [Phrase], voice: Voice) -> List<Phrase> {
 
 // Which variation the melody plays in each of its phrases.
 fn form_of(tune: Tune, steps: Int) -> List<Int> {
-  part_of(perform(tune.fjord(), steps), :melody).map(phrase => phrase.variation)
+  part_of(play_from_start(tune.fjord(), steps), :melody).map(phrase => phrase.variation)
 }
 
 test "each tune opens with its theme, wanders off, and is still coming back much later" {
@@ -43,7 +32,7 @@ test "wherever the sliders are, no goat of any tune plays thirteen variations in
 ) {
   var map = tune.fjord()
   map.settings = Settings { greed, patience }
-  played = perform(map, 800)
+  played = play_from_start(map, 800)
   for voice in Voice.all {
     part = part_of(played, voice)
     for end in 13..=part.size {
@@ -65,7 +54,7 @@ fn leaving_with(played: [Phrase], first: Phrase, voice: Voice) -> Phrase {
 test "the opening theme comes back with Patience 3, and the bass gets the lower price too" {
   var map = Tune.morning_crossing.fjord()
   map.settings.patience = 3
-  played = perform(map, 800)
+  played = play_from_start(map, 800)
   melody = part_of(played, :melody)
   expect themes_in(melody[..30]) == [1, 14, 17, 23, 29]
   expect [14, 17].map(number => melody[number - 1].fare()) == [6, 14]
@@ -76,13 +65,13 @@ test "the opening theme comes back with Patience 3, and the bass gets the lower 
 test "the opening theme keeps coming back with Greed 2" {
   var map = Tune.morning_crossing.fjord()
   map.settings.greed = 2
-  melody = part_of(perform(map, 1400), :melody)
+  melody = part_of(play_from_start(map, 1400), :melody)
   expect themes_in(melody[..60]) == [1, 8, 10, 23, 36, 40, 42, 46, 59]
   expect [23, 36, 59].map(number => melody[number - 1].fare()) == [6, 6, 6]
 }
 
 test "in the mist, the trolls relent for the bells, and the melody's theme is cheaper for it" {
-  played = perform(Tune.round_in_the_mist.fjord(), 300)
+  played = play_from_start(Tune.round_in_the_mist.fjord(), 300)
   bells = part_of(played, :bells)
   expect themes_in(bells[..14]) == [1, 14] and bells[13].fare() == 6
   melody = leaving_with(played, bells[13], :melody)
@@ -97,6 +86,6 @@ test "a tune whose themes come back by themselves is left alone" {
     (Tune.mountain_king, "bbb5e6ef51de609c"),
   )
 
-  played = json.encode(perform(tune.fjord(), 2000))
+  played = json.encode(play_from_start(tune.fjord(), 2000))
   expect codec.hex(sha256.sha256(played)).starts_with(digest)
 }

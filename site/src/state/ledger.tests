@@ -1,8 +1,8 @@
 import json
 import test_tabs { BrowserTab, css, open_tab, wait }
-import ../helpers { Listener, heard, notes_after, notes_in_midi, open_tune, sign_of }
-import ../rules/performance { Performance }
-import ../rules/phrases { Crossing }
+import ../helpers {
+  Listener, entry_of, heard, notes_after, notes_in_midi, open_tune, play_from_start, sign_of,
+}
 import ../rules/tunes { Tune }
 import ../sound/speaker { Speaker }
 
@@ -14,9 +14,7 @@ fn fares(tab: BrowserTab) -> Text { tab.texts(css(".ledger tbody tr > :nth-child
 
 // Saves a phrase as the page would have while its clock was fast.
 fn save_from_the_future(tab: BrowserTab, ahead: Duration, fare: Int) {
-  crossing = Crossing { from: 0, to: 1, toll: fare, pitch: 60, start: 0, steps: 2 }
-  phrase = Phrase { voice: :melody, variation: 0, crossings: [crossing] }
-  entry = Entry { sitting: (Clock.now() + ahead).ms(), tempo: 120, phrase }
+  entry = entry_of(:melody, [0], toll: fare, sitting: (Clock.now() + ahead).ms())
   tab.store_file("ledger/{entry.key()}", json.encode(entry).bytes)
 }
 
@@ -156,29 +154,26 @@ test "from any phrase, a replay and a MIDI file both have just what was heard fr
   tab.click("Pause")
   tab.type("Rows per page", "50")
 
-  var concert = Performance(), number = 0
-  for from in 0..steps {
-    concert.advance(Tune.round_in_the_mist.fjord())
-    for _ in concert.departures() {
-      number += 1
-      expected = performed
-        .map(
-          ((start, voice, pitch, length)) => (
-            max(start - from, 0),
-            voice,
-            pitch,
-            min(length, start + length - from),
-          )
+  phrases = play_from_start(Tune.round_in_the_mist.fjord(), steps)
+  for i, phrase in phrases {
+    (number, from) = (i + 1, phrase.start())
+    expected = performed
+      .map(
+        ((start, voice, pitch, length)) => (
+          max(start - from, 0),
+          voice,
+          pitch,
+          min(length, start + length - from),
         )
-        .filter(note => note.3 > 0)
-        .sorted()
-      tab.click("Save as MIDI from phrase {number}")
-      saved = notes_in_midi(tab.downloads()[number - 1].body).filter(note => note.0 < steps - from)
-      replayed = notes_after(tab, "Replay all goats from phrase {number}", steps - from)
-      expect replayed == expected
-      expect saved == expected
-    }
+      )
+      .filter(note => note.3 > 0)
+      .sorted()
+    tab.click("Save as MIDI from phrase {number}")
+    saved = notes_in_midi(tab.downloads()[number - 1].body).filter(note => note.0 < steps - from)
+    replayed = notes_after(tab, "Replay all goats from phrase {number}", steps - from)
+    expect replayed == expected
+    expect saved == expected
   }
 
-  expect tab.texts(css(".tally")) == ["{number} phrases"]
+  expect tab.texts(css(".tally")) == ["{phrases.size} phrases"]
 }

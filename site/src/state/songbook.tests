@@ -3,8 +3,8 @@ import json
 import random
 import test_tabs { BrowserTab, css, open_tab, role, wait }
 import ../helpers {
-  Listener, arrange_morning_song, arrange_two_tunes, fill_ledger, open_tune, pick_rows, enter_tempo,
-  play_until, set_times, song_shown, tempo_shown,
+  Listener, arrange_morning_song, arrange_two_tunes, enter_tempo, fill_ledger, note_count,
+  open_tune, pick_rows, play_until, set_times, song_shown, tempo_shown,
 }
 import ../sound/speaker { Speaker }
 import ../rules/tunes { Tune }
@@ -226,8 +226,6 @@ test "a song that was saved before it could have a tempo opens As played, with t
 fn sheets(tab: BrowserTab) -> List<Sheet> {
   json.decode<Song>(saved_song(tab) else panic("it's saved")).passages.map(it => it.sheet)
 }
-
-fn note_count(sheet: Sheet) -> Int { Voice.all.sum(voice => sheet.part(voice).size) }
 
 // Picks two rows, and reads and dismisses the one message that follows.
 fn is_warned(tab: BrowserTab, rows: [Int]) -> Bool {
