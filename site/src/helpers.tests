@@ -1,5 +1,5 @@
 // What the tests share.
-import test_tabs { BrowserTab, becomes_true, css, open_tab, role, wait }
+import test_tabs { BrowserTab, TestFile, becomes_true, css, open_tab, role, wait }
 import ./rules/fjord { Bridge, Fjord, Goat, Place, Settings }
 import ./rules/islands { Span }
 import ./rules/music { Pitch, Steps, Tempo, Voice, pitch_name }
@@ -178,28 +178,51 @@ pub fn drag_to(tab: BrowserTab, from: (F64, F64), to: (F64, F64)) {
   tab.point_at(map, to.0, to.1)
 }
 
-// A note's first step, voice, pitch and number of steps.
-pub type Sung = (Int, Int, Int, Int)
-
-// Presses a button, and lists the notes that begin in so many steps of a quarter of a second.
-pub fn notes_after(tab: BrowserTab, button: Str, steps: Int) -> List<Sung> {
-  var notes = List<Sung>(), sent = Speaker.play.calls.size
+// Presses a button, and lists the step, voice, pitch and length of each note that begins in so many
+// steps at this tempo.
+pub fn sounds_after(
+  tab: BrowserTab,
+  button: Str,
+  steps: Int,
+  tempo: Tempo,
+) -> List<(Int, Int, Int, Duration)> {
+  step_time = 30s / tempo
+  var sounds = List<(Int, Int, Int, Duration)>(), sent = Speaker.play.calls.size
   tab.click(button)
   for step in 0..steps {
-    wait(if step == 0 { 125ms } else { 250ms })
+    wait(if step == 0 { step_time / 2 } else { step_time })
     calls = Speaker.play.calls
     for call in calls[sent..] {
-      notes.push((step, Int(call.args.voice), call.args.pitch, call.args.length.ms() / 250))
+      sounds.push((step, Int(call.args.voice), call.args.pitch, call.args.length))
     }
 
     sent = calls.size
   }
 
-  notes.sorted()
+  sounds.sorted()
 }
 
-pub fn notes_in_midi(file: [u8]) -> List<Sung> {
-  var notes = List<Sung>(), began = [0; 4], ticks = 0, at = 22
+// A note's first step, voice, pitch and number of steps.
+pub type Sung = (Int, Int, Int, Int)
+
+// Those sounds as a MIDI file would have them, in steps of a quarter of a second.
+pub fn notes_after(tab: BrowserTab, button: Str, steps: Int) -> List<Sung> {
+  sounds_after(tab, button, steps, 120)
+    .map(((step, voice, pitch, length)) => (step, voice, pitch, length.ms() / 250))
+}
+
+// `tempos` has the step of each change of tempo, and the microseconds in a beat from there on.
+pub data Midi { notes: List<Sung> = [], tempos: List<(Int, Int)> = [], end_step: Int = 0 }
+
+pub fn Midi.pitches(self, voice: Voice) -> List<Int> {
+  @notes.filter(note => note.1 == Int(voice)).map(note => note.2)
+}
+
+pub fn read_midi(file: [u8]) -> Midi {
+  var midi = Midi {}, ticks = 0, at = 22
+
+  // The first step and the pitch of the note that each voice is holding.
+  var held = Map<Int, (Int, Int)>()
   while at < file.size {
     var delay = 0
     loop {
@@ -210,9 +233,22 @@ pub fn notes_in_midi(file: [u8]) -> List<Sung> {
 
     ticks += delay
     (step, kind, voice) = (ticks / 48, file[at] / 16, Int(file[at] % 16))
-    if kind == 9 { began[voice] = step }
-    if kind == 8 {
-      notes.push((began[voice], voice, Int(file[at + 1]), step - began[voice]))
+    match (kind, file[at + 1]) {
+      (9, pitch) => {
+        expect not held.has(voice)
+        held[voice] = (step, Int(pitch))
+      }
+      (8, ended) => {
+        (start, pitch) = held.swap_remove(voice) else panic("only a note that's held can end")
+        expect pitch == Int(ended)
+        midi.notes.push((start, voice, pitch, step - start))
+      }
+      (0xf, 0x51) => {
+        microseconds = Int(file[at + 3]) * 0x10000 + Int(file[at + 4]) * 0x100 + Int(file[at + 5])
+        midi.tempos.push((step, microseconds))
+      }
+      (0xf, 0x2f) => midi.end_step = step
+      else => {}
     }
 
     at += match kind {
@@ -222,5 +258,14 @@ pub fn notes_in_midi(file: [u8]) -> List<Sung> {
     }
   }
 
-  notes.sorted()
+  expect held.is_empty()
+  midi.notes.sort()
+  midi
+}
+
+// Presses a button that saves a file, and returns that.
+pub fn download(tab: BrowserTab, button: Str) -> TestFile {
+  count = tab.downloads().size
+  tab.click(button)
+  tab.downloads()[count]
 }

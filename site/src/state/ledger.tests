@@ -1,7 +1,8 @@
 import json
 import test_tabs { BrowserTab, css, open_tab, wait }
 import ../helpers {
-  Listener, entry_of, heard, notes_after, notes_in_midi, open_tune, play_from_start, sign_of,
+  Listener, download, entry_of, heard, notes_after, open_tune, play_from_start, read_midi, sign_of,
+  sounds_after,
 }
 import ../rules/tunes { Tune }
 import ../sound/speaker { Speaker }
@@ -75,35 +76,18 @@ test "a phrase that was cut short long before isn't in a later replay or MIDI fi
   wait(10s)
   expect heard(:melody) == "{before} A4 E4 A4 E4"
 
-  // A note's pitch follows the byte that starts it.
-  tab.click("Save as MIDI from phrase 3")
-  expect tab.downloads()[0].body.split(0x90).list()[1..].map(rest => rest[0]) == [69, 64, 69, 64]
-}
-
-// Presses a button, and lists the notes that begin in each step of "Round in the mist".
-fn chords_after(tab: BrowserTab, button: Str, steps: Int) -> List<List<Text>> {
-  half_a_step = 1m / (84 * 4)
-  var chords = List<List<Text>>(), sent = Speaker.play.calls.size
-  tab.click(button)
-  for step in 0..steps {
-    wait(if step == 0 { half_a_step } else { half_a_step * 2 })
-    calls = Speaker.play.calls
-    chords.push(
-      calls[sent..].map(it => "{it.args.voice.name} {it.args.pitch} {it.args.length}").sorted()
-    )
-    sent = calls.size
-  }
-
-  chords
+  saved = read_midi(download(tab, "Save as MIDI from phrase 3").body)
+  expect saved.pitches(:melody) == [69, 64, 69, 64]
 }
 
 test "after a reload, a sitting of four goats replays note for note" {
   tab = open_tune(:round_in_the_mist)
-  performed = chords_after(tab, "Play", 80)
-  expect performed.sum(chord => chord.size) > 80
+  tempo = Tune.round_in_the_mist.fjord().settings.tempo
+  performed = sounds_after(tab, "Play", 80, tempo)
+  expect performed.size > 80
   tab.reload()
   tab.type("Rows per page", "50")
-  expect chords_after(tab, "Replay all goats from phrase 1", 80) == performed
+  expect sounds_after(tab, "Replay all goats from phrase 1", 80, tempo) == performed
 }
 
 test "a muted goat's phrase is written down" {
@@ -168,8 +152,8 @@ test "from any phrase, a replay and a MIDI file both have just what was heard fr
       )
       .filter(note => note.3 > 0)
       .sorted()
-    tab.click("Save as MIDI from phrase {number}")
-    saved = notes_in_midi(tab.downloads()[number - 1].body).filter(note => note.0 < steps - from)
+    file = download(tab, "Save as MIDI from phrase {number}")
+    saved = read_midi(file.body).notes.filter(note => note.0 < steps - from)
     replayed = notes_after(tab, "Replay all goats from phrase {number}", steps - from)
     expect replayed == expected
     expect saved == expected

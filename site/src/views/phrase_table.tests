@@ -1,7 +1,9 @@
 import json
 import random
 import test_tabs { BoundingBox, BrowserTab, css, open_tab, role, wait }
-import ../helpers { Listener, heard, open_tune, pick_rows, play_until, tolls_shown }
+import ../helpers {
+  Listener, download, heard, open_tune, pick_rows, play_until, read_midi, tolls_shown,
+}
 import ../rules/song { Song }
 import ../sound/speaker { Speaker }
 
@@ -235,12 +237,9 @@ test "the ledger is cleared only after a yes" {
 
 test "a MIDI file has the chosen phrase and those after it" {
   tab = play_for(6s)
-  tab.click("Save as MIDI from phrase 2")
-  file = tab.downloads()[0]
+  file = download(tab, "Save as MIDI from phrase 2")
   expect file.name == "troll-bridge-melody.mid"
-
-  // A note's pitch follows the byte that starts it.
-  expect file.body.split(0x90).list()[1..].map(rest => rest[0]) == [67, 72, 69, 64]
+  expect read_midi(file.body).pitches(:melody) == [67, 72, 69, 64]
 }
 
 test "each note in the ledger is as wide as it's long" {
@@ -258,8 +257,7 @@ test "a MIDI file leaves out what another goat had sung before the chosen phrase
   wait(6s)
 
   // The bass has sung its C3 by then, and has G2, E2 and A2 to come.
-  tab.click("Save as MIDI from phrase 3")
-  expect tab.downloads()[0].body.split(0x91).list()[1..].map(rest => rest[0]) == [43, 40, 45]
+  expect read_midi(download(tab, "Save as MIDI from phrase 3").body).pitches(:bass) == [43, 40, 45]
 }
 
 test "the ledger shows where each sitting begins, on any page and through the filter" {

@@ -1,8 +1,8 @@
 import codec
 import test_tabs { BrowserTab, becomes_true, css, open_tab, wait }
 import ../helpers {
-  Listener, arrange_morning_song, arrange_two_tunes, fill_ledger, heard, notes_after, notes_in_midi,
-  open_tune, pick_rows, enter_tempo, set_times, song_shown, tempo_shown, tolls_shown,
+  Listener, arrange_morning_song, arrange_two_tunes, download, enter_tempo, fill_ledger, heard,
+  notes_after, open_tune, pick_rows, read_midi, set_times, song_shown, tempo_shown, tolls_shown,
 }
 import ../rules/music { Voice }
 import ../sound/speaker { Speaker }
@@ -12,6 +12,8 @@ with test_tabs, Speaker = Listener {}
 const sounding = css(".passage[aria-current=true] .beats")
 
 fn notes_sent() -> Int { Speaker.play.calls.size }
+
+fn saved_midi(tab: BrowserTab) -> List<u8> { download(tab, "Save MIDI").body }
 
 fn goats_drawn(tab: BrowserTab) -> List<Text?> {
   ["melody", "bass"].map(voice => tab.attribute(css(".goat.voice-{voice}"), "transform"))
@@ -129,16 +131,14 @@ test "a note that's held through a change of tempo follows it, whoever is left o
 test "passages of two tunes keep their own tempos, on the page and in the MIDI file" {
   tab = arrange_two_tunes()
   expect song_shown(tab) == "0:22, 8 beats, 16 beats, 4 beats"
-  tab.click("Save MIDI")
-  file = tab.downloads()[0]
-  notes = notes_in_midi(file.body)
-  expect file.name == "troll-bridge-song.mid" and notes.size == 44
-  expect notes[42..] == [(2 * 40, 0, 69, 4), (2 * 42, 0, 64, 2)]
+  file = download(tab, "Save MIDI")
+  midi = read_midi(file.body)
+  expect file.name == "troll-bridge-song.mid" and midi.notes.size == 44
+  expect midi.notes[42..] == [(2 * 40, 0, 69, 4), (2 * 42, 0, 64, 2)]
+  expect midi.tempos == [(0, 476_190), (2 * 40, 625_000)]
 
-  // A beat takes 476,190 microseconds, and then 625,000 from just before that A4.
-  hex = codec.hex(file.body)
-  expect hex.split_text("ff5103").list()[1..].map(rest => rest[..6]) == ["07441e", "098968"]
-  expect hex.contains("ff5103098968009045")
+  // The new tempo comes just before that A4, and not just after it.
+  expect codec.hex(file.body).contains("ff5103098968009045")
 
   tab.click("Play from passage 3")
   wait(3s)
@@ -149,8 +149,7 @@ test "passages of two tunes keep their own tempos, on the page and in the MIDI f
 test "the song plays as before, and saves the same bytes, after its ledger and fjord have gone" {
   set_time_limit(60s)
   tab = arrange_two_tunes()
-  tab.click("Save MIDI")
-  first_file = tab.downloads()[0].body
+  first_file = saved_midi(tab)
   played = notes_after(tab, "Play song", 88)
   pick_rows(tab, [1, 9])
   for button in ["Clear", "Clear it"] { tab.click(button) }
@@ -169,8 +168,8 @@ test "the page and the MIDI file have the same notes of four goats" {
   fill_ledger(tab, 6s)
   pick_rows(tab, [2, 3, 3, 3, 6, 6])
   set_times(tab, 2, 2)
-  for button in ["Clover in passage 2", "Move passage 3 earlier", "Save MIDI"] { tab.click(button) }
-  saved = notes_in_midi(tab.downloads()[0].body)
+  for button in ["Clover in passage 2", "Move passage 3 earlier"] { tab.click(button) }
+  saved = read_midi(saved_midi(tab)).notes
   expect saved.size > 40 and notes_after(tab, "Play song", 70) == saved
 }
 
@@ -191,16 +190,6 @@ test "a WAV has the song as it was asked for, and the page shows that it's worki
     == [("troll-bridge-song.wav", 44 + 4 * 242_550)]
 }
 
-fn saved_midi(tab: BrowserTab) -> List<u8> {
-  tab.click("Save MIDI")
-  (tab.downloads().last() else panic("it's saved")).body
-}
-
-// The microseconds in a beat, in hex, at each change of tempo.
-fn tempos_in(midi: [u8]) -> List<Text> {
-  codec.hex(midi).split_text("ff5103").list()[1..].map(rest => rest[..6])
-}
-
 // Waits from a hundredth of a second before a note is due until as long after, and names it.
 fn note_around(due: Duration, began: MonotonicTime, voice: Voice) -> Text {
   wait(began + due - 10ms - Clock.monotonic())
@@ -212,11 +201,11 @@ fn note_around(due: Duration, began: MonotonicTime, voice: Voice) -> Text {
 test "with a tempo, the page and the MIDI file have the same notes at that tempo throughout" {
   set_time_limit(60s)
   tab = arrange_two_tunes()
-  as_played = notes_in_midi(saved_midi(tab))
+  as_played = read_midi(saved_midi(tab)).notes
   enter_tempo(tab, 88)
   expect tempo_shown(tab) == "88, 0:30"
-  file = saved_midi(tab)
-  expect as_played.size == 44 and notes_in_midi(file) == as_played and tempos_in(file) == ["0a675a"]
+  midi = read_midi(saved_midi(tab))
+  expect as_played.size == 44 and midi.notes == as_played and midi.tempos == [(0, 681_818)]
 
   bass_before = heard(:bass)
   tab.click("Play song")
@@ -256,11 +245,11 @@ test "a passage that's picked later goes at the song's tempo, and at its own As 
   fill_ledger(tab, 8s)
   pick_rows(tab, [11, 12])
   expect song_shown(tab) == "0:37, 8 beats, 16 beats, 4 beats, 10 beats"
-  file = saved_midi(tab)
-  expect notes_in_midi(file).size == 66 and tempos_in(file) == ["0a675a"]
+  midi = read_midi(saved_midi(tab))
+  expect midi.notes.size == 66 and midi.tempos == [(0, 681_818)]
   tab.click("As played")
   expect tempo_shown(tab) == "As played, 0:29"
-  expect tempos_in(saved_midi(tab)) == ["07441e", "098968", "0ae62d"]
+  expect read_midi(saved_midi(tab)).tempos == [(0, 476_190), (2 * 40, 625_000), (2 * 44, 714_285)]
 }
 
 test "the song's tempo and the fjord's have nothing to do with each other" {
@@ -308,9 +297,10 @@ test "the tempo covers a passage whose own changed part way, a rest and an empty
   tab.type("Tempo", "192")
   fill_ledger(tab, 2s)
   pick_rows(tab, [1, 2])
-  expect song_shown(tab) == "0:04, 8 beats" and tempos_in(saved_midi(tab)) == ["098968", "04c4b4"]
+  expect song_shown(tab) == "0:04, 8 beats"
+  expect read_midi(saved_midi(tab)).tempos == [(0, 625_000), (2 * 4, 312_500)]
   enter_tempo(tab, 60)
-  expect tempo_shown(tab) == "60, 0:08" and tempos_in(saved_midi(tab)) == ["0f4240"]
+  expect tempo_shown(tab) == "60, 0:08" and read_midi(saved_midi(tab)).tempos == [(0, 1_000_000)]
 
   // These are quarters of a second.
   expect notes_after(tab, "Play song", 33).map(note => note.0) == [0, 4, 16, 20]
