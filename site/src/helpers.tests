@@ -17,6 +17,39 @@ pub fn open_tune(tune: Tune) -> BrowserTab {
   tab
 }
 
+// Opens a fjord from Tunes, and says yes if the page asks.
+pub fn choose(tab: BrowserTab, title: Str) {
+  for button in ["Tunes", title] { tab.click(button) }
+  if tab.is_visible("Replace it") { tab.click("Replace it") }
+}
+
+// A frozen tab hears nothing of what another saves. So this opens the other in a browser of its own,
+// which starts with the same fjord and song, and `thaw` brings back what it has saved.
+pub fn open_while_frozen(frozen: BrowserTab, address: Str = "/") -> BrowserTab {
+  first_visit = open_tab("/", browser: "other")
+  copy_saves(frozen, first_visit, true)
+  first_visit.close()
+  open_tab(address, browser: "other")
+}
+
+// A tab that thaws may be told of the saves that it missed, or may not.
+pub fn thaw(frozen: BrowserTab, other: BrowserTab, is_told: Bool = true) {
+  copy_saves(other, frozen, is_told)
+}
+
+fn copy_saves(from: BrowserTab, to: BrowserTab, is_heard: Bool) {
+  for key in ["work", "song"] {
+    to.store(:unsent, key, from.stored(:unsent, key), is_heard: is_heard)
+  }
+}
+
+// Another tab does these steps, and this one never hears of it.
+pub fn unheard_by(tab: BrowserTab, steps: fn(BrowserTab)) {
+  other = open_while_frozen(tab)
+  steps(other)
+  thaw(tab, other, is_told: false)
+}
+
 // Plays for a while, and lists the whole ledger on one page.
 pub fn fill_ledger(tab: BrowserTab, time: Duration) {
   tab.click("Play")

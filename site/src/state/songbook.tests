@@ -4,7 +4,7 @@ import random
 import test_tabs { BrowserTab, css, open_tab, role, wait }
 import ../helpers {
   Listener, arrange_morning_song, arrange_two_tunes, enter_tempo, fill_ledger, note_count,
-  open_tune, pick_rows, play_until, set_times, song_shown, tempo_shown,
+  open_tune, pick_rows, play_until, set_times, song_shown, tempo_shown, unheard_by,
 }
 import ../sound/speaker { Speaker }
 import ../rules/tunes { Tune }
@@ -126,12 +126,8 @@ test "picking goes on when the browser can't save" {
   expect song_shown(tab) == "0:19, 8 beats, 16 beats, 8 beats, 8 beats"
 }
 
-// The other tab clicks these while this one is frozen and hears nothing.
-fn change_unheard(tab: BrowserTab, buttons: [Text]) {
-  other = open_tab("/", browser: "other")
-  other.store(:unsent, "song", saved_song(tab))
-  for button in buttons { other.click(button) }
-  tab.store(:unsent, "song", saved_song(other), is_heard: false)
+fn remove_first_passage(tab: BrowserTab) {
+  for button in ["Remove passage 1", "Remove it"] { tab.click(button) }
 }
 
 test "no tab writes over another's change, even one that it hasn't heard of" {
@@ -139,7 +135,7 @@ test "no tab writes over another's change, even one that it hasn't heard of" {
   if each(true, false) {
     open_tab("/").click("Gruff in passage 1")
   } else {
-    change_unheard(tab, ["Gruff in passage 1"])
+    unheard_by(tab, other => other.click("Gruff in passage 1"))
   }
 
   match each("repeat", "leave out", "move", "remove", "pick") {
@@ -156,12 +152,12 @@ test "no tab writes over another's change, even one that it hasn't heard of" {
 
 test "a change finds its passage after another tab has moved it, and never lands on another" {
   tab = arrange_morning_song()
-  change_unheard(tab, ["Move passage 2 earlier"])
+  unheard_by(tab, other => other.click("Move passage 2 earlier"))
   set_times(tab, 1, 3)
   expect song_shown(tab) == "0:27, 16 beats, 8 beats"
 
   tab.click("Remove passage 1")
-  change_unheard(tab, ["Remove passage 1", "Remove it"])
+  unheard_by(tab, remove_first_passage)
   tab.click("Remove it")
   expect tab.is_visible("That passage was removed in another tab.")
   expect song_shown(tab) == "0:11, 8 beats"
@@ -170,10 +166,7 @@ test "a change finds its passage after another tab has moved it, and never lands
 test "a tab that hasn't heard of another's tempo keeps it, and its change is measured at it" {
   set_time_limit(60s)
   tab = arrange_two_tunes()
-  other = open_tab("/", browser: "other")
-  other.store(:unsent, "song", saved_song(tab))
-  enter_tempo(other, 88)
-  tab.store(:unsent, "song", saved_song(other), is_heard: false)
+  unheard_by(tab, other => enter_tempo(other, 88))
   expect tempo_shown(tab) == "As played, 0:22"
   set_times(tab, 3, 2)
   expect tempo_shown(tab) == "88, 0:33"
@@ -181,7 +174,7 @@ test "a tab that hasn't heard of another's tempo keeps it, and its change is mea
 
 test "a tab that sets the tempo keeps a change that it hasn't heard of" {
   tab = arrange_morning_song()
-  change_unheard(tab, ["Remove passage 1", "Remove it"])
+  unheard_by(tab, remove_first_passage)
   enter_tempo(tab, 60)
   expect song_shown(tab) == "0:32, 16 beats"
 }

@@ -1,6 +1,6 @@
 import random
 import test_tabs { BrowserTab, css, open_blank_tab, open_tab, wait }
-import ../helpers { Listener, drag_to, open_tune, sign_of, tolls_shown }
+import ../helpers { Listener, choose, drag_to, open_tune, sign_of, tolls_shown, unheard_by }
 
 with test_tabs, Speaker = Listener {}
 
@@ -74,21 +74,14 @@ test "building goes on when the browser can't save" {
   expect tab.count(css(".island")) == 15
 }
 
-// Another tab opens a tune and builds on it, while this one is frozen and hears nothing.
-fn build_unheard(tab: BrowserTab) {
-  other = open_tab("/", browser: "other")
-  for button in ["Tunes", "Two ways round", "Add an island"] { other.click(button) }
-  tab.store(
-    :unsent,
-    "work",
-    other.stored(:unsent, "work") else panic("it's saved"),
-    is_heard: false,
-  )
+fn build_on_another_tune(tab: BrowserTab) {
+  choose(tab, "Two ways round")
+  tab.click("Add an island")
 }
 
 test "a tab that was frozen doesn't save its old fjord over newer work" {
   tab = open_tab("/")
-  build_unheard(tab)
+  unheard_by(tab, build_on_another_tune)
   tab.click("Mute Pip")
   tab.reload()
   expect tab.count(css(".island")) == 5
@@ -97,7 +90,7 @@ test "a tab that was frozen doesn't save its old fjord over newer work" {
 test "no control saves anything from a fjord that's out of date" {
   tab = open_tab("/")
   for button in ["Add an island", "Add bells", "Undo"] { tab.click(button) }
-  build_unheard(tab)
+  unheard_by(tab, build_on_another_tune)
   newest = tab.stored(:unsent, "work")
   match each("Undo", "Redo", "Add an island", "Sink island", "Send Pip away", "Tempo", "Tunes") {
     "Tempo" => tab.type("Tempo", "60")
@@ -151,8 +144,7 @@ test "every fjord that the player agreed to replace can be had again" {
 
   expect replaced.size > 0
   for i, drawn in replaced {
-    for button in ["Tunes", "Your fjord {i + 1}"] { tab.click(button) }
-    if tab.is_visible("Replace it") { tab.click("Replace it") }
+    choose(tab, "Your fjord {i + 1}")
     expect map_drawn(tab) == drawn
   }
 }

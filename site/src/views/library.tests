@@ -1,6 +1,6 @@
 import random
 import test_tabs { BrowserTab, css, open_tab, wait }
-import ../helpers { open_tune, sign_of, tolls_shown }
+import ../helpers { choose, open_tune, open_while_frozen, sign_of, thaw, tolls_shown }
 
 with test_tabs
 
@@ -85,32 +85,21 @@ fn islands_drawn(tab: BrowserTab) -> List<Text?> {
   tab.texts(css(".island")).map(name => tab.attribute(name, "transform"))
 }
 
-// A frozen tab hears nothing until the other is done, so that one is given a browser of its own.
-fn in_another_tab(tab: BrowserTab, is_frozen: Bool, address: Str, steps: fn(BrowserTab)) {
-  profile = if is_frozen { "other" } else { "tab" }
-  if is_frozen {
-    open_tab("/", browser: profile).store(:unsent, "work", tab.stored(:unsent, "work"))
-  }
-
-  other = open_tab(address, browser: profile)
-  steps(other)
-  if is_frozen { tab.store(:unsent, "work", other.stored(:unsent, "work")) }
-  other.close()
-}
-
 test "a fjord that's replaced in another tab stays under Tunes in this one" {
   link = five_island_link()
   tab = open_tune(:open_water)
   for _ in 0..6 { tab.click("Add an island") }
   built = islands_drawn(tab)
-  is_by_link = each(true, false)
-  in_another_tab(tab, each(false, true), if is_by_link { link } else { "/" }, other => {
-    if not is_by_link {
-      for button in ["Tunes", "The mountain king"] { other.click(button) }
-    }
+  (is_by_link, is_frozen) = (each(true, false), each(false, true))
+  address = if is_by_link { link } else { "/" }
+  other = if is_frozen { open_while_frozen(tab, address: address) } else { open_tab(address) }
+  if not is_by_link {
+    for button in ["Tunes", "The mountain king"] { other.click(button) }
+  }
 
-    other.click("Replace it")
-  })
+  other.click("Replace it")
+  if is_frozen { thaw(tab, other) }
+  other.close()
 
   expect tab.count(css(".island")) == if is_by_link { 5 } else { 12 }
   expect own_fjords(tab) == ["8 islands and 0 bridges"]
@@ -133,21 +122,16 @@ fn saved_fjord(tab: BrowserTab) -> Fjord {
   json.decode<Saved>(tab.stored(:unsent, "work") else panic("it's saved")).fjord
 }
 
-fn choose(tab: BrowserTab, title: Str) {
-  for button in ["Tunes", title] { tab.click(button) }
-  if tab.is_visible("Replace it") { tab.click("Replace it") }
-}
-
 // All but `hear` are done in another tab. This one is frozen until it hears.
 type Step = build | open_a_tune | open_a_link | undo | redo | hear
 
 // Each time that a tab hears of a replacement, it lists what it was showing, and it lists no more.
 fn expect_replaced_fjords_listed(steps: [Step]) {
   link = five_island_link()
-  (tab, other) = (open_tune(:open_water), open_tab("/", browser: "other"))
+  tab = open_tune(:open_water)
   tab.click("Add an island")
   tab.reload()
-  other.store(:unsent, "work", tab.stored(:unsent, "work"))
+  other = open_while_frozen(tab)
 
   // For each step that can be undone or redone, whether it was a replacement.
   var done = List<Bool>(), undone = List<Bool>()
@@ -179,7 +163,7 @@ fn expect_replaced_fjords_listed(steps: [Step]) {
         }
 
         was_replaced = false
-        tab.store(:unsent, "work", other.stored(:unsent, "work"))
+        thaw(tab, other)
         expect own_fjords(tab).size == expected.size
       }
     }
@@ -213,13 +197,14 @@ test "Undo and Redo in another tab hide no replacement from a frozen one" {
 }
 
 test "the tolls start over in a frozen tab, though the other undid one tune before opening the next" {
-  (tab, other) = (open_tab("/"), open_tab("/", browser: "other"))
+  tab = open_tab("/")
+  other = open_while_frozen(tab)
   choose(other, "Two ways round")
-  tab.store(:unsent, "work", other.stored(:unsent, "work"))
+  thaw(tab, other)
   for button in ["Play", "Pause"] { tab.click(button) }
   expect tab.is_enabled("Rewind")
   other.click("Undo")
   choose(other, "The mountain king")
-  tab.store(:unsent, "work", other.stored(:unsent, "work"))
+  thaw(tab, other)
   expect tab.is_disabled("Rewind")
 }
