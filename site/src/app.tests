@@ -84,6 +84,17 @@ test "the page fits a phone, where a bridge's panel is in view as soon as it's t
   expect panel.y + panel.height <= 800.0 and panel.x >= 0.0 and panel.x + panel.width <= 390.0
 }
 
+test "on a phone, the map can be magnified without the page scrolling sideways" {
+  tab = open_tab("/")
+  tab.resize(390, 800)
+  fitted = tab.bounding_box(helpers.map).width
+  tab.click("Magnify the map")
+  expect tab.bounding_box(helpers.map).width == 760.0
+    and not tab.overflows_horizontally(css("html"))
+  tab.click("Show the whole map")
+  expect tab.bounding_box(helpers.map).width == fitted and fitted <= 390.0
+}
+
 test "nothing that's done at random breaks the page" {
   set_time_limit(120s)
   tab = open_tab("/")

@@ -23,8 +23,8 @@ pub fn choose(tab: BrowserTab, title: Str) {
   if tab.is_visible("Replace it") { tab.click("Replace it") }
 }
 
-// A frozen tab hears nothing of what another saves. So this opens the other in a browser of its own,
-// which starts with the same fjord and song, and `thaw` brings back what it has saved.
+// A frozen tab hears nothing of what another saves. So this opens the other in a browser of its
+// own, which starts with the same fjord and song, and `thaw` brings back what it has saved.
 pub fn open_while_frozen(frozen: BrowserTab, address: Str = "/") -> BrowserTab {
   first_visit = open_tab("/", browser: "other")
   copy_saves(frozen, first_visit, true)

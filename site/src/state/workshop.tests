@@ -116,6 +116,26 @@ test "a fjord that the page's first version saved is still there, and can be bui
   expect tolls_shown(tab) == "1 1 5 4" and tab.count(css(".island")) == 5
 }
 
+test "a tab of the page's first version is followed, until this one has saved a fjord" {
+  tab = open_tab("/")
+  tab.store(:local, "fjord", json.encode(Tune.two_ways_round.fjord()))
+  expect tab.count(css(".island")) == 4
+  tab.click("Add an island")
+  tab.store(:local, "fjord", json.encode(Tune.open_water.fjord()))
+  expect tab.count(css(".island")) == 5 and tab.is_enabled("Undo")
+}
+
+test "a twenty-first island is refused, and is no step to undo" {
+  set_time_limit(60s)
+  tab = open_tune(:open_water)
+  for _ in 0..18 { tab.click("Add an island") }
+  expect tab.count(css(".island")) == 20 and tab.count(css(".toast")) == 0
+  tab.click("Add an island")
+  expect tab.is_visible("The fjord holds only 20 islands.") and tab.count(css(".toast")) == 1
+  tab.click("Undo")
+  expect tab.count(css(".island")) == 19
+}
+
 fn map_drawn(tab: BrowserTab) -> Text { tab.texts(css(".island, .sign")).join(" ") }
 
 type Step = build | open_a_tune | undo | redo | build_in_another_tab

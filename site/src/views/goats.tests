@@ -1,4 +1,4 @@
-import test_tabs { css, wait }
+import test_tabs { css, role, wait }
 import ../helpers { Listener, heard, open_tune, tolls_shown }
 import ../sound/speaker { Speaker }
 
@@ -55,4 +55,19 @@ test "a goat with no route says so, and makes no sound" {
   tab.click("Play")
   wait(5s)
   expect tab.texts(statuses) == ["Waiting for a route"] and Speaker.play.calls.is_empty()
+}
+
+test "a goat can't be added until there's an island for it" {
+  tab = open_tune(:open_water)
+  tab.click("Send Pip away")
+  for island in ["Alder", "Birch"] {
+    tab.press_in(role(:button, island), "enter")
+    tab.press("backspace")
+  }
+
+  expect tab.count(css(".island")) == 0
+  tab.click("Add melody")
+  expect tab.is_visible("A goat needs an island to stand on.") and tab.count(statuses) == 0
+  for button in ["Add an island", "Add melody"] { tab.click(button) }
+  expect tab.texts(statuses) == ["Lives at the pasture"]
 }

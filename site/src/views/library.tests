@@ -1,6 +1,6 @@
 import random
 import test_tabs { BrowserTab, css, open_tab, wait }
-import ../helpers { choose, open_tune, open_while_frozen, sign_of, thaw, tolls_shown }
+import ../helpers { choose, open_tune, open_while_frozen, play_until, sign_of, thaw, tolls_shown }
 
 with test_tabs
 
@@ -83,6 +83,43 @@ fn own_fjords(tab: BrowserTab) -> List<Text> {
 
 fn islands_drawn(tab: BrowserTab) -> List<Text?> {
   tab.texts(css(".island")).map(name => tab.attribute(name, "transform"))
+}
+
+test "choosing the tune that's already open only starts it over" {
+  tab = open_tune(:two_ways_round)
+  tab.reload()
+  play_until(tab, 2)
+  expect tolls_shown(tab) == "3 3 5 4"
+
+  for button in ["Tunes", "Two ways round"] { tab.click(button) }
+  expect tab.count(css("dialog")) == 0 and tolls_shown(tab) == "1 1 5 4"
+  expect tab.is_disabled("Undo") and own_fjords(tab) == []
+  play_until(tab, 3)
+  expect tab.texts(css(".ledger tbody tr"))[0]
+    == "3 Pip Theme Sitting begins G4 C5 Alder → Birch → Dell 2"
+}
+
+test "a fjord that was saved with no `replacement` opens, and is listed once it's replaced" {
+  var own = Tune.two_ways_round.fjord()
+  _ = own.raise_island(own.open_water() else panic("there's room"))
+  tab = open_tab("/")
+  tab.store(:unsent, "work", `{"fjord":` + json.encode(own) + `,"number":1}`, is_heard: false)
+  tab.reload()
+  expect tab.count(css(".island")) == 5 and tab.count(css(".toast")) == 0 and own_fjords(tab) == []
+
+  other = open_tab("/")
+  for button in ["Tunes", "Open water", "Replace it"] { other.click(button) }
+  expect tab.count(css(".island")) == 2 and own_fjords(tab) == ["5 islands and 4 bridges"]
+}
+
+test "a fjord isn't lost if its save is erased or damaged while it's shown" {
+  (save, islands, listed): (Text?, Int, List<Text>) =
+    each((none, 12, ["4 islands and 4 bridges"]), (some("?"), 4, []))
+  tab = own_work()
+  tab.store(:unsent, "work", save)
+  expect tab.count(css(".island")) == islands and own_fjords(tab) == listed
+  tab.click("Add an island")
+  expect tab.count(css(".island")) == islands + 1
 }
 
 test "a fjord that's replaced in another tab stays under Tunes in this one" {

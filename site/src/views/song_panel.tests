@@ -1,8 +1,9 @@
 import codec
 import test_tabs { BrowserTab, becomes_true, css, open_tab, wait }
 import ../helpers {
-  Listener, arrange_morning_song, arrange_two_tunes, download, enter_tempo, fill_ledger, heard,
-  notes_after, open_tune, pick_rows, read_midi, set_times, song_shown, tempo_shown, tolls_shown,
+  Listener, Midi, Sung, arrange_morning_song, arrange_two_tunes, download, enter_tempo, fill_ledger,
+  heard, notes_after, open_tune, pick_rows, play_until, read_midi, set_times, song_shown,
+  tempo_shown, tolls_shown,
 }
 import ../rules/music { Voice }
 import ../sound/speaker { Speaker }
@@ -171,6 +172,21 @@ test "the page and the MIDI file have the same notes of four goats" {
   for button in ["Clover in passage 2", "Move passage 3 earlier"] { tab.click(button) }
   saved = read_midi(saved_midi(tab)).notes
   expect saved.size > 40 and notes_after(tab, "Play song", 70) == saved
+}
+
+test "the ledger's MIDI file and the song's have the same notes, but not the same tempos or end" {
+  tab = open_tune(:two_ways_round)
+  play_until(tab, 2)
+  from_ledger = download(tab, "Save as MIDI from phrase 1").body
+  pick_rows(tab, [1, 2])
+  from_song = saved_midi(tab)
+  expect (from_ledger.size, from_song.size) == (86, 79)
+
+  // These are G4, C5, G4 and C5, at beats 0, 1, 4 and 5, and 96 beats a minute.
+  notes: List<Sung> = [(0, 0, 67, 2), (2, 0, 72, 4), (8, 0, 67, 2), (10, 0, 72, 4)]
+  expect read_midi(from_ledger)
+    == Midi { notes, tempos: [(0, 625_000), (8, 625_000)], end_step: 14 }
+  expect read_midi(from_song) == Midi { notes, tempos: [(0, 625_000)], end_step: 16 }
 }
 
 // site/test/song.py listens to a file.
