@@ -4,7 +4,7 @@ import base64
 import json
 import unittest
 
-from built_page import visits
+from support.built_page import visits
 
 
 def link_to(islands):

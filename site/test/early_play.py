@@ -3,7 +3,7 @@
 
 A page test can't press Play that soon, since each of its steps waits for the page to settle.
 """
-from built_page import visit
+from support.built_page import visit
 
 
 def one_bridge(toll):

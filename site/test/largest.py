@@ -2,7 +2,7 @@
 """In the largest fjord, at the fastest tempo, the trolls relent for all four goats at once."""
 from itertools import combinations
 
-from built_page import visit
+from support.built_page import visit
 
 voices = ["melody", "bass", "harmony", "bells"]
 fjord = {

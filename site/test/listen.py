@@ -7,7 +7,7 @@ import cmath
 import math
 import unittest
 
-from built_page import visit
+from support.built_page import visit
 
 SAMPLE_RATE = 16000
 
@@ -17,9 +17,7 @@ SLACK = 0.08
 
 def record(fjord, seconds, presses=((0, "Play"),), stall=0):
     scene = {"fjord": fjord, "seconds": seconds, "presses": presses, "stall": stall}
-    answer = visit("listen.js", {**scene, "sample_rate": SAMPLE_RATE})
-    assert "error" not in answer, answer["error"]
-    return Sound(*answer["channels"])
+    return Sound(*visit("listen.js", {**scene, "sample_rate": SAMPLE_RATE}))
 
 
 class Sound:

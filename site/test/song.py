@@ -8,7 +8,7 @@ import math
 import unittest
 import wave
 
-from built_page import visit
+from support.built_page import visit
 
 SAMPLE_RATE = 44100
 

@@ -11,6 +11,7 @@ import threading
 from pathlib import Path
 
 SITE = Path(os.environ["SITE"])
+SUPPORT = Path(__file__).parent
 
 
 def serve(script, scene, answers):
@@ -19,10 +20,13 @@ def serve(script, scene, answers):
     Once the script has asked for /go-offline, every request for a file is cut off.
     """
     page = (SITE / "index.html").read_text()
-    code = Path(__file__).with_name(script).read_text()
+    shared, own = (SUPPORT / "page.js").read_text(), (SUPPORT.parent / script).read_text()
+
+    # The braces keep the script's names out of the page's way.
+    code = f'"use strict";\n{{\nconst scene = {json.dumps(scene)};\n{shared}\n{own}\n}}'
     changed = {
         "/": ("text/html", page.replace("<script", '<script src="/test.js"></script><script', 1)),
-        "/test.js": ("text/javascript", f"const scene = {json.dumps(scene)};\n{code}"),
+        "/test.js": ("text/javascript", code),
     }
 
     class Handler(http.server.SimpleHTTPRequestHandler):
@@ -71,7 +75,7 @@ def open_chromium(address, profile):
 
 
 def visit(script, scene=None, timeout=60):
-    """Runs a script of this folder before the page's own, and returns the JSON that it posts."""
+    """Runs a script of site/test before the page's own, and returns what it gives `answerWith`."""
     return visits([""], script, scene, timeout)[0]
 
 
@@ -82,7 +86,9 @@ def visits(fragments, script, scene=None, timeout=60):
     def one_visit(address, profile):
         browser = open_chromium(address, profile)
         try:
-            return answers.get(timeout=timeout)
+            answer = answers.get(timeout=timeout)
+            assert "error" not in answer, answer["error"]
+            return answer["value"]
         finally:
             os.killpg(browser.pid, signal.SIGKILL)
             browser.wait()
