@@ -10,7 +10,8 @@ from pathlib import Path
 
 sys.dont_write_bytecode = True
 sys.path.insert(0, str(Path(__file__).parent.parent / "test"))
-from song import Wav, notes_in_midi, save, song_of
+from support.songs import notes_in_midi, save, song_of
+from support.sound import read_wav
 
 # Four goats sing a C in every step, at the fastest tempo, in the shortest passages. As played, they
 # would take twenty minutes.
@@ -20,7 +21,7 @@ song = {**song_of(500, 50, 4, parts), "tempo": 200}
 
 for is_offline in [False, True]:
     answer = save(400, steps=["Play song"], song=song, is_offline=is_offline)
-    sound, onsets = Wav(answer["files"][1]), sorted(answer["onsets"])
+    sound, onsets = read_wav(answer["files"][1]), sorted(answer["onsets"])
     longest_step = max(later - earlier for earlier, later in zip(onsets, onsets[1:]))
     print(f"{answer['seconds']:.0f} s to make, a peak of {sound.peak:.2f}, no step over {longest_step} ms")
     assert len(notes_in_midi(answer["files"][0])) == 8000

@@ -1,20 +1,9 @@
 #!/usr/bin/env python3
 """Kills the browser, and starts it again at a shared link."""
-import base64
-import json
 import unittest
 
 from support.built_page import visits
-
-
-def link_to(islands):
-    places = [[i, {"x": 200 + 150 * i, "y": 280}] for i in range(islands)]
-    fjord = {"islands": places, "bridges": [], "goats": [], "settings": {}}
-    return "#fjord=" + base64.b64encode(json.dumps(fjord).encode()).decode()
-
-
-LINK = link_to(5)
-QUESTION = "Replace your fjord with the one in this link?"
+from support.links import LINK, QUESTION
 
 # Chromium writes a page's first save to disk after five seconds, and the next much later.
 ON_DISK = 8
@@ -38,5 +27,4 @@ class KilledBrowser(unittest.TestCase):
         self.assertEqual(seen, [[5], [5]])
 
 
-if __name__ == "__main__":
-    unittest.main()
+unittest.main()

@@ -1,7 +1,7 @@
 #!/usr/bin/env python3
 """A link opens as it does after a normal close, however many saves a crash has taken."""
 from support.built_page import visit
-from crash_link import LINK, QUESTION, link_to
+from support.links import LINK, QUESTION, link_to
 
 # Each save, and what the link should show if that was the last: at first, and after a yes.
 # Undo goes back to the ready-made piece that the page opened with.

@@ -3,11 +3,10 @@
 
 A page test can only see the notes that are sent to the synthesizer. This hears what it makes of them.
 """
-import cmath
-import math
 import unittest
 
 from support.built_page import visit
+from support.sound import AUDIBLE, Sound
 
 SAMPLE_RATE = 16000
 
@@ -16,36 +15,10 @@ SLACK = 0.08
 
 
 def record(fjord, seconds, presses=((0, "Play"),), stall=0):
+    """The recording's times are in seconds from when the first note is due."""
     scene = {"fjord": fjord, "seconds": seconds, "presses": presses, "stall": stall}
-    return Sound(*visit("listen.js", {**scene, "sample_rate": SAMPLE_RATE}))
-
-
-class Sound:
-    """A recording. Its times are in seconds from when the first note is due."""
-
-    def __init__(self, left, right):
-        self.peak = max(map(abs, left + right))
-        self.samples = [a + b for a, b in zip(left, right)]
-
-    def between(self, start, end):
-        return self.samples[round((start + SLACK) * SAMPLE_RATE):round((end + SLACK) * SAMPLE_RATE)]
-
-    def loudness(self, start, end):
-        samples = self.between(start, end)
-        return math.sqrt(sum(sample * sample for sample in samples) / len(samples))
-
-    def pitch(self, start, end):
-        """The strongest pitch, as a MIDI note number, to the nearest quarter tone."""
-        samples = self.between(start, end)
-
-        def strength(pitch):
-            turn = cmath.exp(2j * math.pi * 440 * 2 ** ((pitch - 69) / 12) / SAMPLE_RATE)
-            total = 0
-            for sample in samples:
-                total = total * turn + sample
-            return abs(total)
-
-        return max((half / 2 for half in range(2 * 24, 2 * 100)), key=strength)
+    channels = visit("listen.js", {**scene, "sample_rate": SAMPLE_RATE})
+    return Sound(channels, SAMPLE_RATE, ears=[0, 1], delay=SLACK)
 
 
 def causeway(voices, bridges):
@@ -63,9 +36,6 @@ def causeway(voices, bridges):
 
 # G4 for a second, C5 for half of one, and A4 for two.
 TUNE = [(3, "quarter"), (5, "eighth"), (4, "half")]
-
-# This is 40 dB below the loudest sound that there can be.
-AUDIBLE = 0.01
 
 
 class Listen(unittest.TestCase):

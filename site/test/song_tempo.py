@@ -2,13 +2,14 @@
 """Gives a song one tempo in the built page, and listens to its WAV file."""
 import unittest
 
-from song import TWO_TUNES, Wav, notes_in_midi, save
+from support.songs import TWO_TUNES, notes_in_midi, save
+from support.sound import read_wav
 
 
 class SongTempo(unittest.TestCase):
     def test_both_files_follow_the_songs_tempo(self):
         answer = save(steps=[*TWO_TUNES, ["Song tempo", "88"]])
-        notes, sound = notes_in_midi(answer["files"][0]), Wav(answer["files"][1])
+        notes, sound = notes_in_midi(answer["files"][0]), read_wav(answer["files"][1])
         self.assertEqual(sound.seconds, 33)
         self.assertEqual(len(notes), 44)
         for at, pitch in notes:
@@ -22,5 +23,4 @@ class SongTempo(unittest.TestCase):
             self.assertGreater(sound.strength(pitch, at, at + 0.04), 3 * before)
 
 
-if __name__ == "__main__":
-    unittest.main()
+unittest.main()

@@ -3,7 +3,8 @@
 import random
 import unittest
 
-from song import AUDIBLE, Wav, pick, play_until, save, song_of
+from support.songs import pick, play_until, save, song_of
+from support.sound import AUDIBLE, read_wav
 
 FIRST_PHRASE = ["Tunes", "Two ways round", *play_until(1), *pick(1, 1)]
 
@@ -12,7 +13,7 @@ class SongTrouble(unittest.TestCase):
     def test_a_wav_is_made_offline(self):
         answer = save(steps=FIRST_PHRASE, is_offline=True)
         self.assertEqual(answer["errors"], [])
-        sound = Wav(answer["files"][1])
+        sound = read_wav(answer["files"][1])
         self.assertEqual(sound.seconds, 5.5)
         self.assertGreater(sound.strength(67, 0, 0.2), 0.05)
         self.assertLess(sound.strength(72, 0.425, 0.625), AUDIBLE)
@@ -34,10 +35,11 @@ class SongTrouble(unittest.TestCase):
             online, offline = (save(steps=[], song=song, is_offline=it) for it in [False, True])
             self.assertEqual(offline["errors"], [])
             self.assertEqual(online["files"][0], offline["files"][0])
-            sounds = [Wav(answer["files"][1]).samples for answer in [online, offline]]
+            sounds = [read_wav(answer["files"][1]).channels for answer in [online, offline]]
 
             # The browser adds its sounds up in any order, so a sample can be rounded either way.
-            self.assertLessEqual(max(abs(a - b) for a, b in zip(*sounds, strict=True)), 1)
+            for channels in zip(*sounds):
+                self.assertLessEqual(max(abs(a - b) for a, b in zip(*channels, strict=True)), 1)
 
     def test_an_error_shows_just_while_the_latest_try_has_failed(self):
         tries = [False, False, True, True, False, True]
@@ -50,5 +52,4 @@ class SongTrouble(unittest.TestCase):
             self.assertEqual(answer["tries"], expected)
 
 
-if __name__ == "__main__":
-    unittest.main()
+unittest.main()

@@ -1,4 +1,4 @@
-// For song.py. It arranges a song, and sends back its files.
+// For songs.py. It arranges a song, and sends back its files.
 if (scene.song) localStorage.setItem("stet-account/:unsent/song", JSON.stringify(scene.song));
 
 const files = [];
