@@ -74,12 +74,19 @@ def open_chromium(address, profile):
     )
 
 
-def visit(script, scene=None, timeout=60):
+def block_storage(profile):
+    """Turns on Chromium's own setting that lets no site keep any data."""
+    preferences = Path(profile, "Default", "Preferences")
+    preferences.parent.mkdir()
+    preferences.write_text(json.dumps({"profile": {"default_content_setting_values": {"cookies": 2}}}))
+
+
+def visit(script, scene=None, timeout=60, fragment="", blocks_storage=False):
     """Runs a script of site/test before the page's own, and returns what it gives `answerWith`."""
-    return visits([""], script, scene, timeout)[0]
+    return visits([fragment], script, scene, timeout, blocks_storage)[0]
 
 
-def visits(fragments, script, scene=None, timeout=60):
+def visits(fragments, script, scene=None, timeout=60, blocks_storage=False):
     """Does that at each fragment with one profile. The browser is killed after each, as in a crash."""
     answers = queue.Queue()
 
@@ -95,6 +102,8 @@ def visits(fragments, script, scene=None, timeout=60):
 
     with serve(script, scene, answers) as server:
         with tempfile.TemporaryDirectory(ignore_cleanup_errors=True) as profile:
+            if blocks_storage:
+                block_storage(profile)
             address = f"http://127.0.0.1:{server.server_port}/"
             try:
                 return [one_visit(address + fragment, profile) for fragment in fragments]
