@@ -3,6 +3,7 @@ import browser
 import widgets/shortcuts { Command, Listener }
 import ./gestures
 import ./player
+import ./safekeeping
 import ./songbook
 import ./workshop
 
@@ -45,8 +46,8 @@ pub fn press(event: KeyEvent) {
     :build => gestures.choose_tool(:build)
     :move => gestures.choose_tool(:move)
     :remove => workshop.remove_selected()
-    :undo => workshop.undo_change()
-    :redo => workshop.redo_change()
+    :undo => safekeeping.undo_change()
+    :redo => safekeeping.redo_change()
     :let_go => if gestures.is_holding {
       gestures.cancel()
     } else {

@@ -8,6 +8,7 @@ import ../rules/playback { Playback }
 import ../rules/recording { Entry, Replay }
 import ../sound/speaker { Speaker }
 import ./ledger
+import ./safekeeping
 import ./songbook
 import ./workshop
 
@@ -130,7 +131,7 @@ fn switch_to(next: Mode) {
 }
 
 task start_each_fjord_afresh {
-  restart on workshop.fjord_number, workshop.latest_replacement
+  restart on safekeeping.successions
 
   rewind()
 }

@@ -10,6 +10,7 @@ import widgets/toasts
 import ../rules/fjord { Fjord }
 import ../rules/tunes { Tune, is_ready_made }
 import ../state/player
+import ../state/safekeeping
 import ../state/workshop
 
 // This asks first if the fjord that would go is the player's own work.
@@ -37,7 +38,7 @@ pub view TunesMenu() {
     for tune in Tune.all {
       <Choice title={tune.title} blurb={tune.blurb} map={tune.fjord()}/>
     }
-    for i, own in workshop.set_aside key i {
+    for i, own in safekeeping.set_aside key i {
       islands = own.islands.size.with_noun("island", "islands")
       bridges = own.bridges.size.with_noun("bridge", "bridges")
       <Choice
@@ -59,7 +60,7 @@ view Choice(title: Str, blurb: Str, map: Fjord) {
 const link_prefix = "fjord="
 
 task open_links {
-  run while workshop.is_recovered
+  run while safekeeping.is_recovered
   restart on router.url
 
   fragment = router.fragment()

@@ -1,6 +1,7 @@
 // The row of tools above the map.
 import icons { Icon }
 import ../state/gestures { Tool }
+import ../state/safekeeping
 import ../state/workshop
 import ./icon_button { IconButton }
 
@@ -22,10 +23,18 @@ pub view Toolbar() {
     <IconButton label="Add an island" on.click={workshop.raise_island_anywhere()}>
       <Icon name={icons.plus}/>
     </IconButton>
-    <IconButton label="Undo" disabled={not workshop.can_undo} on.click={workshop.undo_change()}>
+    <IconButton
+      label="Undo"
+      disabled={not safekeeping.can_undo}
+      on.click={safekeeping.undo_change()}
+    >
       <Icon name={icons.undo_2}/>
     </IconButton>
-    <IconButton label="Redo" disabled={not workshop.can_redo} on.click={workshop.redo_change()}>
+    <IconButton
+      label="Redo"
+      disabled={not safekeeping.can_redo}
+      on.click={safekeeping.redo_change()}
+    >
       <Icon name={icons.redo_2}/>
     </IconButton>
   </div>
