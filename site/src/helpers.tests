@@ -1,4 +1,5 @@
 // What the tests share.
+import json
 import test_tabs { BrowserTab, TestFile, becomes_true, css, open_tab, role, wait }
 import ./rules/fjord { Bridge, Fjord, Goat, Place, Settings }
 import ./rules/islands { Span }
@@ -7,6 +8,7 @@ import ./rules/performance { Performance }
 import ./rules/phrases { Crossing, Phrase }
 import ./rules/recording { Entry }
 import ./rules/sheet { Sheet }
+import ./rules/song { Song }
 import ./rules/tunes { Tune }
 import ./sound/speaker { Speaker }
 
@@ -66,6 +68,19 @@ pub fn play_until(tab: BrowserTab, rows: Int) {
 
 pub fn pick_rows(tab: BrowserTab, rows: [Int]) {
   for row in rows { tab.click(role(:button, "Pick phrase {row} for the song")) }
+}
+
+// This plays "Morning crossing" as far as row 8.
+pub fn open_ledger() -> BrowserTab {
+  tab = open_tab("/")
+  fill_ledger(tab, 12s)
+  tab
+}
+
+pub fn saved_song(tab: BrowserTab) -> Text? { tab.stored(:unsent, "song") }
+
+pub fn saved_sheets(tab: BrowserTab) -> List<Sheet> {
+  json.decode<Song>(saved_song(tab) else panic("it's saved")).passages.map(it => it.sheet)
 }
 
 // A song from "Morning crossing": row 6 without Gruff, and then rows 1 to 3 twice.

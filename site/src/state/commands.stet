@@ -2,9 +2,9 @@
 import browser
 import widgets/shortcuts { Command, Listener }
 import ./gestures
+import ./picking
 import ./player
 import ./safekeeping
-import ./songbook
 import ./workshop
 
 pub type Action = play | rewind | build | move | remove | undo | redo | let_go | help
@@ -52,7 +52,7 @@ pub fn press(event: KeyEvent) {
       gestures.cancel()
     } else {
       workshop.select(none)
-      songbook.cancel_pick()
+      picking.cancel_pick()
     }
     :help => show_help(true)
   }

@@ -9,8 +9,8 @@ import ../rules/music { Voice, pitch_name }
 import ../rules/phrases { Phrase }
 import ../rules/recording { Entry }
 import ../state/ledger
+import ../state/picking
 import ../state/player
-import ../state/songbook
 import ./bridge { hue_of }
 import ./icon_button { IconButton }
 
@@ -136,7 +136,7 @@ pub view LedgerPanel() {
 
 // This takes the same room with or without a pick, so that no row moves between two clicks.
 view PickStatus() {
-  live position = @listed.find(try songbook.first_pick)
+  live position = @listed.find(try picking.first_pick)
 
   <div class="picking row" class.has-pick={@position is not none} tabindex="-1">
     <Icon name={icons.scissors}/>
@@ -148,7 +148,7 @@ view PickStatus() {
       }
     </p>
     if @position is not none {
-      <button class="small" on.click={songbook.cancel_pick()}>"Cancel pick"</button>
+      <button class="small" on.click={picking.cancel_pick()}>"Cancel pick"</button>
     }
   </div>
 }
@@ -181,8 +181,8 @@ view Cell(line: Line, field: Str) {
       </IconButton>
       <IconButton
         label="Pick phrase {line.number} for the song"
-        aria-current={songbook.first_pick == line.entry_key}
-        on.click={songbook.pick(line.entry_key)}
+        aria-current={picking.first_pick == line.entry_key}
+        on.click={picking.pick(line.entry_key)}
       >
         <Icon name={icons.scissors}/>
       </IconButton>

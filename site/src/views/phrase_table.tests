@@ -1,10 +1,8 @@
-import json
 import random
 import test_tabs { BoundingBox, BrowserTab, css, open_tab, role, wait }
 import ../helpers {
-  Listener, download, heard, open_tune, pick_rows, play_until, read_midi, tolls_shown,
+  Listener, download, heard, open_tune, pick_rows, play_until, read_midi, saved_sheets, tolls_shown,
 }
-import ../rules/song { Song }
 import ../sound/speaker { Speaker }
 
 with test_tabs, Speaker = Listener {}
@@ -150,8 +148,7 @@ test "rows hold still under the pointer, though new ones go in below another tab
   pick_rows(tab, [15])
   expect tab.is_visible("Picked row 15. Pick another, or the same again.")
   pick_rows(tab, [15])
-  song = json.decode<Song>(tab.stored(:unsent, "song") else panic("it's saved"))
-  expect song.passages.map(it => it.sheet.part(:bass).map(note => Int(note.pitch)))
+  expect saved_sheets(tab).map(it => it.part(:bass).map(note => Int(note.pitch)))
     == [[36, 48, 45, 52]]
 
   tab.click("Pause")
