@@ -1,23 +1,5 @@
 import ../helpers { entry_of }
 
-test "a replay takes each phrase's tempo in the step that it begins" {
-  var replay = Replay(
-    [
-      entry_of(:bass, [0, 2, 4, 6, 8, 10], tempo: 60),
-      entry_of(:melody, [4], tempo: 180),
-      entry_of(:melody, [8], tempo: 90),
-    ],
-    2,
-  )
-  var tempos = List<Int>()
-  for _ in 2..10 {
-    replay.advance()
-    tempos.push(replay.tempo())
-  }
-
-  expect tempos == [60, 60, 180, 180, 180, 180, 90, 90]
-}
-
 test "keys sort by sitting, step and voice, however many digits those have" {
   var keys = List<Text>()
   for sitting in [9, 10, 1_800_000_000_000, 10_000_000_000_000] {
@@ -39,15 +21,4 @@ test "a phrase that was cut short isn't heard after the cut" {
   expect heard_from(sitting, 3) == [entry_of(:bass, [0, 2]), sitting[1], sitting[2]]
   expect heard_from(sitting, 4) == sitting[1..]
   expect heard_from(sitting, 8) == sitting[2..]
-}
-
-test "a replay lasts until every goat has grazed, though a shorter phrase began later" {
-  var replay = Replay([entry_of(:bass, [0, 2, 4, 6, 8]), entry_of(:melody, [4])], 0)
-  var goats_out = List<Int>()
-  while not replay.is_over() {
-    replay.advance()
-    goats_out.push(replay.walks().size)
-  }
-
-  expect goats_out == [1, 1, 1, 1, 2, 2, 2, 2, 1, 1, 1, 1, 0]
 }

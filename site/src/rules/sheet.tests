@@ -1,6 +1,6 @@
 import ../helpers { passage_of }
+import ./ledger_replay { LedgerReplay }
 import ./music { Steps, beats_text, pitch_name }
-import ./recording { Replay }
 
 fn pitches(sheet: Sheet, voice: Voice) -> Text {
   sheet.part(voice).map(note => pitch_name(note.pitch)).join(" ")
@@ -78,7 +78,8 @@ test "a passage has what a replay of all the goats plays, at its tempos" (
   sheet = Sheet.between(sitting, a.phrase, b.phrase)
 
   start = min(a.phrase.start(), b.phrase.start())
-  var replay = Replay(heard_from(sitting, start), start), replayed = List<(Int, Int, Int, Int)>()
+  var replay = LedgerReplay(heard_from(sitting, start), start)
+  var replayed = List<(Int, Int, Int, Int)>()
   for step, tempo in sheet.tempos {
     replay.advance()
     expect tempo == replay.tempo()

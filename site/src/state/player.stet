@@ -1,18 +1,19 @@
-// Plays the fjord, part of the ledger or the song, in real time.
+// Plays the fjord, or replays part of the ledger or the song, in real time.
 import ../rules/fjord { Goat }
 import ../rules/islands { Island }
+import ../rules/ledger_replay { LedgerReplay }
 import ../rules/music { Voice, time_per_step }
 import ../rules/performance { Performance }
 import ../rules/phrases { Note }
-import ../rules/playback { Playback }
-import ../rules/recording { Entry, Replay }
+import ../rules/recording { Entry }
+import ../rules/song_replay { SongReplay }
 import ../sound/speaker { Speaker }
 import ./ledger
 import ./safekeeping
 import ./songbook
 import ./workshop
 
-type Mode = paused | playing | replaying(Replay) | playing_song(Playback)
+type Mode = paused | playing | replaying_ledger(LedgerReplay) | replaying_song(SongReplay)
 
 var mode = Mode.paused
 var concert = Performance()
@@ -29,10 +30,11 @@ var singing: List<Voice> = []
 
 pub live is_paused = @mode is :paused
 pub live is_playing = @mode is :playing
-pub live is_replaying = @mode is :replaying(_)
-pub live is_playing_song = @mode is :playing_song(_)
+pub live is_replaying_ledger = @mode is :replaying_ledger(_)
+pub live is_replaying_song = @mode is :replaying_song(_)
+live is_replaying = @is_replaying_ledger or @is_replaying_song
 
-pub live sounding_passage: Int? = if @mode is :playing_song(song) {
+pub live sounding_passage: Int? = if @mode is :replaying_song(song) {
   song.passage_id()
 } else {
   none
@@ -44,15 +46,24 @@ pub live goats_away = @concert.walks
 
 // The step that the map shows, and the phrases of the goats that were out in it. They stand where
 // they are while the song plays.
-pub live map_step = if @mode is :replaying(replay) { replay.step } else { @concert.next_step - 1 }
-pub live walks = if @mode is :replaying(replay) { replay.walks() } else { @goats_away.values() }
+pub live map_step = if @mode is :replaying_ledger(replay) {
+  replay.step
+} else {
+  @concert.next_step - 1
+}
+
+pub live walks = if @mode is :replaying_ledger(replay) {
+  replay.walks()
+} else {
+  @goats_away.values()
+}
 
 // The latest step to be heard.
-pub live step = if @mode is :playing_song(song) { song.step } else { @map_step }
+pub live step = if @mode is :replaying_song(song) { song.step } else { @map_step }
 
 live tempo = match @mode {
-  :replaying(replay) => replay.tempo()
-  :playing_song(song) => song.tempo()
+  :replaying_ledger(replay) => replay.tempo()
+  :replaying_song(song) => song.tempo()
   :paused | :playing => workshop.fjord.settings.tempo
 }
 
@@ -60,12 +71,12 @@ pub live step_time = time_per_step(@tempo)
 
 // The recent notes, and those that the goats who are out have still to play.
 pub live notes = match @mode {
-  :replaying(replay) => replay.notes_since(@step - steps_remembered)
-  :playing_song(song) => song.notes_between(@step - steps_remembered, @step + steps_foreseen)
+  :replaying_ledger(replay) => replay.notes_since(@step - steps_remembered)
+  :replaying_song(song) => song.notes_between(@step - steps_remembered, @step + steps_foreseen)
   :paused | :playing => @played + @walk_notes.filter(note => note.crossing.start > @step)
 }
 
-live audible: List<Voice> = if @is_playing_song {
+live audible: List<Voice> = if @is_replaying_song {
   Voice.all
 } else {
   @walks.map(phrase => phrase.voice).filter(voice => not is_muted(voice))
@@ -74,8 +85,8 @@ live audible: List<Voice> = if @is_playing_song {
 live walk_notes = @walks.flat_map(phrase => phrase.notes())
 
 live new_notes = match @mode {
-  :replaying(replay) => replay.new_notes()
-  :playing_song(song) => song.notes_between(@step, @step + 1)
+  :replaying_ledger(replay) => replay.new_notes()
+  :replaying_song(song) => song.notes_between(@step, @step + 1)
   :paused | :playing => @walk_notes.filter(note => note.crossing.start == @step)
 }
 
@@ -91,28 +102,31 @@ pub fn play_or_pause() {
   switch_to(if @is_playing { :paused } else { :playing })
 }
 
-pub fn replay_phrase(entry: Entry) { switch_to(:replaying(Replay([entry], entry.phrase.start()))) }
+pub fn replay_phrase(entry: Entry) {
+  switch_to(:replaying_ledger(LedgerReplay([entry], entry.phrase.start())))
+}
 
 pub fn replay_from(entry: Entry) {
-  switch_to(:replaying(Replay(ledger.onward_from(entry), entry.phrase.start())))
+  switch_to(
+    :replaying_ledger(LedgerReplay(ledger.onward_from(entry), entry.phrase.start()))
+  )
 }
 
 pub fn is_being_replayed(entry: Entry) -> Bool {
-  @mode is :replaying(replay)
+  @mode is :replaying_ledger(replay)
     and replay.entries[0].sitting == entry.sitting
     and @walks.any(
       walk => walk.voice == entry.phrase.voice and walk.start() == entry.phrase.start()
     )
 }
 
-pub fn play_song_from(passage_id: Int) {
+pub fn replay_song_from(passage_id: Int) {
   at = songbook.current.position_of(passage_id) else return
-  switch_to(:playing_song(Playback(songbook.current.passages[at..], songbook.current.tempo)))
+  switch_to(:replaying_song(SongReplay(songbook.current.passages[at..], songbook.current.tempo)))
 }
 
-// The song counts as a replay.
 pub fn stop_replay() {
-  if @is_replaying or @is_playing_song { switch_to(:paused) }
+  if @is_replaying { switch_to(:paused) }
 }
 
 // Sends the goats home, and puts every toll back to its starting price.
@@ -139,7 +153,7 @@ task start_each_fjord_afresh {
 task stop_a_changed_song {
   restart on songbook.current
 
-  if @is_playing_song { switch_to(:paused) }
+  if @is_replaying_song { switch_to(:paused) }
 }
 
 task follow_the_workshop {
@@ -168,12 +182,12 @@ action keep_time() {
 }
 
 fn take_a_step(heard_at: MonotonicTime) {
-  if edit @mode is :replaying(replay) {
+  if edit @mode is :replaying_ledger(replay) {
     replay.advance()
     is_over = replay.is_over()
     sound_the_step(heard_at)
     if is_over { @mode = :paused }
-  } else if edit @mode is :playing_song(song) {
+  } else if edit @mode is :replaying_song(song) {
     song.advance()
     if song.is_over() { @mode = :paused } else { sound_the_step(heard_at) }
   } else {
@@ -199,5 +213,9 @@ fn sound_the_step(heard_at: MonotonicTime) {
 }
 
 fn length_of(note: Note) -> Duration {
-  if @mode is :playing_song(song) { song.length_of(note) } else { @step_time * note.crossing.steps }
+  if @mode is :replaying_song(song) {
+    song.length_of(note)
+  } else {
+    @step_time * note.crossing.steps
+  }
 }

@@ -18,10 +18,13 @@ table lane(voice: Voice) -> F64 {
 }
 
 // A replay has the map to itself.
-fn is_at_home(voice: Voice) -> Bool { not player.is_replaying and not player.goats_away.has(voice) }
+fn is_at_home(voice: Voice) -> Bool {
+  not player.is_replaying_ledger and not player.goats_away.has(voice)
+}
 
 // A replay whose bridges have gone is heard but not seen, since a goat can't walk on water.
-live seen_walks = player.walks.filter(phrase => not player.is_replaying or still_stands(phrase))
+live seen_walks =
+  player.walks.filter(phrase => not player.is_replaying_ledger or still_stands(phrase))
 
 fn still_stands(phrase: Phrase) -> Bool {
   phrase.crossings.all(crossing => workshop.fjord.bridges.has(crossing.span()))

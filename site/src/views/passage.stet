@@ -32,7 +32,7 @@ pub view PassageCard(passage: Passage, number: Int, is_last: Bool) {
   >
     <div class="line">
       <h3>"{number}. " <span class="beats">"{beats_text(passage.sheet.steps())} beats"</span></h3>
-      <IconButton label="Play from passage {number}" on.click={player.play_song_from(passage.id)}>
+      <IconButton label="Play from passage {number}" on.click={player.replay_song_from(passage.id)}>
         <Icon name={icons.play}/>
       </IconButton>
       // These keep the focus when the passage reaches an end, as a disabled button wouldn't.

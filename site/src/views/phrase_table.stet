@@ -109,7 +109,7 @@ pub view LedgerPanel() {
         {ledger.keys.size.with_noun("phrase", "phrases")}
         if @listed.size < ledger.keys.size { ". New rows wait while you point." }
       </span>
-      if player.is_replaying {
+      if player.is_replaying_ledger {
         <button on.click={player.stop_replay()}><Icon name={icons.square}/> "Stop replay"</button>
       }
       if not ledger.keys.is_empty() {

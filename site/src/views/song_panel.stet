@@ -13,8 +13,8 @@ import ./passage { PassageCard }
 fn number_of(id: Int) -> Int? { songbook.current.position_of(id).map(at => at + 1) }
 
 fn play_or_stop() {
-  if player.is_playing_song { return player.stop_replay() }
-  if songbook.current.passages.first() is some(first) { player.play_song_from(first.id) }
+  if player.is_replaying_song { return player.stop_replay() }
+  if songbook.current.passages.first() is some(first) { player.replay_song_from(first.id) }
 }
 
 fn save_as_midi() {
@@ -58,13 +58,13 @@ pub view SongPanel() {
         id="play-song"
         class="end"
         disabled={@passages.is_empty()}
-        on.mousedown={if player.is_playing_song { event.prevent_default() }}
+        on.mousedown={if player.is_replaying_song { event.prevent_default() }}
         on.click={
           play_or_stop()
           Window.focus("play-song")
         }
       >
-        if player.is_playing_song {
+        if player.is_replaying_song {
           <Icon name={icons.square}/> "Stop song"
         } else {
           <Icon name={icons.play}/> "Play song"

@@ -1,0 +1,56 @@
+// Plays phrases of the ledger again, one step at a time.
+import ./music { Tempo, Voice }
+import ./performance { grazing_steps }
+import ./phrases { Note, Phrase }
+import ./recording { Entry, without_overlaps }
+
+// Some entries of one sitting, in order, and the steps that they've been played from and to.
+pub type LedgerReplay { pub readonly entries: List<Entry>, first_step: Int, pub readonly step: Int }
+  where entries.size > 0
+
+pub fn LedgerReplay.new(take entries: List<Entry>, first_step: Int) -> LedgerReplay {
+  LedgerReplay { entries: without_overlaps(entries), first_step, step: first_step - 1 }
+}
+
+pub fn LedgerReplay.advance(edit self) { @step += 1 }
+
+// The phrases of the goats that were away from home at this step.
+pub fn LedgerReplay.walks(self) -> List<Phrase> {
+  Voice.all.filter_map(voice => {
+    latest = try @entries.last_where(
+      entry => entry.phrase.voice == voice and entry.phrase.start() <= @step
+    )
+    if @step < latest.phrase.end() + grazing_steps { some(copy latest.phrase) } else { none }
+  })
+}
+
+// The notes to sound in this step. In the first, that includes the rest of any that's being held.
+pub fn LedgerReplay.new_notes(self) -> List<Note> {
+  @walks()
+    .flat_map(phrase => phrase.notes())
+    .filter_map(note => some(Note { ..note, crossing: try note.crossing.heard_from(@first_step) }))
+    .filter(note => note.crossing.start == @step)
+}
+
+// The notes of the phrases that have begun, and hadn't ended by the step `earliest`.
+pub fn LedgerReplay.notes_since(self, earliest: Int) -> List<Note> {
+  @entries
+    .filter(entry => entry.phrase.start() <= @step and entry.phrase.end() > earliest)
+    .flat_map(entry => entry.phrase.notes())
+}
+
+pub fn LedgerReplay.is_over(self) -> Bool {
+  @entries.all(entry => @step >= entry.phrase.end() + grazing_steps)
+}
+
+// The tempo at which the latest phrase began.
+pub fn LedgerReplay.tempo(self) -> Tempo {
+  claim every i, entry in @entries {
+    if entry.phrase.start() <= @step
+        and (every later in i + 1..@entries.size { @entries[later].phrase.start() > @step }) {
+      result == entry.tempo
+    }
+  }
+
+  @entries.last_where(entry => entry.phrase.start() <= @step)?.tempo else @entries[0].tempo
+}
