@@ -3,9 +3,10 @@ import ./music { Tempo, Voice }
 import ./performance { grazing_steps }
 import ./phrases { Note, Phrase }
 import ./recording { Entry, without_overlaps }
+import ./scene { GoatsOut, Scene, steps_remembered }
 
 // Some entries of one sitting, in order, and the steps that they've been played from and to.
-pub type LedgerReplay { pub readonly entries: List<Entry>, first_step: Int, pub readonly step: Int }
+pub type LedgerReplay { pub readonly entries: List<Entry>, first_step: Int, step: Int }
   where entries.size > 0
 
 pub fn LedgerReplay.new(take entries: List<Entry>, first_step: Int) -> LedgerReplay {
@@ -14,8 +15,15 @@ pub fn LedgerReplay.new(take entries: List<Entry>, first_step: Int) -> LedgerRep
 
 pub fn LedgerReplay.advance(edit self) { @step += 1 }
 
+pub fn LedgerReplay.scene(self) -> Scene {
+  goats = GoatsOut { step: @step, walks: @walks() }
+  var scene = goats.scene(@tempo(), @recent_notes(), @new_among(goats.notes()))
+  scene.is_over = @entries.all(entry => @step >= entry.phrase.end() + grazing_steps)
+  scene
+}
+
 // The phrases of the goats that were away from home at this step.
-pub fn LedgerReplay.walks(self) -> List<Phrase> {
+fn LedgerReplay.walks(self) -> List<Phrase> {
   Voice.all.filter_map(voice => {
     latest = try @entries.last_where(
       entry => entry.phrase.voice == voice and entry.phrase.start() <= @step
@@ -25,26 +33,23 @@ pub fn LedgerReplay.walks(self) -> List<Phrase> {
 }
 
 // The notes to sound in this step. In the first, that includes the rest of any that's being held.
-pub fn LedgerReplay.new_notes(self) -> List<Note> {
-  @walks()
-    .flat_map(phrase => phrase.notes())
+fn LedgerReplay.new_among(self, notes: [Note]) -> List<Note> {
+  notes
     .filter_map(note => some(Note { ..note, crossing: try note.crossing.heard_from(@first_step) }))
     .filter(note => note.crossing.start == @step)
 }
 
-// The notes of the phrases that have begun, and hadn't ended by the step `earliest`.
-pub fn LedgerReplay.notes_since(self, earliest: Int) -> List<Note> {
+// The notes of the phrases that have begun, and are still remembered.
+fn LedgerReplay.recent_notes(self) -> List<Note> {
   @entries
-    .filter(entry => entry.phrase.start() <= @step and entry.phrase.end() > earliest)
+    .filter(
+      entry => entry.phrase.start() <= @step and entry.phrase.end() > @step - steps_remembered
+    )
     .flat_map(entry => entry.phrase.notes())
 }
 
-pub fn LedgerReplay.is_over(self) -> Bool {
-  @entries.all(entry => @step >= entry.phrase.end() + grazing_steps)
-}
-
 // The tempo at which the latest phrase began.
-pub fn LedgerReplay.tempo(self) -> Tempo {
+fn LedgerReplay.tempo(self) -> Tempo {
   claim every i, entry in @entries {
     if entry.phrase.start() <= @step
         and (every later in i + 1..@entries.size { @entries[later].phrase.start() > @step }) {

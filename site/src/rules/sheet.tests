@@ -82,8 +82,9 @@ test "a passage has what a replay of all the goats plays, at its tempos" (
   var replayed = List<(Int, Int, Int, Int)>()
   for step, tempo in sheet.tempos {
     replay.advance()
-    expect tempo == replay.tempo()
-    for note in replay.new_notes() {
+    scene = replay.scene()
+    expect tempo == scene.tempo
+    for note in scene.sounds.map(sound => sound.note) {
       steps = min(note.crossing.steps, sheet.steps() - step)
       replayed.push((Int(note.voice), step, steps, note.crossing.pitch))
     }

@@ -6,6 +6,7 @@ import ../rules/music { Voice, time_per_step }
 import ../rules/performance { Performance }
 import ../rules/phrases { Note }
 import ../rules/recording { Entry }
+import ../rules/scene { GoatsOut, steps_remembered }
 import ../rules/song_replay { SongReplay }
 import ../sound/speaker { Speaker }
 import ./ledger
@@ -16,14 +17,10 @@ import ./workshop
 type Mode = paused | playing | replaying_ledger(LedgerReplay) | replaying_song(SongReplay)
 
 var mode = Mode.paused
+
+// The goats' own playing, which waits through a replay, and its recent notes.
 var concert = Performance()
-
-// The concert's notes are remembered for as long as the score could show them.
-const steps_remembered = 96
 var played: List<Note> = []
-
-// The score shows this much of what's to come in the song.
-const steps_foreseen = 26
 
 // The goats that were heard in the latest step, and may still be holding a note.
 var singing: List<Voice> = []
@@ -34,60 +31,42 @@ pub live is_replaying_ledger = @mode is :replaying_ledger(_)
 pub live is_replaying_song = @mode is :replaying_song(_)
 live is_replaying = @is_replaying_ledger or @is_replaying_song
 
-pub live sounding_passage: Int? = if @mode is :replaying_song(song) {
-  song.passage_id()
-} else {
-  none
-}
-
 pub live has_begun = @concert.next_step > 0
 pub live prices = @concert.prices(workshop.fjord)
 pub live goats_away = @concert.walks
 
-// The step that the map shows, and the phrases of the goats that were out in it. They stand where
-// they are while the song plays.
-pub live map_step = if @mode is :replaying_ledger(replay) {
-  replay.step
-} else {
-  @concert.next_step - 1
+live concert_goats = GoatsOut { step: @concert.next_step - 1, walks: @goats_away.values() }
+live concert_tempo = workshop.fjord.settings.tempo
+
+live concert_scene = {
+  (now, walked) = (@concert_goats.step, @concert_goats.notes())
+  to_come = walked.filter(note => note.crossing.start > now)
+  new_notes = walked.filter(note => note.crossing.start == now)
+  @concert_goats.scene(@concert_tempo, @played + to_come, new_notes)
 }
 
-pub live walks = if @mode is :replaying_ledger(replay) {
-  replay.walks()
-} else {
-  @goats_away.values()
+live scene = match @mode {
+  :replaying_ledger(replay) => replay.scene()
+  :replaying_song(replay) => replay.scene()
+  :paused | :playing => @concert_scene
 }
 
-// The latest step to be heard.
-pub live step = if @mode is :replaying_song(song) { song.step } else { @map_step }
+// Each view reads just the part that it draws, and so is left alone when the rest changes.
+pub live step = @scene.step
+pub live step_time = time_per_step(@scene.tempo)
+pub live notes = @scene.notes
+pub live sounding_passage = @scene.passage_id
 
-live tempo = match @mode {
-  :replaying_ledger(replay) => replay.tempo()
-  :replaying_song(song) => song.tempo()
-  :paused | :playing => workshop.fjord.settings.tempo
-}
+// While the song plays, the goats stand where they paused.
+live goats_on_map = @scene.goats else @concert_goats
+pub live map_step = @goats_on_map.step
+pub live walks = @goats_on_map.walks
 
-pub live step_time = time_per_step(@tempo)
+live audible = @scene.voices.filter(voice => not is_muted(voice))
 
-// The recent notes, and those that the goats who are out have still to play.
-pub live notes = match @mode {
-  :replaying_ledger(replay) => replay.notes_since(@step - steps_remembered)
-  :replaying_song(song) => song.notes_between(@step - steps_remembered, @step + steps_foreseen)
-  :paused | :playing => @played + @walk_notes.filter(note => note.crossing.start > @step)
-}
-
-live audible: List<Voice> = if @is_replaying_song {
-  Voice.all
-} else {
-  @walks.map(phrase => phrase.voice).filter(voice => not is_muted(voice))
-}
-
-live walk_notes = @walks.flat_map(phrase => phrase.notes())
-
-live new_notes = match @mode {
-  :replaying_ledger(replay) => replay.new_notes()
-  :replaying_song(song) => song.notes_between(@step, @step + 1)
-  :paused | :playing => @walk_notes.filter(note => note.crossing.start == @step)
+// Whoever asks for a replay wants to hear it, even if its goat is muted now.
+pub fn is_muted(voice: Voice) -> Bool {
+  not @is_replaying and workshop.fjord.goats.get(voice)?.is_muted == true
 }
 
 pub fn planned_route(voice: Voice, goat: Goat) -> List<Island>? {
@@ -107,9 +86,7 @@ pub fn replay_phrase(entry: Entry) {
 }
 
 pub fn replay_from(entry: Entry) {
-  switch_to(
-    :replaying_ledger(LedgerReplay(ledger.onward_from(entry), entry.phrase.start()))
-  )
+  switch_to(:replaying_ledger(LedgerReplay(ledger.onward_from(entry), entry.phrase.start())))
 }
 
 pub fn is_being_replayed(entry: Entry) -> Bool {
@@ -182,40 +159,28 @@ action keep_time() {
 }
 
 fn take_a_step(heard_at: MonotonicTime) {
-  if edit @mode is :replaying_ledger(replay) {
-    replay.advance()
-    is_over = replay.is_over()
-    sound_the_step(heard_at)
-    if is_over { @mode = :paused }
-  } else if edit @mode is :replaying_song(song) {
-    song.advance()
-    if song.is_over() { @mode = :paused } else { sound_the_step(heard_at) }
-  } else {
-    @concert.advance(workshop.fjord)
-    sound_the_step(heard_at)
-    @played = @played.filter(note => note.crossing.start > @step - steps_remembered) + @new_notes
-    for phrase in @concert.departures() { ledger.enter(phrase, @tempo) }
+  match edit @mode {
+    :replaying_ledger(replay) => replay.advance()
+    :replaying_song(replay) => replay.advance()
+    :paused | :playing => @concert.advance(workshop.fjord)
   }
-}
 
-// Whoever asks for a replay or the song wants to hear it, even if its goat is muted now.
-pub fn is_muted(voice: Voice) -> Bool {
-  @mode is :paused | :playing and workshop.fjord.goats.get(voice)?.is_muted == true
+  sound_the_step(heard_at)
+  if @is_playing { write_down_the_step() }
+  if @scene.is_over { @mode = :paused }
 }
 
 fn sound_the_step(heard_at: MonotonicTime) {
   @singing = @audible
-  for note in @new_notes {
-    if is_muted(note.voice) { continue }
+  for sound in @scene.sounds {
+    if is_muted(sound.note.voice) { continue }
     delay = max(heard_at - Clock.monotonic(), 0s)
-    Speaker.play(note.voice, note.crossing.pitch, length_of(note), delay)
+    Speaker.play(sound.note.voice, sound.note.crossing.pitch, sound.length, delay)
   }
 }
 
-fn length_of(note: Note) -> Duration {
-  if @mode is :replaying_song(song) {
-    song.length_of(note)
-  } else {
-    @step_time * note.crossing.steps
-  }
+fn write_down_the_step() {
+  remembered = @played.filter(note => note.crossing.start > @step - steps_remembered)
+  @played = remembered + @scene.sounds.map(sound => sound.note)
+  for phrase in @concert.departures() { ledger.enter(phrase, @concert_tempo) }
 }

@@ -1,12 +1,13 @@
 // A piano roll, which shows what has just been played and what the goats have set out to play.
 import ../rules/music { Pitch, Voice, steps_per_bar }
 import ../rules/phrases { Note }
+import ../rules/scene { steps_past_playhead }
 import ../state/player
 
 const width = 1000
 const height = 140
 const step_width = 10
-const playhead_x = 760
+const playhead_x = width - steps_past_playhead * step_width
 
 fn y_of(pitch: Pitch) -> Int { 200 - 2 * pitch }
 
