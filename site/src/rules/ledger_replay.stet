@@ -1,6 +1,5 @@
 // Plays phrases of the ledger again, one step at a time.
-import ./music { Tempo, Voice }
-import ./performance { grazing_steps }
+import ./music { Tempo, Voice, grazing_steps }
 import ./phrases { Note, Phrase }
 import ./recording { Entry, without_overlaps }
 import ./scene { GoatsOut, Scene, steps_remembered }

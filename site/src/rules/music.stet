@@ -4,6 +4,17 @@ import json { Json }
 pub const steps_per_beat = 2
 pub const steps_per_bar = 8
 
+// A goat grazes for a beat, which lets its phrase breathe.
+pub const grazing_steps = steps_per_beat
+
+// Goats leave only on the first and third beats of a bar, which keeps them in time with each other.
+pub const steps_between_departures = 2 * steps_per_beat
+
+// The claims say it this way, apart from the constant that the code goes by.
+pub spec fn is_first_or_third_beat(step: Int) -> Bool {
+  step % steps_per_bar == 0 or step % steps_per_bar == 2 * steps_per_beat
+}
+
 // In beats a minute.
 pub type Tempo = Int where 50 <= it <= 200
 

@@ -1,19 +1,15 @@
 // Plays a fjord one step at a time.
 import ./fjord { Fjord, Goat }
 import ./islands { Island, Span }
-import ./music { Voice, steps_per_bar, steps_per_beat }
+import ./music {
+  Voice, grazing_steps, is_first_or_third_beat, steps_between_departures, steps_per_beat,
+}
 import ./phrases { Phrase, compose, is_unbroken, plays_its_bridge }
 import ./routes {
   Prices, are_no_lower, best_route, best_route_stays_best, crosses, is_best_route, is_cut_off,
   no_route_is_cheaper, only_one_route_is_best,
 }
 import ./tolls { Count, Traffic, Trolls, follows_traffic, posted_prices, starting_prices, troll_at }
-
-// A goat grazes for a beat, which lets its phrase breathe.
-pub const grazing_steps = steps_per_beat
-
-// Goats leave only on the first and third beats of a bar, which keeps them in time with each other.
-pub const steps_between_departures = 2 * steps_per_beat
 
 // After this many variations in a row, a goat is due its theme.
 const longest_streak = 12
@@ -78,10 +74,6 @@ spec fn is_fair_departure(phrase: Phrase, fjord: Fjord, prices: Prices, step: In
 
 spec fn has_no_walk(prices: Prices, goat: Goat) -> Bool {
   goat.home == goat.pasture or is_cut_off(prices, goat.home, goat.pasture)
-}
-
-spec fn is_first_or_third_beat(step: Int) -> Bool {
-  step % steps_per_bar == 0 or step % steps_per_bar == 2 * steps_per_beat
 }
 
 // The goat is still in the fjord, and so is each bridge that it hadn't got across before this step.

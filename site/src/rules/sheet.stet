@@ -1,7 +1,9 @@
 // A sheet is music that's written out from step 0, and owes nothing to the ledger or a fjord.
 import json { Json }
-import ./music { Pitch, Tempo, Voice, steps_per_beat, time_per_step }
-import ./performance { grazing_steps, steps_between_departures }
+import ./music {
+  Pitch, Tempo, Voice, grazing_steps, is_first_or_third_beat, steps_between_departures,
+  steps_per_beat, time_per_step,
+}
 import ./phrases { Crossing, Phrase }
 import ./recording { Entry, heard_from }
 
@@ -120,7 +122,9 @@ fn add_notes(edit part: List<Crossing>, offset: Size, next: Sheet, voice: Voice)
 }
 
 spec fn can_end_at(step: Int, a: Phrase, b: Phrase) -> Bool {
-  step % 8 is 0 | 4 and step >= a.end() + steps_per_beat and step >= b.end() + steps_per_beat
+  is_first_or_third_beat(step)
+    and step >= a.end() + steps_per_beat
+    and step >= b.end() + steps_per_beat
 }
 
 // The first step of the passage between two phrases, and the first step after it.
