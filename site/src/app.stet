@@ -9,7 +9,7 @@ import ./state/ledger
 import ./state/player
 import ./state/songbook
 import ./views/chart { Chart }
-import ./views/goats { GoatsPanel }
+import ./views/goats_panel { GoatsPanel }
 import ./views/help { HelpButton }
 import ./views/inspector { Inspector }
 import ./views/library { ShareButton, TunesMenu }

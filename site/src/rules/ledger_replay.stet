@@ -33,9 +33,10 @@ fn LedgerReplay.walks(self) -> List<Phrase> {
 
 // The notes to sound in this step. In the first, that includes the rest of any that's being held.
 fn LedgerReplay.new_among(self, notes: [Note]) -> List<Note> {
-  notes
-    .filter_map(note => some(Note { ..note, crossing: try note.crossing.heard_from(@first_step) }))
-    .filter(note => note.crossing.start == @step)
+  notes.filter_map(note => {
+    crossing = try note.crossing.remainder_at(@first_step)
+    if crossing.start == @step { some(Note { ..note, crossing }) } else { none }
+  })
 }
 
 // The notes of the phrases that have begun, and are still remembered.

@@ -64,7 +64,7 @@ fn events_of(entries: [Entry], first_step: Int) -> List<Event> {
   for entry in without_overlaps(entries) {
     (voice, start) = (entry.phrase.voice, max(entry.phrase.start(), first_step))
     events.push(Event { step: start, message: set_tempo(entry.tempo) })
-    for crossing in entry.phrase.crossings.filter_map(it => it.heard_from(first_step)) {
+    for crossing in entry.phrase.crossings.filter_map(it => it.remainder_at(first_step)) {
       events.append(on_and_off(voice, crossing))
     }
   }

@@ -4,6 +4,7 @@
 // - traffic: what each troll sees on its bridge.
 // - relenting: how the trolls bring a theme back.
 // - leaving: how a goat at home sets out.
+import ./count { Count }
 import ./fjord { Fjord, Goat }
 import ./islands { Island, Span }
 import ./music {
@@ -14,7 +15,7 @@ import ./routes {
   Prices, are_no_lower, best_route, best_route_stays_best, crosses, is_best_route, is_cut_off,
   no_route_is_cheaper, only_one_route_is_best,
 }
-import ./tolls { Count, Traffic, Trolls, follows_traffic, posted_prices, starting_prices, troll_at }
+import ./tolls { Traffic, Trolls, follows_traffic, posted_prices, starting_prices, troll_at }
 
 part performance/traffic, performance/relenting, performance/leaving
 

@@ -1,11 +1,11 @@
 // A phrase is one goat's walk from home to pasture. It holds all that's needed to play it again,
 // even after its bridges have gone.
 import json { Json }
+import ./count { Count }
 import ./fjord { Fjord, Goat }
 import ./islands { Island, Span, name_of }
 import ./music { Pitch, Steps, Voice }
 import ./routes { Coins, Prices, crosses }
-import ./tolls { Count }
 
 // One bridge of a walk, and the note that it plays from the step `start`.
 pub data Crossing {
@@ -29,7 +29,7 @@ pub fn Crossing.end(self) -> Int { @start + @steps }
 pub fn Crossing.is_under_way(self, step: Int) -> Bool { @start <= step and step - @start < @steps }
 
 // What's left of the crossing for someone who starts listening at `step`.
-pub fn Crossing.heard_from(self, step: Int) -> Crossing? {
+pub fn Crossing.remainder_at(self, step: Int) -> Crossing? {
   claim every other: Int {
     (result is some(rest) and rest.is_under_way(other)) == (@is_under_way(other) and other >= step)
   }

@@ -1,8 +1,8 @@
 // Phrases as the ledger keeps them.
 import json { Json }
+import ./count { Count }
 import ./music { Tempo, Voice }
 import ./phrases { Phrase }
-import ./tolls { Count }
 
 // A sitting is the music from one rewind to the next. A later sitting has a higher number.
 pub data Entry is Json { sitting: Count, tempo: Tempo, phrase: Phrase }
@@ -72,6 +72,6 @@ pub fn without_overlaps(take entries: List<Entry>) -> List<Entry> {
 
 // The entries of a sitting that were still to end at `step`. Each is cut short first, since the
 // phrase that cut it short may itself be over by then.
-pub fn heard_from(take entries: List<Entry>, step: Int) -> List<Entry> {
+pub fn unfinished_at(take entries: List<Entry>, step: Int) -> List<Entry> {
   without_overlaps(entries).filter(entry => entry.phrase.end() > step)
 }

@@ -18,7 +18,7 @@ test "a phrase that was cut short isn't heard after the cut" {
     entry_of(:bass, [4]),
     entry_of(:melody, [8]),
   ]
-  expect heard_from(sitting, 3) == [entry_of(:bass, [0, 2]), sitting[1], sitting[2]]
-  expect heard_from(sitting, 4) == sitting[1..]
-  expect heard_from(sitting, 8) == sitting[2..]
+  expect unfinished_at(sitting, 3) == [entry_of(:bass, [0, 2]), sitting[1], sitting[2]]
+  expect unfinished_at(sitting, 4) == sitting[1..]
+  expect unfinished_at(sitting, 8) == sitting[2..]
 }

@@ -5,7 +5,7 @@ import ./music {
   steps_per_beat, time_per_step,
 }
 import ./phrases { Crossing, Phrase }
-import ./recording { Entry, heard_from }
+import ./recording { Entry, unfinished_at }
 
 // It has a tempo for each step, so a rest keeps its time too.
 pub type Sheet { pub readonly tempos: List<Tempo> = [], parts: Map<Voice, List<Crossing>> = Map() }
@@ -146,7 +146,7 @@ pub fn Sheet.between(sitting: [Entry], a: Phrase, b: Phrase) -> Sheet {
 
   (start, end) = bounds_of(a, b)
   tempos = List.filled_by(end - start, step => tempo_at(sitting, start + step))
-  entries = heard_from(sitting, start)
+  entries = unfinished_at(sitting, start)
 
   var parts = Map<Voice, List<Crossing>>()
   for voice in Voice.all {
@@ -177,7 +177,7 @@ fn cut_out(note: Crossing, start: Int, end: Int) -> Crossing? {
 
   claim if result is some(piece) { piece.pitch == note.pitch }
 
-  rest = try note.heard_from(start)
+  rest = try note.remainder_at(start)
   if rest.start >= end { return none }
   Crossing { ..rest, start: rest.start - start, steps: min(rest.steps, end - rest.start) }
 }

@@ -78,7 +78,7 @@ test "a passage has what a replay of all the goats plays, at its tempos" (
   sheet = Sheet.between(sitting, a.phrase, b.phrase)
 
   start = min(a.phrase.start(), b.phrase.start())
-  var replay = LedgerReplay(heard_from(sitting, start), start)
+  var replay = LedgerReplay(unfinished_at(sitting, start), start)
   var replayed = List<(Int, Int, Int, Int)>()
   for step, tempo in sheet.tempos {
     replay.advance()

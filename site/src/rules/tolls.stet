@@ -1,10 +1,9 @@
 // How the trolls set their tolls.
+import ./count { Count }
 import ./fjord { Fjord, Settings }
 import ./islands { Span }
 import ./music { steps_per_beat }
 import ./routes { Prices }
-
-pub type Count = Int where it >= 0
 
 // A troll keeps only what it charges on top of the starting toll. That's never negative, so the
 // toll can't be under its starting price, even if the player changes that price in mid-tune.

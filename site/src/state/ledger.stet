@@ -2,7 +2,7 @@
 import storage
 import ../rules/music { Tempo, Voice }
 import ../rules/phrases { Phrase }
-import ../rules/recording { Entry, heard_from, sitting_after }
+import ../rules/recording { Entry, sitting_after, unfinished_at }
 
 live book = storage.records<Entry>("ledger")
 
@@ -56,7 +56,7 @@ pub fn sitting_of(member: Entry) -> List<Entry> {
 
 // This entry, those that were sounding as it began, and the rest of its sitting.
 pub fn onward_from(first: Entry) -> List<Entry> {
-  heard_from(sitting_of(first), first.phrase.start())
+  unfinished_at(sitting_of(first), first.phrase.start())
 }
 
 pub fn clear() {

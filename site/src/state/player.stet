@@ -6,6 +6,7 @@ import ../rules/music { Voice, time_per_step }
 import ../rules/performance { Performance }
 import ../rules/phrases { Note }
 import ../rules/recording { Entry }
+import ../rules/routes { best_route }
 import ../rules/scene { GoatsOut, steps_remembered }
 import ../rules/song_replay { SongReplay }
 import ../sound/speaker { Speaker }
@@ -72,6 +73,9 @@ pub fn is_muted(voice: Voice) -> Bool {
 pub fn planned_route(voice: Voice, goat: Goat) -> List<Island>? {
   @concert.planned_route(workshop.fjord, voice, goat)
 }
+
+// Whether there's no way from the goat's home to its pasture.
+pub fn is_stranded(goat: Goat) -> Bool { best_route(@prices, goat.home, goat.pasture) is none }
 
 pub fn sends_goat_out_before(end: Int) -> Bool {
   @concert.sends_goat_out_before(workshop.fjord, end)

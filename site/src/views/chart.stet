@@ -6,7 +6,7 @@ import ../state/gestures { Draft }
 import ../state/player
 import ../state/workshop
 import ./bridge { Deck, TollSign, Troll }
-import ./herd { Goats, Trails }
+import ./herd { Herd, Trails }
 import ./island { IslandPiece }
 
 pub view Chart() {
@@ -42,7 +42,7 @@ pub view Chart() {
         post = @posts.get(span) else continue
         <Troll markup={toll - built.starting_toll} at={post}/>
       }
-      <Goats/>
+      <Herd/>
       for span, built in workshop.fjord.bridges key span.label() {
         toll = player.prices.get(span) else continue
         post = @posts.get(span) else continue

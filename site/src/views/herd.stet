@@ -4,7 +4,6 @@ import ../rules/geometry { Point, ends_of }
 import ../rules/islands { Island }
 import ../rules/music { Voice }
 import ../rules/phrases { Phrase }
-import ../rules/routes { best_route }
 import ../state/player
 import ../state/workshop
 import ./figures { GoatFigure }
@@ -59,7 +58,7 @@ view Trail(voice: Voice, stops: [Island], is_planned: Bool = false) {
   </g>
 }
 
-pub view Goats() {
+pub view Herd() {
   for voice, goat in workshop.fjord.goats key voice {
     if is_at_home(voice) { <GoatAtHome voice={voice} goat={goat}/> }
   }
@@ -68,13 +67,12 @@ pub view Goats() {
 
 view GoatAtHome(voice: Voice, goat: Goat) {
   (home, pasture) = ends_of(workshop.fjord, goat.home, goat.pasture) else return
-  is_stranded = best_route(player.prices, goat.home, goat.pasture) is none
 
   <Standing
     voice={voice}
     at={home}
     faces_left={pasture.x < home.x}
-    pose={if is_stranded { :stranded } else { :ready }}
+    pose={if player.is_stranded(goat) { :stranded } else { :ready }}
   />
 }
 

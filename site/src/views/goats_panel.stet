@@ -3,7 +3,6 @@ import icons { Icon }
 import ../rules/fjord { Goat }
 import ../rules/islands { Island, name_of }
 import ../rules/music { Voice }
-import ../rules/routes { best_route }
 import ../state/player
 import ../state/workshop
 import ./figures { GoatFigure }
@@ -31,7 +30,7 @@ fn status_of(voice: Voice, goat: Goat) -> Text {
     "{phrase.title()}, for {phrase.fare().with_noun("coin", "coins")}"
   } else if goat.home == goat.pasture {
     "Lives at the pasture"
-  } else if best_route(player.prices, goat.home, goat.pasture) is none {
+  } else if player.is_stranded(goat) {
     "Waiting for a route"
   } else {
     "Ready to leave"
