@@ -35,12 +35,6 @@
   --gap: 10px;
 }
 
-/* The ledger's rows hold still under the pointer. So it passes through a tooltip without leaving
-   the table, and if anything above grows, the browser scrolls to keep the table where it is.
-   `.app:has(:hover)` would need no class, but makes a long song stumble. */
-.holding-rows [popover]:has(> [role="tooltip"]) { pointer-events: none }
-.holding-rows :is(header, .stage, aside, .picking) { overflow-anchor: none }
-
 .toast button:empty { display: none }
 
 h1, h2 { font-family: var(--font-heading); color: var(--cream) }

@@ -10,6 +10,7 @@ import ./state/player
 import ./state/songbook
 import ./views/chart { Chart }
 import ./views/goats_panel { GoatsPanel }
+import ./views/held_rows
 import ./views/help { HelpButton }
 import ./views/inspector { Inspector }
 import ./views/library { ShareButton, TunesMenu }
@@ -29,11 +30,7 @@ claim before ledger.clear() { dialog.confirm returned true }
 claim before songbook.remove(_) { dialog.confirm returned true }
 
 view Page() {
-  <div
-    class="app dark"
-    class.holding-rows={phrase_table.is_holding_rows}
-    on.keydown={commands.press(event)}
-  >
+  <held_rows.Frame class="app dark" on.keydown={commands.press(event)}>
     <header>
       <hgroup>
         <h1>"Troll Bridge Melodies"</h1>
@@ -60,5 +57,5 @@ view Page() {
     <dialog.ConfirmDialog/>
     <toasts.ToastList/>
     <tooltips.Tooltips/>
-  </div>
+  </held_rows.Frame>
 }

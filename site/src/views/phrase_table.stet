@@ -12,6 +12,7 @@ import ../state/ledger
 import ../state/picking
 import ../state/player
 import ./bridge { hue_of }
+import ./held_rows
 import ./icon_button { IconButton }
 
 pub data Line { number: Int, entry_key: Text, opens_sitting: Bool }
@@ -31,28 +32,12 @@ live columns = [
 
 var query = Query { page_size: 10 }
 
-// While the pointer is on the table it lists only these keys, so that no row moves from under a
-// click. A new phrase can go in anywhere, since another tab may have begun a later sitting.
-var held_keys: List<Text>? = none
-
-pub live is_holding_rows = @held_keys is not none
-
-// Every row, and every row's number, comes from this and not from the ledger's own keys.
-live listed = @held_keys else ledger.keys
-
-// The pointer never leaves a table that has vanished from under it.
-task let_go_of_cleared_rows {
-  run while @held_keys?.first() is some(oldest) and ledger.entry_at(oldest) is none
-
-  @held_keys = if ledger.keys.is_empty() { none } else { ledger.keys }
-}
-
-// The positions in that list of the phrases that pass the filter.
+// The positions in the listed keys of the phrases that pass the filter.
 live matches = {
   voices = @query.filter_values("goat").filter_map(name => Voice.from_name(name))
   var found = List<Int>()
-  for position in reverse 0..@listed.size {
-    if voices.is_empty() or voices.has(ledger.voice_at(@listed[position]) else continue) {
+  for position in reverse 0..held_rows.listed.size {
+    if voices.is_empty() or voices.has(ledger.voice_at(held_rows.listed[position]) else continue) {
       found.push(position)
     }
   }
@@ -65,10 +50,10 @@ live lines = @query.page_of(@matches).rows.map(position => line_at(position))
 
 // A sitting is marked at the first of its rows that passes the filter.
 fn line_at(position: Int) -> Line {
-  entry_key = @listed[position]
+  entry_key = held_rows.listed[position]
   older = @matches.get(@matches.partition_point(other => other >= position))
   opens_sitting =
-    older is not some(at) or ledger.sitting_at(@listed[at]) != ledger.sitting_at(entry_key)
+    older is not some(at) or ledger.sitting_at(held_rows.listed[at]) != ledger.sitting_at(entry_key)
   Line { number: position + 1, entry_key, opens_sitting }
 }
 
@@ -107,7 +92,7 @@ pub view LedgerPanel() {
       <h2>"Ledger"</h2>
       <span class="tally muted">
         {ledger.keys.size.with_noun("phrase", "phrases")}
-        if @listed.size < ledger.keys.size { ". New rows wait while you point." }
+        if held_rows.listed.size < ledger.keys.size { ". New rows wait while you point." }
       </span>
       if player.is_replaying_ledger {
         <button on.click={player.stop_replay()}><Icon name={icons.square}/> "Stop replay"</button>
@@ -124,8 +109,8 @@ pub view LedgerPanel() {
       <data_table.Table
         table={@table}
         label="Phrases"
-        on.pointerenter={if not event.touch { @held_keys = ledger.keys }}
-        on.pointerleave={@held_keys = none}
+        on.pointerenter={if not event.touch { held_rows.hold() }}
+        on.pointerleave={held_rows.let_go()}
       >
         view cell(line, field) { <Cell line={line} field={field}/> }
       </data_table.Table>
@@ -136,7 +121,7 @@ pub view LedgerPanel() {
 
 // This takes the same room with or without a pick, so that no row moves between two clicks.
 view PickStatus() {
-  live position = @listed.find(try picking.first_pick)
+  live position = held_rows.listed.find(try picking.first_pick)
 
   <div class="picking row" class.has-pick={@position is not none} tabindex="-1">
     <Icon name={icons.scissors}/>
