@@ -35,6 +35,8 @@
   --gap: 10px;
 }
 
+/* Only a toast with a button can be taken away again, so report_no_wav in song_panel.stet gives its
+   toast a blank one. */
 .toast button:empty { display: none }
 
 h1, h2 { font-family: var(--font-heading); color: var(--cream) }

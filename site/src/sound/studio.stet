@@ -83,6 +83,8 @@ fn slice_of(sound: AudioBuffer, first: Int) -> List<List<F32>> {
   })
 }
 
+// A sound that would clip is turned down as a whole, so its peak is found before any of it is
+// written.
 fn wav_of(sound: AudioBuffer) -> Blob {
   var peak = 0.0
   for first in 0..sound.length by frames_per_slice {
@@ -91,11 +93,10 @@ fn wav_of(sound: AudioBuffer) -> Blob {
     peak = max(peak, loudest)
   }
 
-  whole_peak = peak
   var file = Blob([Uint8Array(wav.header(sound.length))])
   for first in 0..sound.length by frames_per_slice {
     channels = slice_of(sound, first)
-    bytes = await work_out(() => wav.frames_of(channels[0], channels[1], whole_peak))
+    bytes = await work_out(() => wav.frames_of(channels[0], channels[1], peak))
     file = Blob([file, Uint8Array(bytes)])
   }
 

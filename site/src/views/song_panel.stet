@@ -33,7 +33,8 @@ action save_as_wav() {
   if not await save_wav(cues, length, "troll-bridge-song.wav") { report_no_wav() }
 }
 
-// Only a toast with a button goes when its caller is stopped. This one's is blank, and isn't drawn.
+// Only a toast with a button goes when its caller is stopped. This one's is blank, and style.css
+// hides it.
 action report_no_wav() {
   restart if running
 
