@@ -30,11 +30,17 @@ pub data Bridge { degree: Degree, length: Length = :quarter, starting_toll: Star
 // A goat that plods takes twice as long over each bridge.
 pub data Goat { home: Island, pasture: Island, plods: Bool = false, is_muted: Bool = false }
 
+pub const least_greed = 1
+pub const most_greed = 9
+
 // The coins that a troll adds after each crossing.
-pub type Greed = Int where 1 <= it <= 9
+pub type Greed = Int where least_greed <= it <= most_greed
+
+pub const least_patience = 2
+pub const most_patience = 16
 
 // The beats that a troll waits for a goat before lowering the toll.
-pub type Patience = Int where 2 <= it <= 16
+pub type Patience = Int where least_patience <= it <= most_patience
 
 pub data Settings {
   scale: Scale = :meadow,

@@ -15,8 +15,11 @@ pub spec fn is_first_or_third_beat(step: Int) -> Bool {
   step % steps_per_bar == 0 or step % steps_per_bar == 2 * steps_per_beat
 }
 
+pub const slowest_tempo = 50
+pub const fastest_tempo = 200
+
 // In beats a minute.
-pub type Tempo = Int where 50 <= it <= 200
+pub type Tempo = Int where slowest_tempo <= it <= fastest_tempo
 
 pub fn time_per_step(tempo: Tempo) -> Duration { 1m / (tempo * steps_per_beat) }
 

@@ -2,6 +2,7 @@
 import icons { Icon }
 import widgets/dialog
 import widgets/shortcuts
+import ../rules/music { fastest_tempo, slowest_tempo }
 import ../state/commands { show_help }
 
 pub view HelpButton() {
@@ -65,9 +66,10 @@ view SongGuide() {
   </p>
   <p>
     <b>"Give it one tempo. "</b>
-    "Type a Song tempo from 50 to 200 and press Enter, and the whole song goes at that, here and in its "
-    "files. Press As played, and each passage has its own tempos again. Either is refused if the song "
-    "would then last over five minutes. The fjord's Tempo slider has nothing to do with it."
+    "Type a Song tempo from {slowest_tempo} to {fastest_tempo} and press Enter, and the whole song "
+    "goes at that, here and in its files. Press As played, and each passage has its own tempos again. "
+    "Either is refused if the song would then last over five minutes. The fjord's Tempo slider has "
+    "nothing to do with it."
   </p>
   <p>
     <b>"Play it and keep it. "</b>

@@ -1,6 +1,6 @@
 // The panels for the trolls' tempers and the music's scale and tempo.
-import ../rules/fjord { Settings }
-import ../rules/music { Scale }
+import ../rules/fjord { Settings, least_greed, least_patience, most_greed, most_patience }
+import ../rules/music { Scale, fastest_tempo, slowest_tempo }
 import ../state/workshop { adjust }
 import ./slider { Slider }
 
@@ -12,8 +12,8 @@ pub view TrollsPanel() {
     <Slider
       label="Greed"
       amount={@current.greed}
-      least={1}
-      most={9}
+      least={least_greed}
+      most={most_greed}
       on.set={adjust(Settings { ..@current, greed: value })}
     >
       view reading(coins) { "{coins.with_noun("coin", "coins")} more after a crossing" }
@@ -21,8 +21,8 @@ pub view TrollsPanel() {
     <Slider
       label="Patience"
       amount={@current.patience}
-      least={2}
-      most={16}
+      least={least_patience}
+      most={most_patience}
       on.set={adjust(Settings { ..@current, patience: value })}
     >
       view reading(beats) { "cheaper every {beats} idle beats" }
@@ -43,8 +43,8 @@ pub view MusicPanel() {
     <Slider
       label="Tempo"
       amount={@current.tempo}
-      least={50}
-      most={200}
+      least={slowest_tempo}
+      most={fastest_tempo}
       on.set={adjust(Settings { ..@current, tempo: value })}
     >
       view reading(beats) { "{beats} beats a minute" }

@@ -26,3 +26,14 @@ test "the trolls and the music do as their sliders say" {
   wait(30s)
   expect tolls_shown(tab) == "1 1 5 4"
 }
+
+test "each slider, and the song's tempo, goes from its least to its most" {
+  tab = open_tune(:two_ways_round)
+  limits = ["Greed", "Patience", "Tempo", "Song tempo"].map(
+    field => ["min", "max"].filter_map(name => tab.attribute(field, name)).join(" to ")
+  )
+  expect limits == ["1 to 9", "2 to 16", "50 to 200", "50 to 200"]
+  expect tab.attribute("Song tempo", "placeholder") == "50 to 200"
+  tab.click("Help")
+  expect tab.screen().contains("Type a Song tempo from 50 to 200 and press Enter")
+}

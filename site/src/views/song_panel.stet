@@ -4,6 +4,7 @@ import icons { Icon }
 import extra/sortable { Sortable }
 import widgets/toasts
 import ../rules/midi { sheet_as_midi }
+import ../rules/music { fastest_tempo, slowest_tempo }
 import ../rules/song { length_text, written_out }
 import ../sound/studio { save_wav }
 import ../state/player
@@ -122,9 +123,9 @@ view TempoField() {
         type="number"
         inputmode="numeric"
         aria-label="Song tempo"
-        min="50"
-        max="200"
-        placeholder="50 to 200"
+        min={slowest_tempo}
+        max={fastest_tempo}
+        placeholder="{slowest_tempo} to {fastest_tempo}"
         value={@tempo}
         on.change={songbook.set_tempo(value)}
       />
