@@ -1,5 +1,8 @@
-import test_tabs { css, open_tab, wait }
-import ./helpers { Listener, click_at, heard, sign_of, tolls_shown }
+import test_tabs { becomes_true, css, open_tab, wait }
+import ./helpers {
+  Listener, click_at, download, heard, open_tune, pick_rows, read_midi, sign_of, song_shown,
+  tolls_shown,
+}
 import ./sound/speaker { Speaker }
 
 with test_tabs, Speaker = Listener {}
@@ -12,6 +15,37 @@ test "the first visit shows a tune, with each bridge's note and toll halfway acr
   expect tab.attribute(sign_of("Alder–Birch"), "transform") == "translate(152.5 222.5)"
   expect tab.texts(css(".island:has(.voice-melody .hut)")) == ["Alder"]
   expect tab.texts(css(".island:has(.voice-melody .flag)")) == ["Lichen"]
+}
+
+test "the first song in README.md goes as it says" {
+  set_time_limit(120s)
+  tab = open_tune(:two_ways_round)
+  expect tab.count(css(".island")) == 4 and tolls_shown(tab) == "1 1 5 4"
+  tab.click("Play")
+  wait(7s)
+  tab.click("Pause")
+  tune = "G4 C5 G4 C5 A4 E4"
+  expect heard(:melody) == tune
+  expect tab.texts(css(".ledger tbody tr")) == [
+    "3 Pip Variation 1 A4 E4 Alder → Cairn → Dell 9",
+    "2 Pip Theme G4 C5 Alder → Birch → Dell 6",
+    "1 Pip Theme Sitting begins G4 C5 Alder → Birch → Dell 2",
+  ]
+
+  pick_rows(tab, [1, 3])
+  expect tab.is_visible("Added 12 beats to the song.") and song_shown(tab) == "0:08, 12 beats"
+  tab.click("Play song")
+  wait(8s)
+  expect heard(:melody) == "{tune} {tune}"
+
+  // Ten and a half seconds are 463,050 frames of four bytes.
+  tab.click("Save WAV")
+  expect becomes_true(60s, () => tab.downloads().size == 1)
+  expect tab.downloads().map(file => (file.name, file.body.size))
+    == [("troll-bridge-song.wav", 44 + 4 * 463_050)]
+  midi = download(tab, "Save MIDI")
+  expect midi.name == "troll-bridge-song.mid"
+  expect read_midi(midi.body).pitches(:melody) == [67, 72, 67, 72, 69, 64]
 }
 
 // At the opening tune's tempo, a step takes 238 ms.
