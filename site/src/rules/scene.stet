@@ -28,9 +28,8 @@ pub data Scene {
   sounds: List<Sound>,
   // The voices that may be holding a note.
   voices: List<Voice>,
-  // The song has no goats to put on the map, and only the song has passages.
+  // The song has no goats to put on the map.
   goats: GoatsOut? = none,
-  passage_id: Int? = none,
   is_over: Bool = false,
 }
 

@@ -25,10 +25,11 @@ pub fn SongReplay.scene(self) -> Scene {
     notes: @notes_between(@step - steps_remembered, @step + steps_foreseen),
     sounds: new_notes.map(note => Sound { note, length: @sheet.length_of(note.crossing) }),
     voices: Voice.all,
-    passage_id: @owners.get(@step),
     is_over: @step >= @sheet.steps(),
   }
 }
+
+pub fn SongReplay.passage_id(self) -> Int? { @owners.get(@step) }
 
 // The notes that begin from one step up to another.
 fn SongReplay.notes_between(self, first: Int, end: Int) -> List<Note> {

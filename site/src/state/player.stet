@@ -7,7 +7,7 @@ import ../rules/performance { Performance }
 import ../rules/phrases { Note }
 import ../rules/recording { Entry }
 import ../rules/routes { best_route }
-import ../rules/scene { GoatsOut, steps_remembered }
+import ../rules/scene { GoatsOut, Scene, steps_remembered }
 import ../rules/song_replay { SongReplay }
 import ../sound/speaker { Speaker }
 import ./ledger
@@ -39,24 +39,32 @@ pub live goats_away = @concert.walks
 live concert_goats = GoatsOut { step: @concert.next_step - 1, walks: @goats_away.values() }
 live concert_tempo = workshop.fjord.settings.tempo
 
-live concert_scene = {
-  (now, walked) = (@concert_goats.step, @concert_goats.notes())
-  to_come = walked.filter(note => note.crossing.start > now)
-  new_notes = walked.filter(note => note.crossing.start == now)
-  @concert_goats.scene(@concert_tempo, @played + to_come, new_notes)
+live walk_notes = @concert_goats.notes()
+live new_notes = @walk_notes.filter(note => note.crossing.start == @concert_goats.step)
+
+fn concert_scene() -> Scene {
+  to_come = @walk_notes.filter(note => note.crossing.start > @concert_goats.step)
+  @concert_goats.scene(@concert_tempo, @played + to_come, @new_notes)
 }
 
 live scene = match @mode {
   :replaying_ledger(replay) => replay.scene()
   :replaying_song(replay) => replay.scene()
-  :paused | :playing => @concert_scene
+  :paused | :playing => concert_scene()
 }
 
 // Each view reads just the part that it draws, and so is left alone when the rest changes.
 pub live step = @scene.step
 pub live step_time = time_per_step(@scene.tempo)
 pub live notes = @scene.notes
-pub live sounding_passage = @scene.passage_id
+
+// Every passage reads this, and there may be 500. If it came from the scene, they'd all be looked
+// at again in each step of the goats' own playing.
+pub live sounding_passage = if @mode is :replaying_song(replay) {
+  replay.passage_id()
+} else {
+  none
+}
 
 // While the song plays, the goats stand where they paused.
 live goats_on_map = @scene.goats else @concert_goats
@@ -166,12 +174,21 @@ fn take_a_step(heard_at: MonotonicTime) {
   match edit @mode {
     :replaying_ledger(replay) => replay.advance()
     :replaying_song(replay) => replay.advance()
-    :paused | :playing => @concert.advance(workshop.fjord)
+    :paused | :playing => advance_concert()
   }
 
   sound_the_step(heard_at)
-  if @is_playing { write_down_the_step() }
+  if @is_playing {
+    for phrase in @concert.departures() { ledger.enter(phrase, @concert_tempo) }
+  }
+
   if @scene.is_over { @mode = :paused }
+}
+
+fn advance_concert() {
+  @concert.advance(workshop.fjord)
+  oldest = @concert_goats.step - steps_remembered
+  @played = @played.filter(note => note.crossing.start > oldest) + @new_notes
 }
 
 fn sound_the_step(heard_at: MonotonicTime) {
@@ -181,10 +198,4 @@ fn sound_the_step(heard_at: MonotonicTime) {
     delay = max(heard_at - Clock.monotonic(), 0s)
     Speaker.play(sound.note.voice, sound.note.crossing.pitch, sound.length, delay)
   }
-}
-
-fn write_down_the_step() {
-  remembered = @played.filter(note => note.crossing.start > @step - steps_remembered)
-  @played = remembered + @scene.sounds.map(sound => sound.note)
-  for phrase in @concert.departures() { ledger.enter(phrase, @concert_tempo) }
 }
