@@ -47,10 +47,13 @@ function outOfMemory() {
 async function tryForWav(hasMemory) {
   window.AudioBuffer = hasMemory ? AudioBuffer : outOfMemory;
   const earlier = errors();
+  const button = control("Save WAV");
   press("Save WAV");
   await pause(20);
   const stale = earlier.filter((it) => it.isConnected).length;
-  await until(() => control("Save WAV"));
+
+  // Searching a long song's thousands of controls, again and again, could make it stumble.
+  await until(() => button.textContent.trim() === "Save WAV");
   return { stale, errors: errors().length, wavs: files.length - 1 };
 }
 
